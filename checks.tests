@@ -1,0 +1,27 @@
+import ./geometry/drawing { corners, rectangle }
+
+fn den() -> Room { Room { name: "Den", outline: rectangle(0, 0, 300, 300) } }
+
+test "a home needs rooms, each with a name of its own" {
+  expect check_home(Home { rooms: [] }) fails Problem { fault: :no_rooms, .. }
+  expect check_home(Home { rooms: [den(), Room { ..den(), name: " " }] }) fails Problem {
+    subject: "room 2",
+    fault: :no_name,
+  }
+
+  expect check_home(Home { rooms: [den(), Room { ..den(), story: 1 }] }) fails Problem {
+    subject: "room \"Den\"",
+    fault: :repeated_name,
+  }
+}
+
+test "an outline has to enclose something, once, within range" {
+  (outline, fault) = each(
+    (corners([]), Fault.empty_outline),
+    (corners([(0, 0), (5, 5), (9, 9)]), Fault.empty_outline),
+    (corners([(0, 0), (10, 10), (10, 0), (0, 10)]), Fault.tangled_outline),
+    (rectangle(0, 0, 1_000_001, 5), Fault.too_far),
+    (corners([(0, 0), (5, 0), (0, Int.min_value())]), Fault.too_far),
+  )
+  expect room_fault(Room { ..den(), outline }) == fault
+}

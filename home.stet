@@ -1,0 +1,27 @@
+// What an agent measured. Lengths are in centimeters.
+
+import ./geometry/outline { Point }
+
+// The kinds of space that a statement keeps apart.
+pub type Space = living | storage | balcony
+
+pub table Use | space: Space {
+  living      | :living
+  bedroom     | :living
+  kitchen     | :living
+  bathroom    | :living
+  hall        | :living
+  storage     | :storage
+  balcony     | :balcony
+}
+
+pub data Room {
+  // No two rooms have the same name.
+  name: Text,
+  // Rooms on the same story share one floor plan.
+  story: Int = 0,
+  use: Use = :living,
+  outline: List<Point>,
+}
+
+pub data Home { rooms: List<Room> }

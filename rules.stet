@@ -1,0 +1,13 @@
+// An agency's measuring rules. Lengths are in centimeters, and areas in square centimeters.
+
+import ./home { Space }
+
+pub data Rules { include_storage: Bool = false, include_balconies: Bool = false }
+
+pub fn Rules.includes(self, space: Space) -> Bool {
+  match space {
+    :living => true
+    :storage => @include_storage
+    :balcony => @include_balconies
+  }
+}

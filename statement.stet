@@ -1,0 +1,48 @@
+// What the library answers. Areas are in whole square centimeters.
+
+import ./home { Use }
+
+// Floor that can't be advertised. Floor that has several reasons is listed under the first.
+pub data Exclusions {
+  // It's storage or a balcony, and the rules leave that out.
+  by_use: Int,
+}
+
+pub fn Exclusions.total(self) -> Int { @by_use }
+
+pub data RoomStatement {
+  name: Text,
+  story: Int,
+  use: Use,
+  area: Int,
+  included: Int,
+  excluded: Exclusions,
+}
+
+// The floor that would be included if the room were living space.
+pub fn RoomStatement.usable(self) -> Int { @included + @excluded.by_use }
+
+pub data Totals {
+  advertisable: Int,
+  excluded: Int,
+  // The usable floor of each kind, whether or not the rules let it be advertised.
+  living: Int,
+  storage: Int,
+  balcony: Int,
+}
+
+pub data Statement {
+  // These are in the same order as the home's rooms.
+  rooms: List<RoomStatement>,
+  totals: Totals,
+}
+
+pub fn totals_of(rooms: [RoomStatement]) -> Totals {
+  Totals {
+    advertisable: rooms.sum(room => room.included),
+    excluded: rooms.sum(room => room.excluded.total()),
+    living: rooms.sum(room => if room.use.space == :living { room.usable() } else { 0 }),
+    storage: rooms.sum(room => if room.use.space == :storage { room.usable() } else { 0 }),
+    balcony: rooms.sum(room => if room.use.space == :balcony { room.usable() } else { 0 }),
+  }
+}
