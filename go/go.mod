@@ -1,0 +1,3 @@
+module floorarea
+
+go 1.24

@@ -1,0 +1,187 @@
+// Package floorarea works out a home's advertisable area under an agency's measuring rules.
+//
+// Lengths are in whole centimeters, and areas in whole square centimeters. The measuring is done by
+// a library written in Stet, and this package only converts values for it.
+package floorarea
+
+// All of the conversions are in this file, since cgo gives the header's unnamed structs different
+// types in each file.
+
+// #cgo LDFLAGS: ${SRCDIR}/lib/libfloor_area.a
+// #include <stdlib.h>
+// #include "lib/floor_area.h"
+import "C"
+
+import (
+	_ "embed"
+	"fmt"
+	"runtime"
+	"slices"
+	"unicode/utf8"
+	"unsafe"
+)
+
+// Go's build cache doesn't look at an archive in LDFLAGS, so this makes it notice a new one.
+//
+//go:embed lib/libfloor_area.a
+var _ string
+
+// Measure returns a room-by-room statement, or an *InputError if the home or the rules can't be
+// used. It keeps nothing, and any number of goroutines may call it at once.
+func Measure(home Home, rules Rules) (Statement, error) {
+	var in encoder
+	defer in.pinner.Unpin()
+	cHome, cRules := in.home(home), in.rules(rules)
+	if in.err != nil {
+		return Statement{}, in.err
+	}
+
+	// The reason that a call stopped belongs to its thread.
+	runtime.LockOSThread()
+	defer runtime.UnlockOSThread()
+
+	// The library keeps pointers to the heap, so it's in C's memory. Freeing it frees the result.
+	heap := (*C.floor_area_Heap)(C.calloc(1, C.sizeof_floor_area_Heap))
+	defer C.free(unsafe.Pointer(heap))
+	defer C.floor_area_free_heap(heap)
+
+	var result C.floor_area_StatementOrProblem
+	if C.floor_area_try_measure(heap, &cHome, &cRules, &result) != C.floor_area_RETURNED {
+		return Statement{}, stopped()
+	}
+	if result.kind == C.floor_area_StatementOrProblem_ok {
+		return decodeStatement(*(*C.floor_area_Statement)(unsafe.Pointer(&result.anon0))), nil
+	}
+
+	problem := *(*C.floor_area_Problem)(unsafe.Pointer(&result.anon0))
+	var reason C.floor_area_Text
+	if C.floor_area_try_explain(heap, problem.fault, &reason) != C.floor_area_RETURNED {
+		return Statement{}, stopped()
+	}
+	return Statement{}, &InputError{Subject: decodeText(problem.subject), Reason: decodeText(reason)}
+}
+
+// stopped reports a bug in the library, or a lack of memory.
+func stopped() error {
+	return fmt.Errorf("floorarea: measuring stopped: %s", C.GoString(C.floor_area_stopped()))
+}
+
+// uses is indexed by the library's number for each use.
+var uses = []Use{
+	C.floor_area_Use_living:   Living,
+	C.floor_area_Use_bedroom:  Bedroom,
+	C.floor_area_Use_kitchen:  Kitchen,
+	C.floor_area_Use_bathroom: Bathroom,
+	C.floor_area_Use_hall:     Hall,
+	C.floor_area_Use_storage:  Storage,
+	C.floor_area_Use_balcony:  Balcony,
+}
+
+// An encoder converts the input to C's types, which stay valid until it's unpinned. It keeps the
+// first value that those types can't hold as an error.
+type encoder struct {
+	pinner runtime.Pinner
+	err    error
+}
+
+func (e *encoder) refuse(subject, reason string) {
+	if e.err == nil {
+		e.err = &InputError{Subject: subject, Reason: reason}
+	}
+}
+
+func encodeList[T, U any](e *encoder, items []T, encode func(T) U) (*U, C.size_t) {
+	if len(items) == 0 {
+		return nil, 0
+	}
+	encoded := make([]U, len(items))
+	for i, item := range items {
+		encoded[i] = encode(item)
+	}
+	e.pinner.Pin(&encoded[0])
+	return &encoded[0], C.size_t(len(items))
+}
+
+func (e *encoder) name(name string) C.floor_area_Text {
+	if !utf8.ValidString(name) {
+		e.refuse(fmt.Sprintf("the name %q", name), "isn't valid UTF-8")
+	}
+	data, size := encodeList(e, []byte(name), func(b byte) byte { return b })
+	return C.floor_area_Text{data: (*C.char)(unsafe.Pointer(data)), size: size}
+}
+
+func (e *encoder) use(subject string, use Use) C.floor_area_Use {
+	index := slices.Index(uses, use)
+	if index < 0 {
+		e.refuse(subject, fmt.Sprintf("has the unknown use %q", use))
+	}
+	return C.floor_area_Use(index)
+}
+
+func encodePoint(point Point) C.floor_area_Point {
+	return C.floor_area_Point{x: C.int64_t(point.X), y: C.int64_t(point.Y)}
+}
+
+func (e *encoder) outline(corners []Point) (out C.floor_area_PointList) {
+	out.data, out.size = encodeList(e, corners, encodePoint)
+	return out
+}
+
+func (e *encoder) room(room Room) (out C.floor_area_Room) {
+	out.name = e.name(room.Name)
+	out.story = C.int64_t(room.Story)
+	out.use = e.use(fmt.Sprintf("room %q", room.Name), room.Use)
+	out.outline = e.outline(room.Outline)
+	return out
+}
+
+func (e *encoder) home(home Home) (out C.floor_area_Home) {
+	out.rooms.data, out.rooms.size = encodeList(e, home.Rooms, e.room)
+	return out
+}
+
+func (e *encoder) rules(rules Rules) (out C.floor_area_Rules) {
+	out.include_storage = C.bool(rules.IncludeStorage)
+	out.include_balconies = C.bool(rules.IncludeBalconies)
+	return out
+}
+
+// The decode functions copy a result into Go's memory.
+
+func decodeList[T, U any](data *T, size C.size_t, decode func(T) U) []U {
+	var items []U
+	for _, item := range unsafe.Slice(data, size) {
+		items = append(items, decode(item))
+	}
+	return items
+}
+
+func decodeText(text C.floor_area_Text) string {
+	return string(unsafe.Slice((*byte)(unsafe.Pointer(text.data)), text.size))
+}
+
+func decodeRoom(room C.floor_area_RoomStatement) RoomStatement {
+	return RoomStatement{
+		Name:     decodeText(room.name),
+		Story:    int(room.story),
+		Use:      uses[room.use],
+		Area:     int(room.area),
+		Included: int(room.included),
+		Excluded: Exclusions{
+			ByUse: int(room.excluded.by_use),
+		},
+	}
+}
+
+func decodeStatement(statement C.floor_area_Statement) Statement {
+	return Statement{
+		Rooms: decodeList(statement.rooms.data, statement.rooms.size, decodeRoom),
+		Totals: Totals{
+			Advertisable: int(statement.totals.advertisable),
+			Excluded:     int(statement.totals.excluded),
+			Living:       int(statement.totals.living),
+			Storage:      int(statement.totals.storage),
+			Balcony:      int(statement.totals.balcony),
+		},
+	}
+}

@@ -1,0 +1,83 @@
+package floorarea
+
+import (
+	"errors"
+	"reflect"
+	"sync"
+	"testing"
+)
+
+func mustMeasure(t *testing.T, home Home, rules Rules) Statement {
+	t.Helper()
+	statement, err := Measure(home, rules)
+	if err != nil {
+		t.Fatal(err)
+	}
+	return statement
+}
+
+func expectEqual[T any](t *testing.T, got, want T) {
+	t.Helper()
+	if !reflect.DeepEqual(got, want) {
+		t.Errorf("got %+v, want %+v", got, want)
+	}
+}
+
+func room(name string, use Use, outline []Point) Room {
+	return Room{Name: name, Use: use, Outline: outline}
+}
+
+func TestUses(t *testing.T) {
+	var home Home
+	for story, use := range []Use{Living, Bedroom, Kitchen, Bathroom, Hall, Storage, Balcony} {
+		next := room("Café "+string(use), use, Rectangle(0, 0, 100, 1<<story))
+		next.Story = story
+		home.Rooms = append(home.Rooms, next)
+	}
+
+	statement := mustMeasure(t, home, Rules{IncludeStorage: true})
+	expectEqual(t, statement.Totals,
+		Totals{Advertisable: 6300, Excluded: 6400, Living: 3100, Storage: 3200, Balcony: 6400})
+	for i, line := range statement.Rooms {
+		expectEqual(t, line.Name, home.Rooms[i].Name)
+		expectEqual(t, line.Story, i)
+		expectEqual(t, line.Use, home.Rooms[i].Use)
+		expectEqual(t, line.Area, 100<<i)
+		expectEqual(t, line.Included+line.Excluded.Total(), line.Area)
+	}
+	expectEqual(t, mustMeasure(t, home, Rules{IncludeBalconies: true}).Totals.Advertisable, 9500)
+}
+
+func TestRefusals(t *testing.T) {
+	square := Rectangle(0, 0, 300, 300)
+	for message, rooms := range map[string][]Room{
+		`the home has no rooms`:                           nil,
+		`room 1 has no name`:                              {room("", Living, square)},
+		`room "Den" has the unknown use ""`:               {room("Den", "", square)},
+		`the name "\xff" isn't valid UTF-8`:               {room("\xff", Living, square)},
+		`room "Den" has an outline that encloses nothing`: {room("Den", Living, nil)},
+	} {
+		_, err := Measure(Home{Rooms: rooms}, Rules{})
+		var refusal *InputError
+		if !errors.As(err, &refusal) || refusal.Error() != message {
+			t.Errorf("got %v, want %s", err, message)
+		}
+	}
+}
+
+func TestCallsAtTheSameTime(t *testing.T) {
+	var group sync.WaitGroup
+	for width := range 16 {
+		group.Add(1)
+		go func() {
+			defer group.Done()
+			home := Home{Rooms: []Room{room("Den", Living, Rectangle(0, 0, width, 100))}}
+			for range 200 {
+				statement, err := Measure(home, Rules{})
+				expectEqual(t, err != nil, width == 0)
+				expectEqual(t, statement.Totals.Advertisable, width*100)
+			}
+		}()
+	}
+	group.Wait()
+}

@@ -1,0 +1,41 @@
+package floorarea
+
+// Statement says what may be advertised, and what was excluded.
+type Statement struct {
+	Rooms  []RoomStatement // These are in the same order as the home's rooms.
+	Totals Totals
+}
+
+// RoomStatement is one room's line. Included + Excluded.Total() is always Area.
+type RoomStatement struct {
+	Name     string
+	Story    int
+	Use      Use
+	Area     int
+	Included int
+	Excluded Exclusions
+}
+
+// Exclusions is floor that can't be advertised. Floor with several reasons is listed under the first.
+type Exclusions struct {
+	ByUse int // It's storage or a balcony, and the rules leave that out.
+}
+
+// Total adds up the exclusions.
+func (e Exclusions) Total() int { return e.ByUse }
+
+// Totals are the figures for the whole home.
+type Totals struct {
+	Advertisable int
+	Excluded     int
+	// These are the usable floor of each kind, whether or not the rules let it be advertised.
+	Living, Storage, Balcony int
+}
+
+// InputError says why a home can't be measured.
+type InputError struct {
+	Subject string // What has the fault, as in `room "Attic"`.
+	Reason  string // The rest of the sentence, as in "has an outline that crosses itself".
+}
+
+func (e *InputError) Error() string { return e.Subject + " " + e.Reason }
