@@ -1,10 +1,11 @@
 // Works out a home's advertisable area from its room outlines and an agency's measuring rules.
 
 import ./checks { Problem, check_home }
-import ./geometry/outline { signed_double_area }
+import ./floors { Floor, measure_floor }
+import ./footprints { Footprint }
 import ./home { Home, Room }
 import ./rules { Rules }
-import ./statement { Exclusions, RoomStatement, Statement, totals_of }
+import ./statement { Exclusions, Overlap, RoomStatement, Statement, totals_of }
 
 // Returns a room-by-room statement, or fails if the home can't be measured.
 export fn measure(home: Home, rules: Rules) -> Statement fails Problem {
@@ -16,22 +17,46 @@ export fn measure(home: Home, rules: Rules) -> Statement fails Problem {
   claim if succeeds { has_right_totals(result) }
 
   check_home(home)
-  rooms = home.rooms.map(room => room_statement(room, rules))
-  Statement { totals: totals_of(rooms), rooms }
+  footprints = home.rooms.map(room => Footprint(room.name, room.story, room.outline))
+
+  var rooms = List<RoomStatement>(), overlaps = List<Overlap>()
+  for i, room in home.rooms {
+    keepers = find_keepers(footprints[i], footprints, edit overlaps)
+    rooms.push(room_statement(room, measure_floor(footprints[i], keepers), rules))
+  }
+
+  Statement { totals: totals_of(rooms), rooms, overlaps }
 }
 
-fn room_statement(room: Room, rules: Rules) -> RoomStatement {
+// Returns the rooms that keep some of this one's floor, and reports each of them.
+fn find_keepers(
+  room: Footprint,
+  rooms: [Footprint],
+  edit overlaps: List<Overlap>,
+) -> List<Footprint> {
+  var keepers = List<Footprint>()
+  for other in rooms {
+    area = if room.yields_to(other) { room.overlap(other) } else { 0 }
+    if area > 0 {
+      overlaps.push(Overlap { room: room.name, yields_to: other.name, area })
+      keepers.push(other)
+    }
+  }
+
+  keepers
+}
+
+fn room_statement(room: Room, floor: Floor, rules: Rules) -> RoomStatement {
   claim accounts_for(result, room, rules)
 
-  area = signed_double_area(room.outline).abs() / 2
-  included = if rules.includes(room.use.space) { area } else { 0 }
+  included = if rules.includes(room.use.space) { floor.usable } else { 0 }
   RoomStatement {
     name: room.name,
     story: room.story,
     use: room.use,
-    area,
+    area: floor.whole,
     included,
-    excluded: Exclusions { by_use: area - included },
+    excluded: Exclusions { overlap: floor.whole - floor.usable, by_use: floor.usable - included },
   }
 }
 
@@ -44,8 +69,9 @@ spec fn accounts_for(line: RoomStatement, room: Room, rules: Rules) -> Bool {
   line.name == room.name
     and line.story == room.story
     and line.use == room.use
-    and line.included + out.by_use == line.area
+    and line.included + out.overlap + out.by_use == line.area
     and line.included >= 0
+    and out.overlap >= 0
     and out.by_use >= 0
     and (if is_left_out { line.included == 0 } else { out.by_use == 0 })
 }

@@ -34,3 +34,40 @@ test "half a square centimeter isn't advertised" {
   nook = Room { name: "Nook", outline: corners([(0, 0), (101, 0), (0, 101)]) }
   expect measure(Home { rooms: [nook] }, Rules {}).rooms[0].area == 5100
 }
+
+test "a closet that's drawn inside a room is reported, and stays a closet" {
+  lounge = Room { name: "Lounge", outline: rectangle(0, 0, 500, 400) }
+  closet = Room { name: "Closet", use: :storage, outline: rectangle(0, 0, 100, 60) }
+  rooms: List<Room> = if each(true, false) { [lounge, closet] } else { [closet, lounge] }
+  statement = measure(Home { rooms }, Rules {})
+  expect statement.overlaps == [Overlap { room: "Lounge", yields_to: "Closet", area: 6000 }]
+  expect statement.totals.advertisable == 194_000 and statement.totals.storage == 6000
+}
+
+test "a room that's entered three times is counted once" {
+  rooms = ["B", "A", "C"].map(name => Room { name, outline: rectangle(0, 0, 300, 300) })
+  statement = measure(Home { rooms }, Rules {})
+  expect statement.rooms.map(room => room.included) == [0, 90_000, 0]
+  expect statement.rooms.map(room => room.excluded.overlap) == [90_000, 0, 90_000]
+  expect statement.overlaps.size == 3
+}
+
+test "rooms don't overlap along a shared wall, or on different stories" {
+  rooms: List<Room> = [
+    Room { name: "West", outline: corners([(0, 0), (301, 0), (0, 200)]) },
+    Room { name: "East", outline: corners([(301, 0), (301, 200), (0, 200)]) },
+    Room { name: "Upstairs", story: 1, outline: rectangle(0, 0, 301, 200) },
+  ]
+  statement = measure(Home { rooms }, Rules {})
+  expect statement.overlaps.is_empty() and statement.totals.advertisable == 120_400
+}
+
+test "an overlap of less than a square centimeter is still reported" {
+  rooms: List<Room> = [
+    Room { name: "Lounge", outline: rectangle(0, 0, 500, 400) },
+    Room { name: "Bay", outline: corners([(499, 200), (599, 190), (599, 210)]) },
+  ]
+  statement = measure(Home { rooms }, Rules {})
+  expect statement.overlaps == [Overlap { room: "Lounge", yields_to: "Bay", area: 1 }]
+  expect statement.rooms[0].included == 199_999
+}

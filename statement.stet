@@ -4,11 +4,13 @@ import ./home { Use }
 
 // Floor that can't be advertised. Floor that has several reasons is listed under the first.
 pub data Exclusions {
+  // Another room keeps it.
+  overlap: Int,
   // It's storage or a balcony, and the rules leave that out.
   by_use: Int,
 }
 
-pub fn Exclusions.total(self) -> Int { @by_use }
+pub fn Exclusions.total(self) -> Int { @overlap + @by_use }
 
 pub data RoomStatement {
   name: Text,
@@ -31,10 +33,19 @@ pub data Totals {
   balcony: Int,
 }
 
+// Two rooms that claim the same floor, which is excluded from the first.
+pub data Overlap {
+  room: Text,
+  yields_to: Text,
+  // This is rounded up, so it's never 0.
+  area: Int,
+}
+
 pub data Statement {
   // These are in the same order as the home's rooms.
   rooms: List<RoomStatement>,
   totals: Totals,
+  overlaps: List<Overlap>,
 }
 
 pub fn totals_of(rooms: [RoomStatement]) -> Totals {

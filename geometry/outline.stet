@@ -22,3 +22,26 @@ pub fn sides(outline: [Point]) -> List<Side> {
 pub fn signed_double_area(outline: [Point]) -> Int {
   sides(outline).sum(side => side.from.x * side.to.y - side.to.x * side.from.y)
 }
+
+// The smallest upright rectangle around an outline.
+pub data Bounds { low: Point, high: Point }
+
+pub fn Bounds.around(outline: [Point]) -> Bounds {
+  require not outline.is_empty()
+
+  var low = outline[0], high = outline[0]
+  for corner in outline {
+    low = Point { x: min(low.x, corner.x), y: min(low.y, corner.y) }
+    high = Point { x: max(high.x, corner.x), y: max(high.y, corner.y) }
+  }
+
+  Bounds { low, high }
+}
+
+// Rectangles that only touch don't overlap.
+pub fn Bounds.overlaps(self, other: Bounds) -> Bool {
+  @low.x < other.high.x
+    and other.low.x < @high.x
+    and @low.y < other.high.y
+    and other.low.y < @high.y
+}

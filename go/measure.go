@@ -168,8 +168,17 @@ func decodeRoom(room C.floor_area_RoomStatement) RoomStatement {
 		Area:     int(room.area),
 		Included: int(room.included),
 		Excluded: Exclusions{
-			ByUse: int(room.excluded.by_use),
+			Overlap: int(room.excluded.overlap),
+			ByUse:   int(room.excluded.by_use),
 		},
+	}
+}
+
+func decodeOverlap(overlap C.floor_area_Overlap) Overlap {
+	return Overlap{
+		Room:     decodeText(overlap.room),
+		YieldsTo: decodeText(overlap.yields_to),
+		Area:     int(overlap.area),
 	}
 }
 
@@ -183,5 +192,6 @@ func decodeStatement(statement C.floor_area_Statement) Statement {
 			Storage:      int(statement.totals.storage),
 			Balcony:      int(statement.totals.balcony),
 		},
+		Overlaps: decodeList(statement.overlaps.data, statement.overlaps.size, decodeOverlap),
 	}
 }

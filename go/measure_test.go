@@ -48,6 +48,17 @@ func TestUses(t *testing.T) {
 	expectEqual(t, mustMeasure(t, home, Rules{IncludeBalconies: true}).Totals.Advertisable, 9500)
 }
 
+func TestOverlap(t *testing.T) {
+	statement := mustMeasure(t, Home{Rooms: []Room{
+		room("Lounge", Living, Rectangle(0, 0, 500, 400)),
+		room("Kitchen", Kitchen, Rectangle(490, 0, 200, 300)),
+	}}, Rules{})
+	expectEqual(t, statement.Fits(), false)
+	expectEqual(t, statement.Overlaps, []Overlap{{Room: "Lounge", YieldsTo: "Kitchen", Area: 3000}})
+	expectEqual(t, statement.Rooms[0].Excluded, Exclusions{Overlap: 3000})
+	expectEqual(t, statement.Totals.Advertisable, 257_000)
+}
+
 func TestRefusals(t *testing.T) {
 	square := Rectangle(0, 0, 300, 300)
 	for message, rooms := range map[string][]Room{

@@ -4,6 +4,18 @@ package floorarea
 type Statement struct {
 	Rooms  []RoomStatement // These are in the same order as the home's rooms.
 	Totals Totals
+
+	Overlaps []Overlap
+}
+
+// Fits reports whether the rooms fit together. If they don't, the measurements need another look.
+func (s Statement) Fits() bool { return len(s.Overlaps) == 0 }
+
+// Overlap is floor that two rooms claim. It's excluded from Room, which is the larger.
+type Overlap struct {
+	Room     string
+	YieldsTo string
+	Area     int // This is rounded up, so it's never 0.
 }
 
 // RoomStatement is one room's line. Included + Excluded.Total() is always Area.
@@ -18,11 +30,12 @@ type RoomStatement struct {
 
 // Exclusions is floor that can't be advertised. Floor with several reasons is listed under the first.
 type Exclusions struct {
-	ByUse int // It's storage or a balcony, and the rules leave that out.
+	Overlap int // Another room keeps it.
+	ByUse   int // It's storage or a balcony, and the rules leave that out.
 }
 
 // Total adds up the exclusions.
-func (e Exclusions) Total() int { return e.ByUse }
+func (e Exclusions) Total() int { return e.Overlap + e.ByUse }
 
 // Totals are the figures for the whole home.
 type Totals struct {

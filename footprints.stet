@@ -1,0 +1,36 @@
+// Where things lie on the floor plans, and which room keeps floor that two of them claim.
+
+import ./geometry/outline { Bounds, Point, signed_double_area }
+import ./geometry/region { Shape, shared_area }
+
+pub data Footprint { name: Text, story: Int, double_area: Int, bounds: Bounds, shape: Shape }
+
+pub fn Footprint.new(name: Str, story: Int, outline: [Point]) -> Footprint {
+  Footprint {
+    name,
+    story,
+    double_area: signed_double_area(outline).abs(),
+    bounds: Bounds.around(outline),
+    shape: Shape.polygon(outline),
+  }
+}
+
+// Rounds up, so that even a sliver isn't mistaken for nothing.
+pub fn Footprint.overlap(self, other: Footprint) -> Int {
+  if @story != other.story or not @bounds.overlaps(other.bounds) { return 0 }
+  shared_area(@shape, other.shape).rounded(:ceiling)
+}
+
+// The smaller room keeps shared floor, so that a closet that's drawn inside a bedroom stays a
+// closet. Names settle a tie, so that the order of the rooms never matters.
+pub fn Footprint.yields_to(self, other: Footprint) -> Bool {
+  @double_area > other.double_area or (@double_area == other.double_area and @name > other.name)
+}
+
+// Of two rooms, exactly one yields, so shared floor isn't kept by both. No ring of rooms yields
+// each to the next, so it isn't lost by all.
+pub proof fn one_room_keeps_shared_floor(a: Footprint, b: Footprint, c: Footprint) {
+  claim not a.yields_to(a)
+  claim if a.name != b.name { a.yields_to(b) != b.yields_to(a) }
+  claim if a.yields_to(b) and b.yields_to(c) { a.yields_to(c) }
+}
