@@ -3,6 +3,7 @@
 import ./geometry/outline { Point, signed_double_area }
 import ./geometry/region { Shape }
 import ./home { Home, Room }
+import ./rules { Rules }
 
 pub table Fault   | reason: Str {
   no_rooms        | "has no rooms"
@@ -11,6 +12,7 @@ pub table Fault   | reason: Str {
   too_far         | "has a point more than 10 km from the origin"
   tangled_outline | "has an outline that crosses itself"
   empty_outline   | "has an outline that encloses nothing"
+  negative_limit  | "is negative"
 }
 
 // The subject names what has the fault, as in `room "Attic"`.
@@ -33,6 +35,24 @@ pub fn check_home(home: Home) fails Problem {
     if room_fault(room) is some(fault) { fail Problem { subject, fault } }
     names.add(room.name)
   }
+
+  for index, opening in home.openings {
+    if opening.name.is_blank() {
+      fail Problem { subject: "opening {index + 1}", fault: :no_name }
+    }
+
+    if outline_fault(opening.outline) is some(fault) {
+      fail Problem { subject: "opening \"{opening.name}\"", fault }
+    }
+  }
+}
+
+pub fn check_rules(rules: Rules) fails Problem {
+  check_limit("the minimum opening area", rules.min_opening_area)
+}
+
+fn check_limit(subject: Str, limit: Int) fails Problem {
+  if limit < 0 { fail Problem { subject, fault: :negative_limit } }
 }
 
 fn room_fault(room: Room) -> Fault? { outline_fault(room.outline) }

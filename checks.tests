@@ -1,4 +1,5 @@
 import ./geometry/drawing { corners, rectangle }
+import ./home { Opening }
 
 fn den() -> Room { Room { name: "Den", outline: rectangle(0, 0, 300, 300) } }
 
@@ -24,4 +25,20 @@ test "an outline has to enclose something, once, within range" {
     (corners([(0, 0), (5, 0), (0, Int.min_value())]), Fault.too_far),
   )
   expect room_fault(Room { ..den(), outline }) == fault
+}
+
+test "an opening needs a name and an outline" {
+  expect check_home(Home {
+    rooms: [den()],
+    openings: [Opening { name: "", outline: den().outline }],
+  }) fails Problem { subject: "opening 1", fault: :no_name }
+
+  expect check_home(Home {
+    rooms: [den()],
+    openings: [Opening { name: "Stairs", outline: [] }],
+  }) fails Problem { subject: "opening \"Stairs\"", fault: :empty_outline }
+}
+
+test "a rule's limit can't be negative" {
+  expect check_rules(Rules { min_opening_area: -1 }) fails Problem { fault: :negative_limit, .. }
 }

@@ -1,6 +1,6 @@
 // Works out a home's advertisable area from its room outlines and an agency's measuring rules.
 
-import ./checks { Problem, check_home }
+import ./checks { Problem, check_home, check_rules }
 import ./floors { Floor, measure_floor }
 import ./footprints { Footprint }
 import ./home { Home, Room }
@@ -17,15 +17,25 @@ export fn measure(home: Home, rules: Rules) -> Statement fails Problem {
   claim if succeeds { has_right_totals(result) }
 
   check_home(home)
+  check_rules(rules)
+
   footprints = home.rooms.map(room => Footprint(room.name, room.story, room.outline))
+  openings = home.openings.map(opening => Footprint(opening.name, opening.story, opening.outline))
+  holes = openings.filter(opening => opening.double_area / 2 >= rules.min_opening_area)
 
   var rooms = List<RoomStatement>(), overlaps = List<Overlap>()
   for i, room in home.rooms {
     keepers = find_keepers(footprints[i], footprints, edit overlaps)
-    rooms.push(room_statement(room, measure_floor(footprints[i], keepers), rules))
+    rooms.push(room_statement(room, measure_floor(footprints[i], keepers, holes), rules))
   }
 
-  Statement { totals: totals_of(rooms), rooms, overlaps }
+  stray_openings = openings.filter(opening => footprints.all(room => room.overlap(opening) == 0))
+  Statement {
+    totals: totals_of(rooms),
+    rooms,
+    overlaps,
+    stray_openings: stray_openings.map(opening => opening.name),
+  }
 }
 
 // Returns the rooms that keep some of this one's floor, and reports each of them.
@@ -56,7 +66,11 @@ fn room_statement(room: Room, floor: Floor, rules: Rules) -> RoomStatement {
     use: room.use,
     area: floor.whole,
     included,
-    excluded: Exclusions { overlap: floor.whole - floor.usable, by_use: floor.usable - included },
+    excluded: Exclusions {
+      overlap: floor.whole - floor.own,
+      opening: floor.own - floor.usable,
+      by_use: floor.usable - included,
+    },
   }
 }
 
@@ -69,9 +83,10 @@ spec fn accounts_for(line: RoomStatement, room: Room, rules: Rules) -> Bool {
   line.name == room.name
     and line.story == room.story
     and line.use == room.use
-    and line.included + out.overlap + out.by_use == line.area
+    and line.included + out.overlap + out.opening + out.by_use == line.area
     and line.included >= 0
     and out.overlap >= 0
+    and out.opening >= 0
     and out.by_use >= 0
     and (if is_left_out { line.included == 0 } else { out.by_use == 0 })
 }

@@ -1,4 +1,5 @@
 import ./geometry/drawing { corners, rectangle }
+import ./home { Opening }
 import ./statement { Totals }
 
 fn flat() -> Home {
@@ -70,4 +71,30 @@ test "an overlap of less than a square centimeter is still reported" {
   statement = measure(Home { rooms }, Rules {})
   expect statement.overlaps == [Overlap { room: "Lounge", yields_to: "Bay", area: 1 }]
   expect statement.rooms[0].included == 199_999
+}
+
+fn stairs(x: Int, story: Int = 0) -> Opening {
+  Opening { name: "Stairs", story, outline: rectangle(x, 0, 200, 100) }
+}
+
+test "an opening is cut from each room that it lies in" {
+  statement = measure(Home { ..flat(), openings: [stairs(350)] }, Rules {})
+  expect statement.rooms.map(room => room.excluded.opening) == [15_000, 4000, 0]
+  expect statement.totals.storage == 16_000 and statement.stray_openings.is_empty()
+}
+
+test "openings that overlap are cut once" {
+  statement = measure(Home { ..flat(), openings: [stairs(0), stairs(100)] }, Rules {})
+  expect statement.rooms[0].excluded.opening == 30_000
+}
+
+test "only an opening that's under the rules' minimum counts as floor" {
+  home = Home { ..flat(), openings: [stairs(0)] }
+  expect measure(home, Rules { min_opening_area: 20_000 }).totals.advertisable == 180_000
+  expect measure(home, Rules { min_opening_area: 20_001 }).totals.advertisable == 200_000
+}
+
+test "an opening on the wrong story is reported" {
+  statement = measure(Home { ..flat(), openings: [stairs(0, story: 1)] }, Rules {})
+  expect statement.stray_openings == ["Stairs"] and statement.totals.advertisable == 200_000
 }

@@ -8,15 +8,22 @@ import ./geometry/region { Shape, area_where }
 pub data Floor {
   whole: Int,
   // Less what other rooms keep.
+  own: Int,
+  // Less its openings too.
   usable: Int,
-} where whole >= usable >= 0
+} where whole >= own >= usable >= 0
 
 // `keepers` are the rooms that overlap this one, and that it yields to.
-pub fn measure_floor(footprint: Footprint, keepers: [Footprint]) -> Floor {
+pub fn measure_floor(footprint: Footprint, keepers: [Footprint], holes: [Footprint]) -> Floor {
   var rest = Remainder { shapes: [footprint.shape] }
   for keeper in keepers { rest.cut(keeper.shape) }
+  own = rest.area()
 
-  Floor { whole: footprint.double_area / 2, usable: rest.area() }
+  for hole in holes {
+    if footprint.overlap(hole) > 0 { rest.cut(hole.shape) }
+  }
+
+  Floor { whole: footprint.double_area / 2, own, usable: rest.area() }
 }
 
 // The first shape is the room, and each cut is the position of another.

@@ -24,4 +24,7 @@ pub data Room {
   outline: List<Point>,
 }
 
-pub data Home { rooms: List<Room> }
+// A hole in a story's floor, such as a stair opening. It's cut from every room that it lies in.
+pub data Opening { name: Text, story: Int = 0, outline: List<Point> }
+
+pub data Home { rooms: List<Room>, openings: List<Opening> = [] }

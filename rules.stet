@@ -2,7 +2,12 @@
 
 import ./home { Space }
 
-pub data Rules { include_storage: Bool = false, include_balconies: Bool = false }
+pub data Rules {
+  // An opening that's smaller than this counts as floor.
+  min_opening_area: Int = 0,
+  include_storage: Bool = false,
+  include_balconies: Bool = false,
+}
 
 pub fn Rules.includes(self, space: Space) -> Bool {
   match space {

@@ -6,11 +6,13 @@ import ./home { Use }
 pub data Exclusions {
   // Another room keeps it.
   overlap: Int,
+  // It's an opening in the floor.
+  opening: Int,
   // It's storage or a balcony, and the rules leave that out.
   by_use: Int,
 }
 
-pub fn Exclusions.total(self) -> Int { @overlap + @by_use }
+pub fn Exclusions.total(self) -> Int { @overlap + @opening + @by_use }
 
 pub data RoomStatement {
   name: Text,
@@ -46,6 +48,8 @@ pub data Statement {
   rooms: List<RoomStatement>,
   totals: Totals,
   overlaps: List<Overlap>,
+  // The openings that lie in no room, perhaps because they're on the wrong story.
+  stray_openings: List<Text>,
 }
 
 pub fn totals_of(rooms: [RoomStatement]) -> Totals {

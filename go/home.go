@@ -2,7 +2,8 @@ package floorarea
 
 // Home is what an agent measured.
 type Home struct {
-	Rooms []Room
+	Rooms    []Room
+	Openings []Opening
 }
 
 // Room is one room, measured inside its walls.
@@ -10,6 +11,14 @@ type Room struct {
 	Name    string // No two rooms have the same name.
 	Story   int    // Rooms on the same story share one floor plan.
 	Use     Use
+	Outline []Point
+}
+
+// Opening is a hole in a story's floor, such as a stair opening. It's cut from every room that it
+// lies in.
+type Opening struct {
+	Name    string
+	Story   int
 	Outline []Point
 }
 

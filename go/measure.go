@@ -135,12 +135,21 @@ func (e *encoder) room(room Room) (out C.floor_area_Room) {
 	return out
 }
 
+func (e *encoder) opening(opening Opening) (out C.floor_area_Opening) {
+	out.name = e.name(opening.Name)
+	out.story = C.int64_t(opening.Story)
+	out.outline = e.outline(opening.Outline)
+	return out
+}
+
 func (e *encoder) home(home Home) (out C.floor_area_Home) {
 	out.rooms.data, out.rooms.size = encodeList(e, home.Rooms, e.room)
+	out.openings.data, out.openings.size = encodeList(e, home.Openings, e.opening)
 	return out
 }
 
 func (e *encoder) rules(rules Rules) (out C.floor_area_Rules) {
+	out.min_opening_area = C.int64_t(rules.MinOpeningArea)
 	out.include_storage = C.bool(rules.IncludeStorage)
 	out.include_balconies = C.bool(rules.IncludeBalconies)
 	return out
@@ -169,6 +178,7 @@ func decodeRoom(room C.floor_area_RoomStatement) RoomStatement {
 		Included: int(room.included),
 		Excluded: Exclusions{
 			Overlap: int(room.excluded.overlap),
+			Opening: int(room.excluded.opening),
 			ByUse:   int(room.excluded.by_use),
 		},
 	}
@@ -192,6 +202,7 @@ func decodeStatement(statement C.floor_area_Statement) Statement {
 			Storage:      int(statement.totals.storage),
 			Balcony:      int(statement.totals.balcony),
 		},
-		Overlaps: decodeList(statement.overlaps.data, statement.overlaps.size, decodeOverlap),
+		Overlaps:      decodeList(statement.overlaps.data, statement.overlaps.size, decodeOverlap),
+		StrayOpenings: decodeList(statement.stray_openings.data, statement.stray_openings.size, decodeText),
 	}
 }

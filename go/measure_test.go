@@ -59,6 +59,20 @@ func TestOverlap(t *testing.T) {
 	expectEqual(t, statement.Totals.Advertisable, 257_000)
 }
 
+func TestOpenings(t *testing.T) {
+	statement := mustMeasure(t, Home{
+		Rooms: []Room{room("Landing", Hall, Rectangle(0, 0, 500, 400))},
+		Openings: []Opening{
+			{Name: "Stairs", Outline: Rectangle(0, 0, 250, 90)},
+			{Name: "Hatch", Outline: Rectangle(300, 300, 60, 60)},
+			{Name: "Cellar steps", Story: -1, Outline: Rectangle(0, 0, 250, 90)},
+		},
+	}, Rules{MinOpeningArea: 10_000})
+	expectEqual(t, statement.Rooms[0].Excluded, Exclusions{Opening: 22_500})
+	expectEqual(t, statement.StrayOpenings, []string{"Cellar steps"})
+	expectEqual(t, statement.Fits(), false)
+}
+
 func TestRefusals(t *testing.T) {
 	square := Rectangle(0, 0, 300, 300)
 	for message, rooms := range map[string][]Room{

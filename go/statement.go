@@ -5,11 +5,12 @@ type Statement struct {
 	Rooms  []RoomStatement // These are in the same order as the home's rooms.
 	Totals Totals
 
-	Overlaps []Overlap
+	Overlaps      []Overlap
+	StrayOpenings []string // These lie in no room, perhaps because they're on the wrong story.
 }
 
 // Fits reports whether the rooms fit together. If they don't, the measurements need another look.
-func (s Statement) Fits() bool { return len(s.Overlaps) == 0 }
+func (s Statement) Fits() bool { return len(s.Overlaps) == 0 && len(s.StrayOpenings) == 0 }
 
 // Overlap is floor that two rooms claim. It's excluded from Room, which is the larger.
 type Overlap struct {
@@ -31,11 +32,12 @@ type RoomStatement struct {
 // Exclusions is floor that can't be advertised. Floor with several reasons is listed under the first.
 type Exclusions struct {
 	Overlap int // Another room keeps it.
+	Opening int // It's an opening in the floor.
 	ByUse   int // It's storage or a balcony, and the rules leave that out.
 }
 
 // Total adds up the exclusions.
-func (e Exclusions) Total() int { return e.Overlap + e.ByUse }
+func (e Exclusions) Total() int { return e.Overlap + e.Opening + e.ByUse }
 
 // Totals are the figures for the whole home.
 type Totals struct {
