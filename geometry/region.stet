@@ -6,7 +6,7 @@
 // Vertical edges have no area under them, and are left out.
 
 import ./fraction { Fraction, Ratio }
-import ./outline { Point, sides, signed_double_area }
+import ./outline { Point, max_coordinate, sides, signed_double_area }
 
 // A point's winding number in a shape is the sum of the steps of the edges below it. That's 1
 // inside and 0 outside, unless an outline crosses itself.
@@ -39,6 +39,41 @@ fn edge_between(left: Point, right: Point, step: Int) -> Edge {
   rise = right.y - left.y
   line = Line { rise, offset: left.y * run - left.x * rise, run }
   Edge { line, span: Span { from: Ratio(left.x), to: Ratio(right.x) }, step }
+}
+
+// The points where a * x + b * y + c < 0.
+pub data HalfPlane { a: Int, b: Int, c: Int }
+
+// The shape is only right as far out as a point may be.
+pub fn Shape.half_plane(half: HalfPlane) -> Shape {
+  (a, b, c) = (half.a, half.b, half.c)
+  reach = max_coordinate + 1
+
+  // This edge is below every point, and so everything above it starts out inside.
+  base = edge_between(Point { x: -reach, y: -reach }, Point { x: reach, y: -reach }, 1)
+  if b < 0 {
+    return Shape { edges: [Edge { ..base, line: Line { rise: a, offset: c, run: -b } }] }
+  }
+
+  if b > 0 {
+    top = Edge { line: Line { rise: -a, offset: -c, run: b }, span: base.span, step: -1 }
+    return Shape { edges: [base, top] }
+  }
+
+  if a == 0 {
+    return Shape { edges: if c < 0 { [base] } else { [] } }
+  }
+
+  // The boundary is vertical, so the base stops there.
+  boundary = Ratio(-c, a)
+  side = if a > 0 {
+    Span { ..base.span, to: boundary }
+  } else {
+    Span { ..base.span, from: boundary }
+  }
+
+  span = base.span.shared_with(side) else return Shape { edges: [] }
+  Shape { edges: [Edge { ..base, span }] }
 }
 
 // Returns the area of the points that `is_wanted` accepts, given their winding number in each

@@ -60,3 +60,21 @@ test "an untangled outline has the shoelace formula's area, however another divi
   expect inside.rounded(:floor) >= 0 and outside.rounded(:floor) >= 0
   expect is_exactly(inside.plus(outside), signed_double_area(outline).abs(), 2)
 }
+
+test "a half-plane may face any way, or cover all or nothing" {
+  (a, b, c, sixths) = each(
+    (3, 0, -10, 200),
+    (-3, 0, 10, 400),
+    (0, 3, -10, 200),
+    (0, -3, 10, 400),
+    (1, 1, -5, 75),
+    (1, -1, 0, 300),
+    (0, 0, -1, 600),
+    (0, 0, 0, 0),
+    (1, 0, 5_000_000, 0),
+    (0, 1, 5_000_000, 0),
+    (0, -1, -5_000_000, 600),
+  )
+  half = Shape.half_plane(HalfPlane { a, b, c })
+  expect is_exactly(shared_area(Shape.polygon(rectangle(0, 0, 10, 10)), half), sixths, 6)
+}
