@@ -1,8 +1,9 @@
 // Refuses input that can't be measured.
 
 import ./geometry/outline { Point, signed_double_area }
-import ./geometry/region { Shape }
-import ./home { Home, Room }
+import ./geometry/plane { max_height, spread }
+import ./geometry/region { Shape, shared_area }
+import ./home { Home, Room, Slope }
 import ./rules { Rules }
 
 pub table Fault   | reason: Str {
@@ -12,6 +13,10 @@ pub table Fault   | reason: Str {
   too_far         | "has a point more than 10 km from the origin"
   tangled_outline | "has an outline that crosses itself"
   empty_outline   | "has an outline that encloses nothing"
+  no_ceiling      | "has no ceiling height"
+  bad_height      | "has a height that's negative or over 1 km"
+  spots_in_line   | "has a slope whose three spots are in a line"
+  stray_slope     | "has a slope that's over none of its floor"
   negative_limit  | "is negative"
 }
 
@@ -48,6 +53,10 @@ pub fn check_home(home: Home) fails Problem {
 }
 
 pub fn check_rules(rules: Rules) fails Problem {
+  if not is_height(rules.min_height) {
+    fail Problem { subject: "the headroom rule", fault: :bad_height }
+  }
+
   check_limit("the minimum opening area", rules.min_opening_area)
 }
 
@@ -55,7 +64,30 @@ fn check_limit(subject: Str, limit: Int) fails Problem {
   if limit < 0 { fail Problem { subject, fault: :negative_limit } }
 }
 
-fn room_fault(room: Room) -> Fault? { outline_fault(room.outline) }
+fn room_fault(room: Room) -> Fault? {
+  if outline_fault(room.outline) is some(fault) { return fault }
+  if room.ceiling_height is none and room.use != :balcony { return :no_ceiling }
+  if room.ceiling_height is some(height) and not is_height(height) { return :bad_height }
+  for slope in room.slopes {
+    if slope_fault(slope, room) is some(fault) { return fault }
+  }
+
+  none
+}
+
+fn slope_fault(slope: Slope, room: Room) -> Fault? {
+  if not slope.spots.all(spot => spot.at.is_in_range()) { return :too_far }
+  if not slope.spots.all(spot => is_height(spot.height)) { return :bad_height }
+  if spread(slope.spots) == 0 { return :spots_in_line }
+  if slope.over.is_empty() { return none }
+  if outline_fault(slope.over) is some(fault) { return fault }
+
+  // Such a slope was drawn in the wrong place, and ignoring it would advertise low floor.
+  is_stray = shared_area(Shape.polygon(slope.over), Shape.polygon(room.outline)).is_zero()
+  if is_stray { :stray_slope } else { none }
+}
+
+fn is_height(height: Int) -> Bool { 0 <= height <= max_height }
 
 fn outline_fault(outline: [Point]) -> Fault? {
   if not outline.all(corner => corner.is_in_range()) { return :too_far }

@@ -1,7 +1,9 @@
-import ./geometry/drawing { corners, rectangle }
+import ./geometry/drawing { corners, rectangle, spot }
 import ./home { Opening }
 
-fn den() -> Room { Room { name: "Den", outline: rectangle(0, 0, 300, 300) } }
+fn den() -> Room {
+  Room { name: "Den", outline: rectangle(0, 0, 300, 300), ceiling_height: 250 }
+}
 
 test "a home needs rooms, each with a name of its own" {
   expect check_home(Home { rooms: [] }) fails Problem { fault: :no_rooms, .. }
@@ -41,4 +43,24 @@ test "an opening needs a name and an outline" {
 
 test "a rule's limit can't be negative" {
   expect check_rules(Rules { min_opening_area: -1 }) fails Problem { fault: :negative_limit, .. }
+}
+
+test "only a balcony may have no ceiling, and heights have to be in range" {
+  expect room_fault(Room { ..den(), ceiling_height: none }) == :no_ceiling
+  expect room_fault(Room { ..den(), ceiling_height: none, use: :balcony }) is none
+  height = each(-1, max_height + 1)
+  expect room_fault(Room { ..den(), ceiling_height: height }) == :bad_height
+  expect check_rules(Rules { min_height: height }) fails Problem { fault: :bad_height, .. }
+}
+
+test "a slope has to fix a plane over some of its room" {
+  (last, over, fault) = each(
+    (spot(0, 600, 90), corners([]), Fault.spots_in_line),
+    (spot(200, 0, -1), corners([]), Fault.bad_height),
+    (spot(Int.max_value(), 0, 250), corners([]), Fault.too_far),
+    (spot(200, 0, 250), corners([(0, 0)]), Fault.empty_outline),
+    (spot(200, 0, 250), rectangle(300, 0, 100, 100), Fault.stray_slope),
+  )
+  slope = Slope { spots: [spot(0, 0, 50), spot(0, 300, 50), last], over }
+  expect room_fault(Room { ..den(), slopes: [slope] }) == fault
 }

@@ -26,7 +26,8 @@ export fn measure(home: Home, rules: Rules) -> Statement fails Problem {
   var rooms = List<RoomStatement>(), overlaps = List<Overlap>()
   for i, room in home.rooms {
     keepers = find_keepers(footprints[i], footprints, edit overlaps)
-    rooms.push(room_statement(room, measure_floor(footprints[i], keepers, holes), rules))
+    floor = measure_floor(room, footprints[i], keepers, holes, rules)
+    rooms.push(room_statement(room, floor, rules))
   }
 
   stray_openings = openings.filter(opening => footprints.all(room => room.overlap(opening) == 0))
@@ -68,7 +69,8 @@ fn room_statement(room: Room, floor: Floor, rules: Rules) -> RoomStatement {
     included,
     excluded: Exclusions {
       overlap: floor.whole - floor.own,
-      opening: floor.own - floor.usable,
+      opening: floor.own - floor.solid,
+      low_ceiling: floor.solid - floor.usable,
       by_use: floor.usable - included,
     },
   }
@@ -83,10 +85,11 @@ spec fn accounts_for(line: RoomStatement, room: Room, rules: Rules) -> Bool {
   line.name == room.name
     and line.story == room.story
     and line.use == room.use
-    and line.included + out.overlap + out.opening + out.by_use == line.area
+    and line.included + out.overlap + out.opening + out.low_ceiling + out.by_use == line.area
     and line.included >= 0
     and out.overlap >= 0
     and out.opening >= 0
+    and out.low_ceiling >= 0
     and out.by_use >= 0
     and (if is_left_out { line.included == 0 } else { out.by_use == 0 })
 }

@@ -1,13 +1,23 @@
-import ./geometry/drawing { corners, rectangle }
-import ./home { Opening }
+import ./geometry/drawing { corners, rectangle, spot }
+import ./home { Opening, Slope }
 import ./statement { Totals }
 
 fn flat() -> Home {
   Home {
     rooms: [
-      Room { name: "Lounge", outline: rectangle(0, 0, 500, 400) },
-      Room { name: "Store", use: :storage, outline: rectangle(510, 0, 100, 200) },
-      Room { name: "Balcony", use: :balcony, outline: rectangle(0, 430, 300, 150) },
+      Room { name: "Lounge", outline: rectangle(0, 0, 500, 400), ceiling_height: 250 },
+      Room {
+        name: "Store",
+        use: :storage,
+        outline: rectangle(510, 0, 100, 200),
+        ceiling_height: 250,
+      },
+      Room {
+        name: "Balcony",
+        use: :balcony,
+        outline: rectangle(0, 430, 300, 150),
+        ceiling_height: none,
+      },
     ],
   }
 }
@@ -32,13 +42,19 @@ test "the rules may include storage or balconies, which still aren't living spac
 }
 
 test "half a square centimeter isn't advertised" {
-  nook = Room { name: "Nook", outline: corners([(0, 0), (101, 0), (0, 101)]) }
+  nook = Room { name: "Nook", outline: corners([(0, 0), (101, 0), (0, 101)]), ceiling_height: 250 }
   expect measure(Home { rooms: [nook] }, Rules {}).rooms[0].area == 5100
 }
 
 test "a closet that's drawn inside a room is reported, and stays a closet" {
-  lounge = Room { name: "Lounge", outline: rectangle(0, 0, 500, 400) }
-  closet = Room { name: "Closet", use: :storage, outline: rectangle(0, 0, 100, 60) }
+  lounge = Room { name: "Lounge", outline: rectangle(0, 0, 500, 400), ceiling_height: 250 }
+  closet = Room {
+    name: "Closet",
+    use: :storage,
+    outline: rectangle(0, 0, 100, 60),
+    ceiling_height: 250,
+  }
+
   rooms: List<Room> = if each(true, false) { [lounge, closet] } else { [closet, lounge] }
   statement = measure(Home { rooms }, Rules {})
   expect statement.overlaps == [Overlap { room: "Lounge", yields_to: "Closet", area: 6000 }]
@@ -46,7 +62,12 @@ test "a closet that's drawn inside a room is reported, and stays a closet" {
 }
 
 test "a room that's entered three times is counted once" {
-  rooms = ["B", "A", "C"].map(name => Room { name, outline: rectangle(0, 0, 300, 300) })
+  rooms = ["B", "A", "C"].map(name => Room {
+    name,
+    outline: rectangle(0, 0, 300, 300),
+    ceiling_height: 250,
+  })
+
   statement = measure(Home { rooms }, Rules {})
   expect statement.rooms.map(room => room.included) == [0, 90_000, 0]
   expect statement.rooms.map(room => room.excluded.overlap) == [90_000, 0, 90_000]
@@ -55,9 +76,9 @@ test "a room that's entered three times is counted once" {
 
 test "rooms don't overlap along a shared wall, or on different stories" {
   rooms: List<Room> = [
-    Room { name: "West", outline: corners([(0, 0), (301, 0), (0, 200)]) },
-    Room { name: "East", outline: corners([(301, 0), (301, 200), (0, 200)]) },
-    Room { name: "Upstairs", story: 1, outline: rectangle(0, 0, 301, 200) },
+    Room { name: "West", outline: corners([(0, 0), (301, 0), (0, 200)]), ceiling_height: 250 },
+    Room { name: "East", outline: corners([(301, 0), (301, 200), (0, 200)]), ceiling_height: 250 },
+    Room { name: "Upstairs", story: 1, outline: rectangle(0, 0, 301, 200), ceiling_height: 250 },
   ]
   statement = measure(Home { rooms }, Rules {})
   expect statement.overlaps.is_empty() and statement.totals.advertisable == 120_400
@@ -65,8 +86,12 @@ test "rooms don't overlap along a shared wall, or on different stories" {
 
 test "an overlap of less than a square centimeter is still reported" {
   rooms: List<Room> = [
-    Room { name: "Lounge", outline: rectangle(0, 0, 500, 400) },
-    Room { name: "Bay", outline: corners([(499, 200), (599, 190), (599, 210)]) },
+    Room { name: "Lounge", outline: rectangle(0, 0, 500, 400), ceiling_height: 250 },
+    Room {
+      name: "Bay",
+      outline: corners([(499, 200), (599, 190), (599, 210)]),
+      ceiling_height: 250,
+    },
   ]
   statement = measure(Home { rooms }, Rules {})
   expect statement.overlaps == [Overlap { room: "Lounge", yields_to: "Bay", area: 1 }]
@@ -97,4 +122,61 @@ test "only an opening that's under the rules' minimum counts as floor" {
 test "an opening on the wrong story is reported" {
   statement = measure(Home { ..flat(), openings: [stairs(0, story: 1)] }, Rules {})
   expect statement.stray_openings == ["Stairs"] and statement.totals.advertisable == 200_000
+}
+
+// Its roof rises from 50 cm at the west and east walls to 350 cm at the ridge.
+fn attic() -> Room {
+  west = Slope { spots: [spot(0, 0, 50), spot(0, 400, 50), spot(300, 0, 350)] }
+  east = Slope { spots: [spot(600, 0, 50), spot(600, 400, 50), spot(300, 0, 350)] }
+  Room {
+    name: "Attic",
+    outline: rectangle(0, 0, 600, 400),
+    ceiling_height: 260,
+    slopes: [west, east],
+  }
+}
+
+fn included(room: Room, min_height: Int) -> Int {
+  measure(Home { rooms: [room] }, Rules { min_height }).rooms[0].included
+}
+
+test "an attic's area depends on the rules' minimum height" {
+  (min_height, width) = each((0, 600), (50, 600), (150, 400), (190, 320), (260, 180), (261, 0))
+  expect included(attic(), min_height) == width * 400
+}
+
+test "a dormer gives back the floor under it" {
+  var room = attic()
+  room.slopes[0].over =
+    corners([(0, 0), (300, 0), (300, 400), (0, 400), (0, 250), (200, 250), (200, 100), (0, 100)])
+  expect included(room, 150) == 160_000 + 100 * 150
+}
+
+test "a hipped roof's corners are cut once" {
+  var room = attic()
+  room.slopes.push(Slope { spots: [spot(0, 0, 50), spot(600, 0, 50), spot(300, 300, 350)] })
+  expect included(room, 150) == 400 * 300
+}
+
+test "a low beam is cut, unless it just reaches the minimum" {
+  var room = attic()
+  room.slopes = [
+    Slope {
+      spots: [spot(0, 0, 180), spot(1, 0, 180), spot(0, 1, 180)],
+      over: rectangle(-50, 100, 700, 20),
+    },
+  ]
+  expect included(room, 181) == 240_000 - 12_000 and included(room, 180) == 240_000
+}
+
+test "a cut between whole centimeters is exact, and then rounded down" {
+  var room = attic()
+  room.slopes = [Slope { spots: [spot(0, 0, 0), spot(0, 400, 0), spot(100, 0, 300)] }]
+  expect included(room, 100) == 226_666  // The cut is at x = 33 1/3.
+}
+
+test "low floor in an opening is listed once, as the opening" {
+  statement = measure(Home { rooms: [attic()], openings: [stairs(0)] }, Rules { min_height: 150 })
+  expect statement.rooms[0].excluded
+    == Exclusions { overlap: 0, opening: 20_000, low_ceiling: 70_000, by_use: 0 }
 }

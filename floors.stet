@@ -1,7 +1,10 @@
 // Cuts away the parts of a room's floor that don't count.
 
 import ./footprints { Footprint }
+import ./geometry/plane { lower_than }
 import ./geometry/region { Shape, area_where }
+import ./home { Room }
+import ./rules { Rules }
 
 // What's left of a room after each cut. Each figure is the exact area rounded down, so what's left
 // is never overstated, and the differences between the figures add up to the whole.
@@ -10,33 +13,56 @@ pub data Floor {
   // Less what other rooms keep.
   own: Int,
   // Less its openings too.
+  solid: Int,
+  // Less what has too little headroom too.
   usable: Int,
-} where whole >= own >= usable >= 0
+} where whole >= own >= solid >= usable >= 0
 
 // `keepers` are the rooms that overlap this one, and that it yields to.
-pub fn measure_floor(footprint: Footprint, keepers: [Footprint], holes: [Footprint]) -> Floor {
+pub fn measure_floor(
+  room: Room,
+  footprint: Footprint,
+  keepers: [Footprint],
+  holes: [Footprint],
+  rules: Rules,
+) -> Floor {
   var rest = Remainder { shapes: [footprint.shape] }
-  for keeper in keepers { rest.cut(keeper.shape) }
+  for keeper in keepers { rest.cut([keeper.shape]) }
   own = rest.area()
 
   for hole in holes {
-    if footprint.overlap(hole) > 0 { rest.cut(hole.shape) }
+    if footprint.overlap(hole) > 0 { rest.cut([hole.shape]) }
   }
 
-  Floor { whole: footprint.double_area / 2, own, usable: rest.area() }
+  solid = rest.area()
+
+  rest.cut_below(room, rules.min_height)
+  Floor { whole: footprint.double_area / 2, own, solid, usable: rest.area() }
 }
 
-// The first shape is the room, and each cut is the position of another.
-type Remainder { shapes: List<Shape>, cuts: List<Size> = [] }
+// The first shape is the room. A cut takes away the points that are inside all of its shapes, which
+// it lists by position.
+type Remainder { shapes: List<Shape>, cuts: List<List<Size>> = [] }
 
-fn Remainder.cut(edit self, take shape: Shape) {
-  @cuts.push(@shapes.size)
-  @shapes.push(shape)
+fn Remainder.cut(edit self, shapes: [Shape]) {
+  @cuts.push(List.filled_by(shapes.size, i => Size(@shapes.size + i)))
+  @shapes.extend(shapes)
+}
+
+// Cuts away the floor that has less headroom than `height`.
+fn Remainder.cut_below(edit self, room: Room, height: Int) {
+  // A cut with no shapes takes everything.
+  if room.ceiling_height is some(ceiling) and ceiling < height { @cut([]) }
+  for slope in room.slopes {
+    low = Shape.half_plane(lower_than(slope.spots, height))
+    if slope.over.is_empty() { @cut([low]) } else { @cut([low, Shape.polygon(slope.over)]) }
+  }
 }
 
 fn Remainder.area(self) -> Int {
-  left =
-    area_where(@shapes, windings => { windings[0] > 0 and not @cuts.any(cut => windings[cut] > 0) })
+  left = area_where(@shapes, windings => {
+    windings[0] > 0 and not @cuts.any(cut => cut.all(shape => windings[shape] > 0))
+  })
 
   left.rounded(:floor)
 }

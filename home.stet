@@ -1,6 +1,7 @@
 // What an agent measured. Lengths are in centimeters.
 
 import ./geometry/outline { Point }
+import ./geometry/plane { Spot }
 
 // The kinds of space that a statement keeps apart.
 pub type Space = living | storage | balcony
@@ -15,6 +16,17 @@ pub table Use | space: Space {
   balcony     | :balcony
 }
 
+// A plane of the ceiling. It may also be level, like the underside of a beam.
+pub data Slope {
+  // Three heights on the plane, which aren't in a line on the floor plan.
+  spots: [Spot; 3],
+  // The outline of the floor that it covers, which can leave out a dormer. If this is empty, the
+  // plane covers the whole room.
+  over: List<Point> = [],
+}
+
+// The headroom at a point is the lowest of the room's ceiling height and the slopes over that
+// point.
 pub data Room {
   // No two rooms have the same name.
   name: Text,
@@ -22,6 +34,9 @@ pub data Room {
   story: Int = 0,
   use: Use = :living,
   outline: List<Point>,
+  // The ceiling's greatest height. Only a balcony may have none.
+  ceiling_height: Int?,
+  slopes: List<Slope> = [],
 }
 
 // A hole in a story's floor, such as a stair opening. It's cut from every room that it lies in.

@@ -3,6 +3,8 @@
 import ./home { Space }
 
 pub data Rules {
+  // Floor with less headroom than this is excluded.
+  min_height: Int = 0,
   // An opening that's smaller than this counts as floor.
   min_opening_area: Int = 0,
   include_storage: Bool = false,

@@ -8,11 +8,13 @@ pub data Exclusions {
   overlap: Int,
   // It's an opening in the floor.
   opening: Int,
+  // It has too little headroom.
+  low_ceiling: Int,
   // It's storage or a balcony, and the rules leave that out.
   by_use: Int,
 }
 
-pub fn Exclusions.total(self) -> Int { @overlap + @opening + @by_use }
+pub fn Exclusions.total(self) -> Int { @overlap + @opening + @low_ceiling + @by_use }
 
 pub data RoomStatement {
   name: Text,

@@ -1,4 +1,4 @@
-fn spot(x: Int, y: Int, height: Int) -> Spot { Spot { at: Point { x, y }, height } }
+import ./drawing { spot }
 
 test "a roof is low on the side of its eaves, whichever way its spots are listed" {
   (eaves, along, ridge) = (spot(0, 0, 50), spot(0, 400, 50), spot(200, 0, 250))

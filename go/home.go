@@ -6,13 +6,28 @@ type Home struct {
 	Openings []Opening
 }
 
-// Room is one room, measured inside its walls.
+// Room is one room, measured inside its walls. The headroom at a point is the lowest of its
+// CeilingHeight and the slopes over that point.
 type Room struct {
-	Name    string // No two rooms have the same name.
-	Story   int    // Rooms on the same story share one floor plan.
-	Use     Use
-	Outline []Point
+	Name          string // No two rooms have the same name.
+	Story         int    // Rooms on the same story share one floor plan.
+	Use           Use
+	Outline       []Point
+	CeilingHeight int // The ceiling's greatest height. It's 0 for a balcony that's open to the sky.
+	Slopes        []Slope
 }
+
+// Slope is a plane of the ceiling. It may also be level, like the underside of a beam.
+type Slope struct {
+	// Spots are three heights on the plane, which aren't in a line on the floor plan.
+	Spots [3]Spot
+	// Over outlines the floor that the plane covers, and can leave out a dormer. If it's empty, the
+	// plane covers the whole room.
+	Over []Point
+}
+
+// Spot is the ceiling's height above a place on the floor.
+type Spot struct{ X, Y, Height int }
 
 // Opening is a hole in a story's floor, such as a stair opening. It's cut from every room that it
 // lies in.

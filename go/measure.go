@@ -127,11 +127,26 @@ func (e *encoder) outline(corners []Point) (out C.floor_area_PointList) {
 	return out
 }
 
+func noneIfZero(n int) C.floor_area_IntOrNone {
+	return C.floor_area_IntOrNone{is_some: n != 0, value: C.int64_t(n)}
+}
+
+func (e *encoder) slope(slope Slope) (out C.floor_area_Slope) {
+	for i, spot := range slope.Spots {
+		out.spots.data[i].at = encodePoint(Point{spot.X, spot.Y})
+		out.spots.data[i].height = C.int64_t(spot.Height)
+	}
+	out.over = e.outline(slope.Over)
+	return out
+}
+
 func (e *encoder) room(room Room) (out C.floor_area_Room) {
 	out.name = e.name(room.Name)
 	out.story = C.int64_t(room.Story)
 	out.use = e.use(fmt.Sprintf("room %q", room.Name), room.Use)
 	out.outline = e.outline(room.Outline)
+	out.ceiling_height = noneIfZero(room.CeilingHeight)
+	out.slopes.data, out.slopes.size = encodeList(e, room.Slopes, e.slope)
 	return out
 }
 
@@ -149,6 +164,7 @@ func (e *encoder) home(home Home) (out C.floor_area_Home) {
 }
 
 func (e *encoder) rules(rules Rules) (out C.floor_area_Rules) {
+	out.min_height = C.int64_t(rules.MinHeight)
 	out.min_opening_area = C.int64_t(rules.MinOpeningArea)
 	out.include_storage = C.bool(rules.IncludeStorage)
 	out.include_balconies = C.bool(rules.IncludeBalconies)
@@ -177,9 +193,10 @@ func decodeRoom(room C.floor_area_RoomStatement) RoomStatement {
 		Area:     int(room.area),
 		Included: int(room.included),
 		Excluded: Exclusions{
-			Overlap: int(room.excluded.overlap),
-			Opening: int(room.excluded.opening),
-			ByUse:   int(room.excluded.by_use),
+			Overlap:    int(room.excluded.overlap),
+			Opening:    int(room.excluded.opening),
+			LowCeiling: int(room.excluded.low_ceiling),
+			ByUse:      int(room.excluded.by_use),
 		},
 	}
 }

@@ -24,7 +24,7 @@ func expectEqual[T any](t *testing.T, got, want T) {
 }
 
 func room(name string, use Use, outline []Point) Room {
-	return Room{Name: name, Use: use, Outline: outline}
+	return Room{Name: name, Use: use, Outline: outline, CeilingHeight: 250}
 }
 
 func TestUses(t *testing.T) {
@@ -73,6 +73,18 @@ func TestOpenings(t *testing.T) {
 	expectEqual(t, statement.Fits(), false)
 }
 
+func TestCeilings(t *testing.T) {
+	attic := room("Attic", Living, Rectangle(0, 0, 600, 400))
+	attic.Slopes = []Slope{
+		{Spots: [3]Spot{{0, 0, 50}, {0, 400, 50}, {300, 0, 350}}},
+		{Spots: [3]Spot{{600, 0, 50}, {600, 400, 50}, {300, 0, 350}}, Over: Rectangle(300, 0, 300, 100)},
+	}
+	terrace := Room{Name: "Terrace", Use: Balcony, Outline: Rectangle(0, 430, 200, 100)}
+	statement := mustMeasure(t, Home{Rooms: []Room{attic, terrace}}, Rules{MinHeight: 150})
+	expectEqual(t, statement.Rooms[0].Excluded, Exclusions{LowCeiling: 50_000})
+	expectEqual(t, statement.Rooms[1].Excluded, Exclusions{ByUse: 20_000})
+}
+
 func TestRefusals(t *testing.T) {
 	square := Rectangle(0, 0, 300, 300)
 	for message, rooms := range map[string][]Room{
@@ -81,6 +93,7 @@ func TestRefusals(t *testing.T) {
 		`room "Den" has the unknown use ""`:               {room("Den", "", square)},
 		`the name "\xff" isn't valid UTF-8`:               {room("\xff", Living, square)},
 		`room "Den" has an outline that encloses nothing`: {room("Den", Living, nil)},
+		`room "Den" has no ceiling height`:                {{Name: "Den", Use: Living, Outline: square}},
 	} {
 		_, err := Measure(Home{Rooms: rooms}, Rules{})
 		var refusal *InputError

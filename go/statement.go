@@ -31,13 +31,14 @@ type RoomStatement struct {
 
 // Exclusions is floor that can't be advertised. Floor with several reasons is listed under the first.
 type Exclusions struct {
-	Overlap int // Another room keeps it.
-	Opening int // It's an opening in the floor.
-	ByUse   int // It's storage or a balcony, and the rules leave that out.
+	Overlap    int // Another room keeps it.
+	Opening    int // It's an opening in the floor.
+	LowCeiling int // It has too little headroom.
+	ByUse      int // It's storage or a balcony, and the rules leave that out.
 }
 
 // Total adds up the exclusions.
-func (e Exclusions) Total() int { return e.Overlap + e.Opening + e.ByUse }
+func (e Exclusions) Total() int { return e.Overlap + e.Opening + e.LowCeiling + e.ByUse }
 
 // Totals are the figures for the whole home.
 type Totals struct {
