@@ -3,7 +3,7 @@
 import ./geometry/outline { Point, signed_double_area }
 import ./geometry/plane { max_height, spread }
 import ./geometry/region { Shape, shared_area }
-import ./home { Home, Room, Slope }
+import ./home { Home, Room, Slope, Window }
 import ./rules { Rules }
 
 pub table Fault   | reason: Str {
@@ -17,6 +17,8 @@ pub table Fault   | reason: Str {
   bad_height      | "has a height that's negative or over 1 km"
   spots_in_line   | "has a slope whose three spots are in a line"
   stray_slope     | "has a slope that's over none of its floor"
+  bad_window      | "has a window whose sides aren't from 1 cm to 1 km"
+  bad_percent     | "has a percentage that's out of range"
   negative_limit  | "is negative"
 }
 
@@ -58,6 +60,22 @@ pub fn check_rules(rules: Rules) fails Problem {
   }
 
   check_limit("the minimum opening area", rules.min_opening_area)
+  check_limit("the minimum bedroom area", rules.bedroom.min_area)
+
+  if rules.bedroom.height is some(rule) {
+    subject = "the bedroom height rule"
+    if not is_height(rule.height) { fail Problem { subject, fault: :bad_height } }
+
+    // A share of 0 would let every room pass, and is what a forgotten field gives in Go.
+    if not (1 <= rule.min_percent <= 100) { fail Problem { subject, fault: :bad_percent } }
+  }
+
+  if rules.bedroom.window is some(rule) {
+    check_limit("the minimum window area", rule.min_area)
+    if not (0 <= rule.min_percent <= 100) {
+      fail Problem { subject: "the bedroom window rule", fault: :bad_percent }
+    }
+  }
 }
 
 fn check_limit(subject: Str, limit: Int) fails Problem {
@@ -68,6 +86,7 @@ fn room_fault(room: Room) -> Fault? {
   if outline_fault(room.outline) is some(fault) { return fault }
   if room.ceiling_height is none and room.use != :balcony { return :no_ceiling }
   if room.ceiling_height is some(height) and not is_height(height) { return :bad_height }
+  if not room.windows.all(is_window) { return :bad_window }
   for slope in room.slopes {
     if slope_fault(slope, room) is some(fault) { return fault }
   }
@@ -85,6 +104,10 @@ fn slope_fault(slope: Slope, room: Room) -> Fault? {
   // Such a slope was drawn in the wrong place, and ignoring it would advertise low floor.
   is_stray = shared_area(Shape.polygon(slope.over), Shape.polygon(room.outline)).is_zero()
   if is_stray { :stray_slope } else { none }
+}
+
+fn is_window(window: Window) -> Bool {
+  1 <= window.width <= max_height and 1 <= window.height <= max_height
 }
 
 fn is_height(height: Int) -> Bool { 0 <= height <= max_height }

@@ -1,5 +1,6 @@
 import ./geometry/drawing { corners, rectangle, spot }
 import ./home { Opening }
+import ./rules { BedroomRules, HeightRule, WindowRule }
 
 fn den() -> Room {
   Room { name: "Den", outline: rectangle(0, 0, 300, 300), ceiling_height: 250 }
@@ -63,4 +64,23 @@ test "a slope has to fix a plane over some of its room" {
   )
   slope = Slope { spots: [spot(0, 0, 50), spot(0, 300, 50), last], over }
   expect room_fault(Room { ..den(), slopes: [slope] }) == fault
+}
+
+test "a window needs a size" {
+  (width, height) = each((0, 100), (100, -1), (Int.max_value(), 2))
+  expect room_fault(Room { ..den(), windows: [Window { width, height, opens: true }] })
+    == :bad_window
+}
+
+test "a bedroom's conditions have to be in range" {
+  bedroom = each(
+    BedroomRules { min_area: -1 },
+    BedroomRules { height: HeightRule { height: -1, min_percent: 50 } },
+    BedroomRules { height: HeightRule { height: 230, min_percent: 0 } },
+    BedroomRules { height: HeightRule { height: 230, min_percent: 101 } },
+    BedroomRules { window: WindowRule { min_area: -1 } },
+    BedroomRules { window: WindowRule { min_percent: -1 } },
+    BedroomRules { window: WindowRule { min_percent: 101 } },
+  )
+  expect check_rules(Rules { bedroom }) fails Problem { .. }
 }

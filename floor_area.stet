@@ -1,5 +1,6 @@
 // Works out a home's advertisable area from its room outlines and an agency's measuring rules.
 
+import ./bedrooms { Evidence, meets_conditions, shortfalls }
 import ./checks { Problem, check_home, check_rules }
 import ./floors { Floor, measure_floor }
 import ./footprints { Footprint }
@@ -12,6 +13,13 @@ export fn measure(home: Home, rules: Rules) -> Statement fails Problem {
   claim if succeeds {
     result.rooms.size == home.rooms.size
       and every i, room in home.rooms { accounts_for(result.rooms[i], room, rules) }
+  }
+
+  // A room is a bedroom exactly when it's meant as one, and meets every condition.
+  claim if succeeds {
+    every i, room in home.rooms {
+      result.rooms[i].is_bedroom == qualifies(result.rooms[i], room, rules)
+    }
   }
 
   claim if succeeds { has_right_totals(result) }
@@ -59,8 +67,16 @@ fn find_keepers(
 
 fn room_statement(room: Room, floor: Floor, rules: Rules) -> RoomStatement {
   claim accounts_for(result, room, rules)
+  claim result.is_bedroom == qualifies(result, room, rules)
 
-  included = if rules.includes(room.use.space) { floor.usable } else { 0 }
+  (included, tall_area) = if rules.includes(room.use.space) {
+    (floor.usable, floor.tall)
+  } else {
+    (0, 0)
+  }
+
+  evidence = Evidence { area: included, tall_area }
+  missed = if room.use == :bedroom { shortfalls(room, evidence, rules.bedroom) } else { [] }
   RoomStatement {
     name: room.name,
     story: room.story,
@@ -73,6 +89,9 @@ fn room_statement(room: Room, floor: Floor, rules: Rules) -> RoomStatement {
       low_ceiling: floor.solid - floor.usable,
       by_use: floor.usable - included,
     },
+    tall_area,
+    is_bedroom: room.use == :bedroom and missed.is_empty(),
+    shortfalls: missed,
   }
 }
 
@@ -86,12 +105,16 @@ spec fn accounts_for(line: RoomStatement, room: Room, rules: Rules) -> Bool {
     and line.story == room.story
     and line.use == room.use
     and line.included + out.overlap + out.opening + out.low_ceiling + out.by_use == line.area
-    and line.included >= 0
+    and line.included >= line.tall_area >= 0
     and out.overlap >= 0
     and out.opening >= 0
     and out.low_ceiling >= 0
     and out.by_use >= 0
     and (if is_left_out { line.included == 0 } else { out.by_use == 0 })
+}
+
+spec fn qualifies(line: RoomStatement, room: Room, rules: Rules) -> Bool {
+  room.use == :bedroom and meets_conditions(room, line.included, line.tall_area, rules.bedroom)
 }
 
 spec fn has_right_totals(statement: Statement) -> Bool {
@@ -100,4 +123,5 @@ spec fn has_right_totals(statement: Statement) -> Bool {
 
   totals.advertisable == rooms.sum(line => line.included)
     and totals.advertisable + totals.excluded == rooms.sum(line => line.area)
+    and totals.bedrooms == rooms.count(line => line.is_bedroom)
 }

@@ -1,5 +1,6 @@
 import ./geometry/drawing { corners, rectangle, spot }
-import ./home { Opening, Slope }
+import ./home { Opening, Slope, Use }
+import ./rules { BedroomRules, HeightRule }
 import ./statement { Totals }
 
 fn flat() -> Home {
@@ -32,6 +33,7 @@ test "storage and balconies are kept apart from living space" {
     living: 200_000,
     storage: 20_000,
     balcony: 45_000,
+    bedrooms: 0,
   }
 }
 
@@ -179,4 +181,22 @@ test "low floor in an opening is listed once, as the opening" {
   statement = measure(Home { rooms: [attic()], openings: [stairs(0)] }, Rules { min_height: 150 })
   expect statement.rooms[0].excluded
     == Exclusions { overlap: 0, opening: 20_000, low_ceiling: 70_000, by_use: 0 }
+}
+
+test "a bedroom is judged on the floor that's left after the cuts" {
+  home = Home { rooms: [Room { ..attic(), use: :bedroom }] }
+  bedroom = BedroomRules { min_area: 160_000, height: HeightRule { height: 230, min_percent: 60 } }
+  statement = measure(home, Rules { min_height: 150, bedroom })
+  expect statement.rooms[0].tall_area == 96_000 and statement.totals.bedrooms == 1
+
+  line =
+    measure(Home { ..home, openings: [stairs(200)] }, Rules { min_height: 150, bedroom }).rooms[0]
+  expect not line.is_bedroom and line.shortfalls == [:size, :height]
+}
+
+test "a room with another use is never a bedroom" {
+  use = each(Use.all)
+  line =
+    measure(Home { rooms: [Room { ..attic(), use }] }, Rules { include_storage: true }).rooms[0]
+  expect line.is_bedroom == (use == :bedroom) and line.shortfalls.is_empty()
 }

@@ -16,7 +16,9 @@ pub data Floor {
   solid: Int,
   // Less what has too little headroom too.
   usable: Int,
-} where whole >= own >= solid >= usable >= 0
+  // Less what's under the height for a bedroom too, if the rules give one.
+  tall: Int,
+} where whole >= own >= solid >= usable >= tall >= 0
 
 // `keepers` are the rooms that overlap this one, and that it yields to.
 pub fn measure_floor(
@@ -37,7 +39,10 @@ pub fn measure_floor(
   solid = rest.area()
 
   rest.cut_below(room, rules.min_height)
-  Floor { whole: footprint.double_area / 2, own, solid, usable: rest.area() }
+  usable = rest.area()
+
+  if rules.bedroom.height is some(rule) { rest.cut_below(room, rule.height) }
+  Floor { whole: footprint.double_area / 2, own, solid, usable, tall: rest.area() }
 }
 
 // The first shape is the room. A cut takes away the points that are inside all of its shapes, which

@@ -25,6 +25,9 @@ pub data Slope {
   over: List<Point> = [],
 }
 
+// A window or a skylight to the outside.
+pub data Window { width: Int, height: Int, opens: Bool }
+
 // The headroom at a point is the lowest of the room's ceiling height and the slopes over that
 // point.
 pub data Room {
@@ -37,6 +40,7 @@ pub data Room {
   // The ceiling's greatest height. Only a balcony may have none.
   ceiling_height: Int?,
   slopes: List<Slope> = [],
+  windows: List<Window> = [],
 }
 
 // A hole in a story's floor, such as a stair opening. It's cut from every room that it lies in.

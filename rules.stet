@@ -9,6 +9,22 @@ pub data Rules {
   min_opening_area: Int = 0,
   include_storage: Bool = false,
   include_balconies: Bool = false,
+  bedroom: BedroomRules = BedroomRules {},
+}
+
+// The conditions for being called a bedroom. Each is judged on the room's included floor.
+pub data BedroomRules { min_area: Int = 0, height: HeightRule? = none, window: WindowRule? = none }
+
+// At least this share of the floor has at least this much headroom.
+pub data HeightRule { height: Int, min_percent: Int }
+
+// The room has a window, and its windows' total area meets both minimums.
+pub data WindowRule {
+  min_area: Int = 0,
+  // This is a share of the floor's area.
+  min_percent: Int = 0,
+  // At least one of the windows opens.
+  must_open: Bool = false,
 }
 
 pub fn Rules.includes(self, space: Space) -> Bool {

@@ -16,6 +16,9 @@ pub data Exclusions {
 
 pub fn Exclusions.total(self) -> Int { @overlap + @opening + @low_ceiling + @by_use }
 
+// A condition for a bedroom that a room doesn't meet.
+pub type Shortfall = size | height | window
+
 pub data RoomStatement {
   name: Text,
   story: Int,
@@ -23,6 +26,11 @@ pub data RoomStatement {
   area: Int,
   included: Int,
   excluded: Exclusions,
+  // The included floor that reaches the height for a bedroom, or all of it if the rules give none.
+  tall_area: Int,
+  is_bedroom: Bool,
+  // Why a room whose use is `bedroom` isn't one. This is empty for other rooms.
+  shortfalls: List<Shortfall>,
 }
 
 // The floor that would be included if the room were living space.
@@ -35,6 +43,8 @@ pub data Totals {
   living: Int,
   storage: Int,
   balcony: Int,
+  // How many rooms qualify.
+  bedrooms: Int,
 }
 
 // Two rooms that claim the same floor, which is excluded from the first.
@@ -61,5 +71,6 @@ pub fn totals_of(rooms: [RoomStatement]) -> Totals {
     living: rooms.sum(room => if room.use.space == :living { room.usable() } else { 0 }),
     storage: rooms.sum(room => if room.use.space == :storage { room.usable() } else { 0 }),
     balcony: rooms.sum(room => if room.use.space == :balcony { room.usable() } else { 0 }),
+    bedrooms: rooms.count(room => room.is_bedroom),
   }
 }

@@ -15,6 +15,13 @@ type Room struct {
 	Outline       []Point
 	CeilingHeight int // The ceiling's greatest height. It's 0 for a balcony that's open to the sky.
 	Slopes        []Slope
+	Windows       []Window
+}
+
+// Window is a window or a skylight to the outside.
+type Window struct {
+	Width, Height int
+	Opens         bool
 }
 
 // Slope is a plane of the ceiling. It may also be level, like the underside of a beam.

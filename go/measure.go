@@ -77,6 +77,13 @@ var uses = []Use{
 	C.floor_area_Use_balcony:  Balcony,
 }
 
+// shortfalls is indexed in the same way.
+var shortfalls = []Shortfall{
+	C.floor_area_Shortfall_size:   ShortOfSize,
+	C.floor_area_Shortfall_height: ShortOfHeight,
+	C.floor_area_Shortfall_window: ShortOfWindow,
+}
+
 // An encoder converts the input to C's types, which stay valid until it's unpinned. It keeps the
 // first value that those types can't hold as an error.
 type encoder struct {
@@ -140,6 +147,13 @@ func (e *encoder) slope(slope Slope) (out C.floor_area_Slope) {
 	return out
 }
 
+func encodeWindow(window Window) (out C.floor_area_Window) {
+	out.width = C.int64_t(window.Width)
+	out.height = C.int64_t(window.Height)
+	out.opens = C.bool(window.Opens)
+	return out
+}
+
 func (e *encoder) room(room Room) (out C.floor_area_Room) {
 	out.name = e.name(room.Name)
 	out.story = C.int64_t(room.Story)
@@ -147,6 +161,7 @@ func (e *encoder) room(room Room) (out C.floor_area_Room) {
 	out.outline = e.outline(room.Outline)
 	out.ceiling_height = noneIfZero(room.CeilingHeight)
 	out.slopes.data, out.slopes.size = encodeList(e, room.Slopes, e.slope)
+	out.windows.data, out.windows.size = encodeList(e, room.Windows, encodeWindow)
 	return out
 }
 
@@ -163,11 +178,28 @@ func (e *encoder) home(home Home) (out C.floor_area_Home) {
 	return out
 }
 
+func (e *encoder) bedroomRules(rules BedroomRules) (out C.floor_area_BedroomRules) {
+	out.min_area = C.int64_t(rules.MinArea)
+	if rule := rules.Height; rule != nil {
+		out.height.is_some = true
+		out.height.value.height = C.int64_t(rule.Height)
+		out.height.value.min_percent = C.int64_t(rule.MinPercent)
+	}
+	if rule := rules.Window; rule != nil {
+		out.window.is_some = true
+		out.window.value.min_area = C.int64_t(rule.MinArea)
+		out.window.value.min_percent = C.int64_t(rule.MinPercent)
+		out.window.value.must_open = C.bool(rule.MustOpen)
+	}
+	return out
+}
+
 func (e *encoder) rules(rules Rules) (out C.floor_area_Rules) {
 	out.min_height = C.int64_t(rules.MinHeight)
 	out.min_opening_area = C.int64_t(rules.MinOpeningArea)
 	out.include_storage = C.bool(rules.IncludeStorage)
 	out.include_balconies = C.bool(rules.IncludeBalconies)
+	out.bedroom = e.bedroomRules(rules.Bedroom)
 	return out
 }
 
@@ -185,6 +217,8 @@ func decodeText(text C.floor_area_Text) string {
 	return string(unsafe.Slice((*byte)(unsafe.Pointer(text.data)), text.size))
 }
 
+func decodeShortfall(shortfall C.floor_area_Shortfall) Shortfall { return shortfalls[shortfall] }
+
 func decodeRoom(room C.floor_area_RoomStatement) RoomStatement {
 	return RoomStatement{
 		Name:     decodeText(room.name),
@@ -198,6 +232,9 @@ func decodeRoom(room C.floor_area_RoomStatement) RoomStatement {
 			LowCeiling: int(room.excluded.low_ceiling),
 			ByUse:      int(room.excluded.by_use),
 		},
+		IsBedroom:  bool(room.is_bedroom),
+		Shortfalls: decodeList(room.shortfalls.data, room.shortfalls.size, decodeShortfall),
+		TallArea:   int(room.tall_area),
 	}
 }
 
@@ -218,6 +255,7 @@ func decodeStatement(statement C.floor_area_Statement) Statement {
 			Living:       int(statement.totals.living),
 			Storage:      int(statement.totals.storage),
 			Balcony:      int(statement.totals.balcony),
+			Bedrooms:     int(statement.totals.bedrooms),
 		},
 		Overlaps:      decodeList(statement.overlaps.data, statement.overlaps.size, decodeOverlap),
 		StrayOpenings: decodeList(statement.stray_openings.data, statement.stray_openings.size, decodeText),

@@ -37,7 +37,7 @@ func TestUses(t *testing.T) {
 
 	statement := mustMeasure(t, home, Rules{IncludeStorage: true})
 	expectEqual(t, statement.Totals,
-		Totals{Advertisable: 6300, Excluded: 6400, Living: 3100, Storage: 3200, Balcony: 6400})
+		Totals{Advertisable: 6300, Excluded: 6400, Living: 3100, Storage: 3200, Balcony: 6400, Bedrooms: 1})
 	for i, line := range statement.Rooms {
 		expectEqual(t, line.Name, home.Rooms[i].Name)
 		expectEqual(t, line.Story, i)
@@ -83,6 +83,26 @@ func TestCeilings(t *testing.T) {
 	statement := mustMeasure(t, Home{Rooms: []Room{attic, terrace}}, Rules{MinHeight: 150})
 	expectEqual(t, statement.Rooms[0].Excluded, Exclusions{LowCeiling: 50_000})
 	expectEqual(t, statement.Rooms[1].Excluded, Exclusions{ByUse: 20_000})
+}
+
+func TestBedroomConditions(t *testing.T) {
+	bed := room("Bed", Bedroom, Rectangle(0, 0, 300, 300))
+	bed.Windows = []Window{{Width: 90, Height: 100}}
+	for _, c := range []struct {
+		rules BedroomRules
+		want  []Shortfall
+	}{
+		{BedroomRules{MinArea: 90_000, Height: &HeightRule{250, 100}, Window: &WindowRule{9000, 10, false}}, nil},
+		{BedroomRules{MinArea: 90_001}, []Shortfall{ShortOfSize}},
+		{BedroomRules{Height: &HeightRule{Height: 251, MinPercent: 1}}, []Shortfall{ShortOfHeight}},
+		{BedroomRules{Window: &WindowRule{MinArea: 9001}}, []Shortfall{ShortOfWindow}},
+		{BedroomRules{Window: &WindowRule{MinPercent: 11}}, []Shortfall{ShortOfWindow}},
+		{BedroomRules{Window: &WindowRule{MustOpen: true}}, []Shortfall{ShortOfWindow}},
+	} {
+		line := mustMeasure(t, Home{Rooms: []Room{bed}}, Rules{Bedroom: c.rules}).Rooms[0]
+		expectEqual(t, line.Shortfalls, c.want)
+		expectEqual(t, line.IsBedroom, c.want == nil)
+	}
 }
 
 func TestRefusals(t *testing.T) {

@@ -6,4 +6,23 @@ type Rules struct {
 	MinOpeningArea   int // An opening that's smaller than this counts as floor.
 	IncludeStorage   bool
 	IncludeBalconies bool
+	Bedroom          BedroomRules
+}
+
+// BedroomRules are the conditions for being called a bedroom. Each is judged on the room's included
+// floor, and a nil one isn't applied.
+type BedroomRules struct {
+	MinArea int
+	Height  *HeightRule
+	Window  *WindowRule
+}
+
+// HeightRule asks for at least Height of headroom over MinPercent of the floor, which is 1 to 100.
+type HeightRule struct{ Height, MinPercent int }
+
+// WindowRule asks for a window, and for the windows' total area to meet both minimums.
+type WindowRule struct {
+	MinArea    int
+	MinPercent int  // This is a share of the floor's area, from 0 to 100.
+	MustOpen   bool // At least one of the windows opens.
 }

@@ -27,7 +27,20 @@ type RoomStatement struct {
 	Area     int
 	Included int
 	Excluded Exclusions
+
+	IsBedroom  bool
+	Shortfalls []Shortfall // Why a room whose use is Bedroom isn't one. It's empty for other rooms.
+	TallArea   int         // The included floor that reaches the HeightRule, or all of it if there's none.
 }
+
+// Shortfall is a condition for a bedroom that a room doesn't meet.
+type Shortfall string
+
+const (
+	ShortOfSize   Shortfall = "size"
+	ShortOfHeight Shortfall = "height"
+	ShortOfWindow Shortfall = "window"
+)
 
 // Exclusions is floor that can't be advertised. Floor with several reasons is listed under the first.
 type Exclusions struct {
@@ -46,6 +59,7 @@ type Totals struct {
 	Excluded     int
 	// These are the usable floor of each kind, whether or not the rules let it be advertised.
 	Living, Storage, Balcony int
+	Bedrooms                 int // How many rooms qualify.
 }
 
 // InputError says why a home can't be measured.

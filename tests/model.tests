@@ -7,7 +7,7 @@ import /floor_area { measure }
 import /geometry/outline { Point }
 import /geometry/plane { Spot }
 import /home { Home, Opening, Room, Slope }
-import /rules { Rules }
+import /rules { BedroomRules, HeightRule, Rules }
 
 const homes_per_grid = 300
 
@@ -153,6 +153,9 @@ fn expect_same_as_model(home: Home, rules: Rules, step: Int) {
 
     rest = with_headroom(rest, room, rules.min_height)
     expect is_rounded_down(line.included, rest, step)
+
+    if rules.bedroom.height is some(rule) { rest = with_headroom(rest, room, rule.height) }
+    expect is_rounded_down(line.tall_area, rest, step)
   }
 
   expect statement.overlaps.size == reports
@@ -167,6 +170,9 @@ test "every figure agrees with plain clipping" {
     rules = Rules {
       min_height: rng.below(4) * height_step,
       min_opening_area: rng.below(12) * step * step,
+      bedroom: BedroomRules {
+        height: HeightRule { height: rng.below(5) * height_step, min_percent: 50 },
+      },
     }
 
     expect_same_as_model(random_home(edit rng, step, height_step), rules, step)
