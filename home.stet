@@ -41,9 +41,14 @@ pub data Room {
   ceiling_height: Int?,
   slopes: List<Slope> = [],
   windows: List<Window> = [],
+  // The home is entered through this room.
+  has_entrance: Bool = false,
 }
 
 // A hole in a story's floor, such as a stair opening. It's cut from every room that it lies in.
 pub data Opening { name: Text, story: Int = 0, outline: List<Point> }
 
-pub data Home { rooms: List<Room>, openings: List<Opening> = [] }
+// A way between two rooms, in both directions. It may also be a doorway or a flight of stairs.
+pub data Door { from: Text, to: Text }
+
+pub data Home { rooms: List<Room>, openings: List<Opening> = [], doors: List<Door> = [] }

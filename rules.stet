@@ -1,6 +1,6 @@
 // An agency's measuring rules. Lengths are in centimeters, and areas in square centimeters.
 
-import ./home { Space }
+import ./home { Space, Use }
 
 pub data Rules {
   // Floor with less headroom than this is excluded.
@@ -26,6 +26,10 @@ pub data WindowRule {
   // At least one of the windows opens.
   must_open: Bool = false,
 }
+
+// The room can be reached from an entrance, without passing through a room that has one of these
+// uses.
+pub data AccessRule { never_through: List<Use> = [] }
 
 pub fn Rules.includes(self, space: Space) -> Bool {
   match space {
