@@ -5,11 +5,13 @@ import ./rules { BedroomRules, HeightRule, WindowRule }
 import ./statement { Shortfall }
 
 // What's been worked out about a room. The areas are of its included floor.
-pub data Evidence { area: Int, tall_area: Int }
+pub data Evidence { area: Int, tall_area: Int, is_reachable: Bool = false }
 
 // Lists each condition that a room doesn't meet.
 pub fn shortfalls(room: Room, evidence: Evidence, rules: BedroomRules) -> List<Shortfall> {
-  claim result.is_empty() == meets_conditions(room, evidence.area, evidence.tall_area, rules)
+  claim result.is_empty()
+    == (meets_conditions(room, evidence.area, evidence.tall_area, rules)
+      and (rules.access is none or evidence.is_reachable))
 
   var missed = List<Shortfall>()
   if evidence.area < max(rules.min_area, 1) { missed.push(:size) }
@@ -18,6 +20,7 @@ pub fn shortfalls(room: Room, evidence: Evidence, rules: BedroomRules) -> List<S
     missed.push(:window)
   }
 
+  if rules.access is not none and not evidence.is_reachable { missed.push(:access) }
   missed
 }
 

@@ -19,6 +19,8 @@ pub table Fault   | reason: Str {
   stray_slope     | "has a slope that's over none of its floor"
   bad_window      | "has a window whose sides aren't from 1 cm to 1 km"
   bad_percent     | "has a percentage that's out of range"
+  unknown_room    | "names a room that the home doesn't have"
+  door_to_itself  | "has the same room on both sides"
   negative_limit  | "is negative"
 }
 
@@ -51,6 +53,15 @@ pub fn check_home(home: Home) fails Problem {
     if outline_fault(opening.outline) is some(fault) {
       fail Problem { subject: "opening \"{opening.name}\"", fault }
     }
+  }
+
+  for door in home.doors {
+    subject = "the door from \"{door.from}\" to \"{door.to}\""
+    if not names.has(door.from) or not names.has(door.to) {
+      fail Problem { subject, fault: :unknown_room }
+    }
+
+    if door.from == door.to { fail Problem { subject, fault: :door_to_itself } }
   }
 }
 

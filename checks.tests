@@ -1,5 +1,5 @@
 import ./geometry/drawing { corners, rectangle, spot }
-import ./home { Opening }
+import ./home { Door, Opening }
 import ./rules { BedroomRules, HeightRule, WindowRule }
 
 fn den() -> Room {
@@ -83,4 +83,17 @@ test "a bedroom's conditions have to be in range" {
     BedroomRules { window: WindowRule { min_percent: 101 } },
   )
   expect check_rules(Rules { bedroom }) fails Problem { .. }
+}
+
+test "a door joins two of the home's rooms" {
+  door = each(Door { from: "Den", to: "den" }, Door { from: "Hall", to: "Den" })
+  expect check_home(Home { rooms: [den()], doors: [door] }) fails Problem {
+    fault: :unknown_room,
+    ..,
+  }
+
+  expect check_home(Home {
+    rooms: [den()],
+    doors: [Door { from: "Den", to: "Den" }],
+  }) fails Problem { fault: :door_to_itself, .. }
 }

@@ -1,5 +1,6 @@
 // Works out a home's advertisable area from its room outlines and an agency's measuring rules.
 
+import ./access { Routes, find_routes, is_route_to }
 import ./bedrooms { Evidence, meets_conditions, shortfalls }
 import ./checks { Problem, check_home, check_rules }
 import ./floors { Floor, measure_floor }
@@ -22,6 +23,19 @@ export fn measure(home: Home, rules: Rules) -> Statement fails Problem {
     }
   }
 
+  // A route that's given is one that the access rule allows, and none is missed.
+  claim if succeeds and rules.bedroom.access is some(rule) {
+    every line in result.rooms {
+      line.route.is_empty() or is_route_to(line.name, line.route, home.rooms, home.doors, rule)
+    }
+  }
+
+  claim if succeeds and rules.bedroom.access is some(rule) {
+    every line in result.rooms {
+      line.route.is_empty() != find_routes(home.rooms, home.doors, rule).has(line.name)
+    }
+  }
+
   claim if succeeds { has_right_totals(result) }
 
   check_home(home)
@@ -30,12 +44,17 @@ export fn measure(home: Home, rules: Rules) -> Statement fails Problem {
   footprints = home.rooms.map(room => Footprint(room.name, room.story, room.outline))
   openings = home.openings.map(opening => Footprint(opening.name, opening.story, opening.outline))
   holes = openings.filter(opening => opening.double_area / 2 >= rules.min_opening_area)
+  routes = if rules.bedroom.access is some(rule) {
+    find_routes(home.rooms, home.doors, rule)
+  } else {
+    Routes()
+  }
 
   var rooms = List<RoomStatement>(), overlaps = List<Overlap>()
   for i, room in home.rooms {
     keepers = find_keepers(footprints[i], footprints, edit overlaps)
     floor = measure_floor(room, footprints[i], keepers, holes, rules)
-    rooms.push(room_statement(room, floor, rules))
+    rooms.push(room_statement(room, floor, routes.get(room.name) else [], rules))
   }
 
   stray_openings = openings.filter(opening => footprints.all(room => room.overlap(opening) == 0))
@@ -65,9 +84,10 @@ fn find_keepers(
   keepers
 }
 
-fn room_statement(room: Room, floor: Floor, rules: Rules) -> RoomStatement {
+fn room_statement(room: Room, floor: Floor, route: [Text], rules: Rules) -> RoomStatement {
   claim accounts_for(result, room, rules)
   claim result.is_bedroom == qualifies(result, room, rules)
+  claim result.route == route
 
   (included, tall_area) = if rules.includes(room.use.space) {
     (floor.usable, floor.tall)
@@ -75,7 +95,7 @@ fn room_statement(room: Room, floor: Floor, rules: Rules) -> RoomStatement {
     (0, 0)
   }
 
-  evidence = Evidence { area: included, tall_area }
+  evidence = Evidence { area: included, tall_area, is_reachable: not route.is_empty() }
   missed = if room.use == :bedroom { shortfalls(room, evidence, rules.bedroom) } else { [] }
   RoomStatement {
     name: room.name,
@@ -90,6 +110,7 @@ fn room_statement(room: Room, floor: Floor, rules: Rules) -> RoomStatement {
       by_use: floor.usable - included,
     },
     tall_area,
+    route,
     is_bedroom: room.use == :bedroom and missed.is_empty(),
     shortfalls: missed,
   }
@@ -114,7 +135,9 @@ spec fn accounts_for(line: RoomStatement, room: Room, rules: Rules) -> Bool {
 }
 
 spec fn qualifies(line: RoomStatement, room: Room, rules: Rules) -> Bool {
-  room.use == :bedroom and meets_conditions(room, line.included, line.tall_area, rules.bedroom)
+  room.use == :bedroom
+    and meets_conditions(room, line.included, line.tall_area, rules.bedroom)
+    and (rules.bedroom.access is none or not line.route.is_empty())
 }
 
 spec fn has_right_totals(statement: Statement) -> Bool {

@@ -1,6 +1,6 @@
 import ./geometry/drawing { corners, rectangle, spot }
-import ./home { Opening, Slope, Use }
-import ./rules { BedroomRules, HeightRule }
+import ./home { Door, Opening, Slope, Use }
+import ./rules { AccessRule, BedroomRules, HeightRule }
 import ./statement { Totals }
 
 fn flat() -> Home {
@@ -199,4 +199,40 @@ test "a room with another use is never a bedroom" {
   line =
     measure(Home { rooms: [Room { ..attic(), use }] }, Rules { include_storage: true }).rooms[0]
   expect line.is_bedroom == (use == :bedroom) and line.shortfalls.is_empty()
+}
+
+// The rooms are in a row, with walls that are 10 cm thick.
+fn railroad_flat() -> Home {
+  hall = Room {
+    name: "Hall",
+    use: :hall,
+    outline: rectangle(0, 0, 100, 300),
+    ceiling_height: 250,
+    has_entrance: true,
+  }
+
+  front = Room {
+    name: "Front",
+    use: :bedroom,
+    outline: rectangle(110, 0, 300, 300),
+    ceiling_height: 250,
+  }
+
+  back = Room { ..front, name: "Back", outline: rectangle(420, 0, 300, 300) }
+  Home {
+    rooms: [hall, front, back],
+    doors: [Door { from: "Hall", to: "Front" }, Door { from: "Front", to: "Back" }],
+  }
+}
+
+fn private_access() -> Rules {
+  Rules { bedroom: BedroomRules { access: AccessRule { never_through: [:bedroom] } } }
+}
+
+test "a room behind a bedroom is only a bedroom if the rules allow that" {
+  expect measure(railroad_flat(), Rules {}).totals.bedrooms == 2
+
+  rooms = measure(railroad_flat(), private_access()).rooms
+  expect rooms[1].is_bedroom and rooms[1].route == ["Hall", "Front"]
+  expect not rooms[2].is_bedroom and rooms[2].shortfalls == [:access] and rooms[2].route.is_empty()
 }

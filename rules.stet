@@ -13,7 +13,12 @@ pub data Rules {
 }
 
 // The conditions for being called a bedroom. Each is judged on the room's included floor.
-pub data BedroomRules { min_area: Int = 0, height: HeightRule? = none, window: WindowRule? = none }
+pub data BedroomRules {
+  min_area: Int = 0,
+  height: HeightRule? = none,
+  window: WindowRule? = none,
+  access: AccessRule? = none,
+}
 
 // At least this share of the floor has at least this much headroom.
 pub data HeightRule { height: Int, min_percent: Int }

@@ -17,7 +17,7 @@ pub data Exclusions {
 pub fn Exclusions.total(self) -> Int { @overlap + @opening + @low_ceiling + @by_use }
 
 // A condition for a bedroom that a room doesn't meet.
-pub type Shortfall = size | height | window
+pub type Shortfall = size | height | window | access
 
 pub data RoomStatement {
   name: Text,
@@ -28,6 +28,9 @@ pub data RoomStatement {
   excluded: Exclusions,
   // The included floor that reaches the height for a bedroom, or all of it if the rules give none.
   tall_area: Int,
+  // The rooms from an entrance to this one. It's empty if there's no access rule, or no way that
+  // the rule allows.
+  route: List<Text>,
   is_bedroom: Bool,
   // Why a room whose use is `bedroom` isn't one. This is empty for other rooms.
   shortfalls: List<Shortfall>,

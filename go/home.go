@@ -4,6 +4,7 @@ package floorarea
 type Home struct {
 	Rooms    []Room
 	Openings []Opening
+	Doors    []Door
 }
 
 // Room is one room, measured inside its walls. The headroom at a point is the lowest of its
@@ -16,6 +17,7 @@ type Room struct {
 	CeilingHeight int // The ceiling's greatest height. It's 0 for a balcony that's open to the sky.
 	Slopes        []Slope
 	Windows       []Window
+	HasEntrance   bool // The home is entered through this room.
 }
 
 // Window is a window or a skylight to the outside.
@@ -43,6 +45,9 @@ type Opening struct {
 	Story   int
 	Outline []Point
 }
+
+// Door is a way between two named rooms, in both directions. It may also be a doorway or stairs.
+type Door struct{ From, To string }
 
 // Point is a place on a floor plan. An outline lists its corners in either direction.
 type Point struct{ X, Y int }

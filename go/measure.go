@@ -82,6 +82,7 @@ var shortfalls = []Shortfall{
 	C.floor_area_Shortfall_size:   ShortOfSize,
 	C.floor_area_Shortfall_height: ShortOfHeight,
 	C.floor_area_Shortfall_window: ShortOfWindow,
+	C.floor_area_Shortfall_access: ShortOfAccess,
 }
 
 // An encoder converts the input to C's types, which stay valid until it's unpinned. It keeps the
@@ -162,6 +163,7 @@ func (e *encoder) room(room Room) (out C.floor_area_Room) {
 	out.ceiling_height = noneIfZero(room.CeilingHeight)
 	out.slopes.data, out.slopes.size = encodeList(e, room.Slopes, e.slope)
 	out.windows.data, out.windows.size = encodeList(e, room.Windows, encodeWindow)
+	out.has_entrance = C.bool(room.HasEntrance)
 	return out
 }
 
@@ -172,9 +174,14 @@ func (e *encoder) opening(opening Opening) (out C.floor_area_Opening) {
 	return out
 }
 
+func (e *encoder) door(door Door) C.floor_area_Door {
+	return C.floor_area_Door{from: e.name(door.From), to: e.name(door.To)}
+}
+
 func (e *encoder) home(home Home) (out C.floor_area_Home) {
 	out.rooms.data, out.rooms.size = encodeList(e, home.Rooms, e.room)
 	out.openings.data, out.openings.size = encodeList(e, home.Openings, e.opening)
+	out.doors.data, out.doors.size = encodeList(e, home.Doors, e.door)
 	return out
 }
 
@@ -190,6 +197,13 @@ func (e *encoder) bedroomRules(rules BedroomRules) (out C.floor_area_BedroomRule
 		out.window.value.min_area = C.int64_t(rule.MinArea)
 		out.window.value.min_percent = C.int64_t(rule.MinPercent)
 		out.window.value.must_open = C.bool(rule.MustOpen)
+	}
+	if rule := rules.Access; rule != nil {
+		out.access.is_some = true
+		barred := &out.access.value.never_through
+		barred.data, barred.size = encodeList(e, rule.NeverThrough, func(use Use) C.floor_area_Use {
+			return e.use("the bedroom access rule", use)
+		})
 	}
 	return out
 }
@@ -235,6 +249,7 @@ func decodeRoom(room C.floor_area_RoomStatement) RoomStatement {
 		IsBedroom:  bool(room.is_bedroom),
 		Shortfalls: decodeList(room.shortfalls.data, room.shortfalls.size, decodeShortfall),
 		TallArea:   int(room.tall_area),
+		Route:      decodeList(room.route.data, room.route.size, decodeText),
 	}
 }
 

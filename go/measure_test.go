@@ -105,6 +105,28 @@ func TestBedroomConditions(t *testing.T) {
 	}
 }
 
+// The rooms are in a row, with walls that are 10 cm thick.
+func railroadFlat() Home {
+	hall := room("Hall", Hall, Rectangle(0, 0, 100, 300))
+	hall.HasEntrance = true
+	return Home{
+		Rooms: []Room{
+			hall,
+			room("Front", Bedroom, Rectangle(110, 0, 300, 300)),
+			room("Back", Bedroom, Rectangle(420, 0, 300, 300)),
+		},
+		Doors: []Door{{"Hall", "Front"}, {"Front", "Back"}},
+	}
+}
+
+func TestAccess(t *testing.T) {
+	rules := Rules{Bedroom: BedroomRules{Access: &AccessRule{NeverThrough: []Use{Bedroom}}}}
+	statement := mustMeasure(t, railroadFlat(), rules)
+	expectEqual(t, statement.Totals.Bedrooms, 1)
+	expectEqual(t, statement.Rooms[1].Route, []string{"Hall", "Front"})
+	expectEqual(t, statement.Rooms[2].Shortfalls, []Shortfall{ShortOfAccess})
+}
+
 func TestRefusals(t *testing.T) {
 	square := Rectangle(0, 0, 300, 300)
 	for message, rooms := range map[string][]Room{

@@ -15,6 +15,7 @@ type BedroomRules struct {
 	MinArea int
 	Height  *HeightRule
 	Window  *WindowRule
+	Access  *AccessRule
 }
 
 // HeightRule asks for at least Height of headroom over MinPercent of the floor, which is 1 to 100.
@@ -26,3 +27,6 @@ type WindowRule struct {
 	MinPercent int  // This is a share of the floor's area, from 0 to 100.
 	MustOpen   bool // At least one of the windows opens.
 }
+
+// AccessRule asks for a way from an entrance that passes through no room with one of these uses.
+type AccessRule struct{ NeverThrough []Use }

@@ -31,6 +31,7 @@ type RoomStatement struct {
 	IsBedroom  bool
 	Shortfalls []Shortfall // Why a room whose use is Bedroom isn't one. It's empty for other rooms.
 	TallArea   int         // The included floor that reaches the HeightRule, or all of it if there's none.
+	Route      []string    // The rooms from an entrance to this one, if an AccessRule allows a way.
 }
 
 // Shortfall is a condition for a bedroom that a room doesn't meet.
@@ -40,6 +41,7 @@ const (
 	ShortOfSize   Shortfall = "size"
 	ShortOfHeight Shortfall = "height"
 	ShortOfWindow Shortfall = "window"
+	ShortOfAccess Shortfall = "access"
 )
 
 // Exclusions is floor that can't be advertised. Floor with several reasons is listed under the first.
