@@ -21,6 +21,7 @@ pub table Fault   | reason: Str {
   bad_percent     | "has a percentage that's out of range"
   unknown_room    | "names a room that the home doesn't have"
   door_to_itself  | "has the same room on both sides"
+  bad_thickness   | "is negative or over 1 km"
   negative_limit  | "is negative"
 }
 
@@ -68,6 +69,10 @@ pub fn check_home(home: Home) fails Problem {
 pub fn check_rules(rules: Rules) fails Problem {
   if not is_height(rules.min_height) {
     fail Problem { subject: "the headroom rule", fault: :bad_height }
+  }
+
+  if rules.max_wall_thickness is some(thickness) and not (0 <= thickness <= max_height) {
+    fail Problem { subject: "the maximum wall thickness", fault: :bad_thickness }
   }
 
   check_limit("the minimum opening area", rules.min_opening_area)

@@ -97,3 +97,8 @@ test "a door joins two of the home's rooms" {
     doors: [Door { from: "Den", to: "Den" }],
   }) fails Problem { fault: :door_to_itself, .. }
 }
+
+test "the thickness of a wall has to be in range" {
+  rules = Rules { max_wall_thickness: each(-1, Int.max_value()) }
+  expect check_rules(rules) fails Problem { fault: :bad_thickness, .. }
+}

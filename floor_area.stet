@@ -3,9 +3,10 @@
 import ./access { Routes, find_routes, is_route_to }
 import ./bedrooms { Evidence, meets_conditions, shortfalls }
 import ./checks { Problem, check_home, check_rules }
+import ./doors { find_stray_doors }
 import ./floors { Floor, measure_floor }
 import ./footprints { Footprint }
-import ./home { Home, Room }
+import ./home { Door, Home, Room }
 import ./rules { Rules }
 import ./statement { Exclusions, Overlap, RoomStatement, Statement, totals_of }
 
@@ -26,13 +27,21 @@ export fn measure(home: Home, rules: Rules) -> Statement fails Problem {
   // A route that's given is one that the access rule allows, and none is missed.
   claim if succeeds and rules.bedroom.access is some(rule) {
     every line in result.rooms {
-      line.route.is_empty() or is_route_to(line.name, line.route, home.rooms, home.doors, rule)
+      line.route.is_empty()
+        or is_route_to(
+          line.name,
+          line.route,
+          home.rooms,
+          doors_except(home, result.stray_doors),
+          rule,
+        )
     }
   }
 
   claim if succeeds and rules.bedroom.access is some(rule) {
     every line in result.rooms {
-      line.route.is_empty() != find_routes(home.rooms, home.doors, rule).has(line.name)
+      line.route.is_empty()
+        != find_routes(home.rooms, doors_except(home, result.stray_doors), rule).has(line.name)
     }
   }
 
@@ -44,8 +53,15 @@ export fn measure(home: Home, rules: Rules) -> Statement fails Problem {
   footprints = home.rooms.map(room => Footprint(room.name, room.story, room.outline))
   openings = home.openings.map(opening => Footprint(opening.name, opening.story, opening.outline))
   holes = openings.filter(opening => opening.double_area / 2 >= rules.min_opening_area)
+
+  stray_doors = if rules.max_wall_thickness is some(limit) {
+    find_stray_doors(home, limit)
+  } else {
+    []
+  }
+
   routes = if rules.bedroom.access is some(rule) {
-    find_routes(home.rooms, home.doors, rule)
+    find_routes(home.rooms, doors_except(home, stray_doors), rule)
   } else {
     Routes()
   }
@@ -63,7 +79,14 @@ export fn measure(home: Home, rules: Rules) -> Statement fails Problem {
     rooms,
     overlaps,
     stray_openings: stray_openings.map(opening => opening.name),
+    stray_doors,
   }
+}
+
+fn doors_except(home: Home, strays: [Door]) -> List<Door> {
+  claim every door in result { home.doors.has(door) and not strays.has(door) }
+
+  home.doors.filter(door => not strays.has(door))
 }
 
 // Returns the rooms that keep some of this one's floor, and reports each of them.

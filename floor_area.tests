@@ -236,3 +236,17 @@ test "a room behind a bedroom is only a bedroom if the rules allow that" {
   expect rooms[1].is_bedroom and rooms[1].route == ["Hall", "Front"]
   expect not rooms[2].is_bedroom and rooms[2].shortfalls == [:access] and rooms[2].route.is_empty()
 }
+
+test "a door between distant rooms is reported, and gives no access" {
+  var home = railroad_flat()
+  shortcut = Door { from: "Hall", to: "Back" }
+  home.doors.push(shortcut)
+  rules = Rules { ..private_access(), max_wall_thickness: 10 }
+  statement = measure(home, rules)
+  expect statement.stray_doors == [shortcut] and statement.totals.bedrooms == 1
+
+  // Between stories, it's a flight of stairs.
+  home.rooms[2].story = 1
+  upstairs = measure(home, rules)
+  expect upstairs.stray_doors.is_empty() and upstairs.totals.bedrooms == 2
+}

@@ -9,6 +9,8 @@ pub data Rules {
   min_opening_area: Int = 0,
   include_storage: Bool = false,
   include_balconies: Bool = false,
+  // A door between rooms that are further apart than this is reported, and gives no access.
+  max_wall_thickness: Int? = none,
   bedroom: BedroomRules = BedroomRules {},
 }
 

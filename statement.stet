@@ -1,6 +1,6 @@
 // What the library answers. Areas are in whole square centimeters.
 
-import ./home { Use }
+import ./home { Door, Use }
 
 // Floor that can't be advertised. Floor that has several reasons is listed under the first.
 pub data Exclusions {
@@ -65,6 +65,8 @@ pub data Statement {
   overlaps: List<Overlap>,
   // The openings that lie in no room, perhaps because they're on the wrong story.
   stray_openings: List<Text>,
+  // The doors between rooms that are too far apart.
+  stray_doors: List<Door>,
 }
 
 pub fn totals_of(rooms: [RoomStatement]) -> Totals {

@@ -45,3 +45,22 @@ pub fn Bounds.overlaps(self, other: Bounds) -> Bool {
     and @low.y < other.high.y
     and other.low.y < @high.y
 }
+
+// True if any side of the outline is at most `distance` from the point.
+pub fn comes_within(outline: [Point], point: Point, distance: Int) -> Bool {
+  sides(outline).any(side => side.is_within(point, distance))
+}
+
+// Compares squares, so that it's exact.
+fn Side.is_within(self, point: Point, distance: Int) -> Bool {
+  (run, rise) = (@to.x - @from.x, @to.y - @from.y)
+  (x, y) = (point.x - @from.x, point.y - @from.y)
+  along = x * run + y * rise
+  length_squared = run * run + rise * rise
+  limit = distance * distance
+  if along <= 0 { return x * x + y * y <= limit }
+  if along >= length_squared { return (x - run).pow(2) + (y - rise).pow(2) <= limit }
+
+  across = i128(x * rise - y * run)
+  across * across <= i128(limit) * length_squared
+}

@@ -213,6 +213,7 @@ func (e *encoder) rules(rules Rules) (out C.floor_area_Rules) {
 	out.min_opening_area = C.int64_t(rules.MinOpeningArea)
 	out.include_storage = C.bool(rules.IncludeStorage)
 	out.include_balconies = C.bool(rules.IncludeBalconies)
+	out.max_wall_thickness = noneIfZero(rules.MaxWallThickness)
 	out.bedroom = e.bedroomRules(rules.Bedroom)
 	return out
 }
@@ -261,6 +262,10 @@ func decodeOverlap(overlap C.floor_area_Overlap) Overlap {
 	}
 }
 
+func decodeDoor(door C.floor_area_Door) Door {
+	return Door{From: decodeText(door.from), To: decodeText(door.to)}
+}
+
 func decodeStatement(statement C.floor_area_Statement) Statement {
 	return Statement{
 		Rooms: decodeList(statement.rooms.data, statement.rooms.size, decodeRoom),
@@ -274,5 +279,6 @@ func decodeStatement(statement C.floor_area_Statement) Statement {
 		},
 		Overlaps:      decodeList(statement.overlaps.data, statement.overlaps.size, decodeOverlap),
 		StrayOpenings: decodeList(statement.stray_openings.data, statement.stray_openings.size, decodeText),
+		StrayDoors:    decodeList(statement.stray_doors.data, statement.stray_doors.size, decodeDoor),
 	}
 }

@@ -127,6 +127,16 @@ func TestAccess(t *testing.T) {
 	expectEqual(t, statement.Rooms[2].Shortfalls, []Shortfall{ShortOfAccess})
 }
 
+func TestStrayDoor(t *testing.T) {
+	home := railroadFlat()
+	home.Doors = append(home.Doors, Door{"Hall", "Back"})
+	expectEqual(t, mustMeasure(t, home, Rules{}).Fits(), true)
+
+	statement := mustMeasure(t, home, Rules{MaxWallThickness: 10})
+	expectEqual(t, statement.StrayDoors, []Door{{"Hall", "Back"}})
+	expectEqual(t, statement.Fits(), false)
+}
+
 func TestRefusals(t *testing.T) {
 	square := Rectangle(0, 0, 300, 300)
 	for message, rooms := range map[string][]Room{

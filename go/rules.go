@@ -6,7 +6,12 @@ type Rules struct {
 	MinOpeningArea   int // An opening that's smaller than this counts as floor.
 	IncludeStorage   bool
 	IncludeBalconies bool
-	Bedroom          BedroomRules
+
+	// A door between rooms that are further apart than this is reported, and gives no access. If
+	// it's 0, doors are taken on trust.
+	MaxWallThickness int
+
+	Bedroom BedroomRules
 }
 
 // BedroomRules are the conditions for being called a bedroom. Each is judged on the room's included

@@ -7,10 +7,13 @@ type Statement struct {
 
 	Overlaps      []Overlap
 	StrayOpenings []string // These lie in no room, perhaps because they're on the wrong story.
+	StrayDoors    []Door   // These are between rooms that are too far apart.
 }
 
 // Fits reports whether the rooms fit together. If they don't, the measurements need another look.
-func (s Statement) Fits() bool { return len(s.Overlaps) == 0 && len(s.StrayOpenings) == 0 }
+func (s Statement) Fits() bool {
+	return len(s.Overlaps) == 0 && len(s.StrayOpenings) == 0 && len(s.StrayDoors) == 0
+}
 
 // Overlap is floor that two rooms claim. It's excluded from Room, which is the larger.
 type Overlap struct {

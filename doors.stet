@@ -1,0 +1,26 @@
+// Checks that a door could join the rooms that it names.
+
+import ./geometry/outline { Point, comes_within }
+import ./geometry/region { Shape, shared_area }
+import ./home { Door, Home, Room }
+
+// Returns the doors whose rooms are on one story, and further apart than a wall is thick. A door
+// between stories stands for stairs, which may lead anywhere.
+pub fn find_stray_doors(home: Home, max_wall_thickness: Int) -> List<Door> {
+  home.doors.filter(door => {
+    from = room_named(home, door.from)
+    to = room_named(home, door.to)
+    from.story == to.story and not are_neighbors(from.outline, to.outline, max_wall_thickness)
+  })
+}
+
+fn room_named(home: Home, name: Str) -> read Room {
+  home.rooms.first_where(room => room.name == name) else panic("a door's rooms have been checked")
+}
+
+// Outlines that don't overlap are closest at a corner of one of them.
+fn are_neighbors(a: [Point], b: [Point], distance: Int) -> Bool {
+  a.any(corner => comes_within(b, corner, distance))
+    or b.any(corner => comes_within(a, corner, distance))
+    or not shared_area(Shape.polygon(a), Shape.polygon(b)).is_zero()
+}
