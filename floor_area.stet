@@ -4,7 +4,7 @@ import ./access { Routes, find_routes, is_route_to }
 import ./bedrooms { Evidence, meets_conditions, shortfalls }
 import ./checks { Problem, check_home, check_rules }
 import ./doors { find_stray_doors }
-import ./floors { Floor, measure_floor }
+import ./floors { Floor, has_ceiling_below, measure_floor }
 import ./footprints { Footprint }
 import ./home { Door, Home, Room }
 import ./rules { Rules }
@@ -43,6 +43,10 @@ export fn measure(home: Home, rules: Rules) -> Statement fails Problem {
       line.route.is_empty()
         != find_routes(home.rooms, doors_except(home, result.stray_doors), rule).has(line.name)
     }
+  }
+
+  claim if succeeds {
+    every i, room in home.rooms { not misleads(result.rooms[i], room, rules) }
   }
 
   claim if succeeds { has_right_totals(result) }
@@ -111,6 +115,7 @@ fn room_statement(room: Room, floor: Floor, route: [Text], rules: Rules) -> Room
   claim accounts_for(result, room, rules)
   claim result.is_bedroom == qualifies(result, room, rules)
   claim result.route == route
+  claim result.included <= floor.usable and result.tall_area <= floor.tall
 
   (included, tall_area) = if rules.includes(room.use.space) {
     (floor.usable, floor.tall)
@@ -163,11 +168,37 @@ spec fn qualifies(line: RoomStatement, room: Room, rules: Rules) -> Bool {
     and (rules.bedroom.access is none or not line.route.is_empty())
 }
 
+// What a buyer would complain of, on walking into the room.
+spec fn misleads(line: RoomStatement, room: Room, rules: Rules) -> Bool {
+  line.included > line.area
+    or (line.included > 0 and has_ceiling_below(room, rules.min_height))
+    or (line.is_bedroom and line.included == 0)
+    or (line.is_bedroom and rules.bedroom.window is not none and room.windows.is_empty())
+    or (line.is_bedroom
+      and rules.bedroom.height is some(rule)
+      and has_ceiling_below(room, rule.height))
+}
+
 spec fn has_right_totals(statement: Statement) -> Bool {
   rooms = statement.rooms
   totals = statement.totals
 
   totals.advertisable == rooms.sum(line => line.included)
     and totals.advertisable + totals.excluded == rooms.sum(line => line.area)
+    and totals.living == rooms.sum(line => if line.use is :storage | :balcony {
+      0
+    } else {
+      line.included + line.excluded.by_use
+    })
+    and totals.storage == rooms.sum(line => if line.use == :storage {
+      line.included + line.excluded.by_use
+    } else {
+      0
+    })
+    and totals.balcony == rooms.sum(line => if line.use == :balcony {
+      line.included + line.excluded.by_use
+    } else {
+      0
+    })
     and totals.bedrooms == rooms.count(line => line.is_bedroom)
 }

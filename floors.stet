@@ -28,6 +28,11 @@ pub fn measure_floor(
   holes: [Footprint],
   rules: Rules,
 ) -> Floor {
+  claim if has_ceiling_below(room, rules.min_height) { result.usable == 0 }
+  claim if rules.bedroom.height is some(rule) and has_ceiling_below(room, rule.height) {
+    result.tall == 0
+  }
+
   var rest = Remainder { shapes: [footprint.shape] }
   for keeper in keepers { rest.cut([keeper.shape]) }
   own = rest.area()
@@ -45,9 +50,13 @@ pub fn measure_floor(
   Floor { whole: footprint.double_area / 2, own, solid, usable, tall: rest.area() }
 }
 
+pub spec fn has_ceiling_below(room: Room, height: Int) -> Bool {
+  room.ceiling_height is some(ceiling) and ceiling < height
+}
+
 // The first shape is the room. A cut takes away the points that are inside all of its shapes, which
 // it lists by position.
-type Remainder { shapes: List<Shape>, cuts: List<List<Size>> = [] }
+type Remainder { shapes: List<Shape>, cuts: List<List<Size>> = [], is_all_cut: Bool = false }
 
 fn Remainder.cut(edit self, shapes: [Shape]) {
   @cuts.push(List.filled_by(shapes.size, i => Size(@shapes.size + i)))
@@ -56,8 +65,7 @@ fn Remainder.cut(edit self, shapes: [Shape]) {
 
 // Cuts away the floor that has less headroom than `height`.
 fn Remainder.cut_below(edit self, room: Room, height: Int) {
-  // A cut with no shapes takes everything.
-  if room.ceiling_height is some(ceiling) and ceiling < height { @cut([]) }
+  if room.ceiling_height is some(ceiling) and ceiling < height { @is_all_cut = true }
   for slope in room.slopes {
     low = Shape.half_plane(lower_than(slope.spots, height))
     if slope.over.is_empty() { @cut([low]) } else { @cut([low, Shape.polygon(slope.over)]) }
@@ -65,6 +73,8 @@ fn Remainder.cut_below(edit self, room: Room, height: Int) {
 }
 
 fn Remainder.area(self) -> Int {
+  if @is_all_cut { return 0 }
+
   left = area_where(@shapes, windings => {
     windings[0] > 0 and not @cuts.any(cut => cut.all(shape => windings[shape] > 0))
   })
