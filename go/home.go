@@ -29,7 +29,7 @@ type Window struct {
 // Slope is a plane of the ceiling. It may also be level, like the underside of a beam.
 type Slope struct {
 	// Spots are three heights on the plane, which aren't in a line on the floor plan.
-	Spots [3]Spot
+	Spots []Spot
 	// Over outlines the floor that the plane covers, and can leave out a dormer. If it's empty, the
 	// plane covers the whole room.
 	Over []Point

@@ -139,7 +139,11 @@ func noneIfZero(n int) C.floor_area_IntOrNone {
 	return C.floor_area_IntOrNone{is_some: n != 0, value: C.int64_t(n)}
 }
 
-func (e *encoder) slope(slope Slope) (out C.floor_area_Slope) {
+func (e *encoder) slope(subject string, slope Slope) (out C.floor_area_Slope) {
+	if len(slope.Spots) != len(out.spots.data) {
+		e.refuse(subject, "has a slope that doesn't have three spots")
+		return out
+	}
 	for i, spot := range slope.Spots {
 		out.spots.data[i].at = encodePoint(Point{spot.X, spot.Y})
 		out.spots.data[i].height = C.int64_t(spot.Height)
@@ -156,12 +160,15 @@ func encodeWindow(window Window) (out C.floor_area_Window) {
 }
 
 func (e *encoder) room(room Room) (out C.floor_area_Room) {
+	subject := fmt.Sprintf("room %q", room.Name)
 	out.name = e.name(room.Name)
 	out.story = C.int64_t(room.Story)
-	out.use = e.use(fmt.Sprintf("room %q", room.Name), room.Use)
+	out.use = e.use(subject, room.Use)
 	out.outline = e.outline(room.Outline)
 	out.ceiling_height = noneIfZero(room.CeilingHeight)
-	out.slopes.data, out.slopes.size = encodeList(e, room.Slopes, e.slope)
+	out.slopes.data, out.slopes.size = encodeList(e, room.Slopes, func(slope Slope) C.floor_area_Slope {
+		return e.slope(subject, slope)
+	})
 	out.windows.data, out.windows.size = encodeList(e, room.Windows, encodeWindow)
 	out.has_entrance = C.bool(room.HasEntrance)
 	return out

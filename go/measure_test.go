@@ -76,8 +76,8 @@ func TestOpenings(t *testing.T) {
 func TestCeilings(t *testing.T) {
 	attic := room("Attic", Living, Rectangle(0, 0, 600, 400))
 	attic.Slopes = []Slope{
-		{Spots: [3]Spot{{0, 0, 50}, {0, 400, 50}, {300, 0, 350}}},
-		{Spots: [3]Spot{{600, 0, 50}, {600, 400, 50}, {300, 0, 350}}, Over: Rectangle(300, 0, 300, 100)},
+		{Spots: []Spot{{0, 0, 50}, {0, 400, 50}, {300, 0, 350}}},
+		{Spots: []Spot{{600, 0, 50}, {600, 400, 50}, {300, 0, 350}}, Over: Rectangle(300, 0, 300, 100)},
 	}
 	terrace := Room{Name: "Terrace", Use: Balcony, Outline: Rectangle(0, 430, 200, 100)}
 	statement := mustMeasure(t, Home{Rooms: []Room{attic, terrace}}, Rules{MinHeight: 150})
@@ -146,6 +146,11 @@ func TestRefusals(t *testing.T) {
 		`the name "\xff" isn't valid UTF-8`:               {room("\xff", Living, square)},
 		`room "Den" has an outline that encloses nothing`: {room("Den", Living, nil)},
 		`room "Den" has no ceiling height`:                {{Name: "Den", Use: Living, Outline: square}},
+
+		`room "Den" has a slope that doesn't have three spots`: {{
+			Name: "Den", Use: Living, Outline: square, CeilingHeight: 250,
+			Slopes: []Slope{{Spots: []Spot{{0, 300, 50}, {200, 0, 250}}}},
+		}},
 	} {
 		_, err := Measure(Home{Rooms: rooms}, Rules{})
 		var refusal *InputError
