@@ -1,0 +1,105 @@
+// Command statement is a small caller of the library. It reads a listing as JSON from standard
+// input, and prints its floor area statement.
+//
+// It exits with 1 if the rooms don't fit together, and with 2 if there's no statement.
+package main
+
+import (
+	"encoding/json"
+	"errors"
+	"fmt"
+	"io"
+	"os"
+	"strings"
+	"text/tabwriter"
+
+	"floorarea"
+)
+
+type listing struct {
+	Home  floorarea.Home
+	Rules floorarea.Rules
+}
+
+func main() { os.Exit(run(os.Stdin, os.Stdout, os.Stderr)) }
+
+func run(in io.Reader, out, log io.Writer) int {
+	statement, err := measure(in)
+	if err == nil {
+		_, err = io.WriteString(out, format(statement))
+	}
+	if err != nil {
+		fmt.Fprintln(log, "statement:", err)
+		return 2
+	}
+	if !statement.Fits() {
+		return 1
+	}
+	return 0
+}
+
+func measure(in io.Reader) (floorarea.Statement, error) {
+	// A misspelled rule would otherwise be ignored, and make the home larger.
+	decoder := json.NewDecoder(in)
+	decoder.DisallowUnknownFields()
+
+	var input listing
+	if err := decoder.Decode(&input); err != nil {
+		return floorarea.Statement{}, fmt.Errorf("can't read the listing: %w", err)
+	}
+	if _, err := decoder.Token(); err != io.EOF {
+		return floorarea.Statement{}, errors.New("there's more input after the listing")
+	}
+	return floorarea.Measure(input.Home, input.Rules)
+}
+
+// squareMeters shows every square centimeter, so that the printed figures add up too.
+func squareMeters(area int) string { return fmt.Sprintf("%d.%04d", area/10_000, area%10_000) }
+
+func format(statement floorarea.Statement) string {
+	var text strings.Builder
+	table := tabwriter.NewWriter(&text, 0, 0, 2, ' ', tabwriter.AlignRight)
+	fmt.Fprintln(table, "Area m²\tIncluded\tOverlap\tOpening\tToo low\tBy use\t  Room")
+	for _, room := range statement.Rooms {
+		out := room.Excluded
+		for _, area := range []int{room.Area, room.Included, out.Overlap, out.Opening, out.LowCeiling, out.ByUse} {
+			if area == 0 {
+				fmt.Fprint(table, "-\t")
+			} else {
+				fmt.Fprint(table, squareMeters(area), "\t")
+			}
+		}
+		fmt.Fprintf(table, "  %s (%s)\n", room.Name, describe(room))
+	}
+	table.Flush()
+
+	totals := statement.Totals
+	fmt.Fprintf(&text, "\nAdvertisable: %s m², with %s m² excluded\n",
+		squareMeters(totals.Advertisable), squareMeters(totals.Excluded))
+	fmt.Fprintf(&text, "Living space: %s m², storage: %s m², balconies: %s m²\n",
+		squareMeters(totals.Living), squareMeters(totals.Storage), squareMeters(totals.Balcony))
+	fmt.Fprintf(&text, "Bedrooms: %d\n", totals.Bedrooms)
+
+	for _, overlap := range statement.Overlaps {
+		fmt.Fprintf(&text, "Check: %s overlaps %s by %s m².\n",
+			overlap.Room, overlap.YieldsTo, squareMeters(overlap.Area))
+	}
+	for _, name := range statement.StrayOpenings {
+		fmt.Fprintf(&text, "Check: the opening %s is in no room.\n", name)
+	}
+	for _, door := range statement.StrayDoors {
+		fmt.Fprintf(&text, "Check: %s and %s are too far apart for a door.\n", door.From, door.To)
+	}
+	return text.String()
+}
+
+func describe(room floorarea.RoomStatement) string {
+	if len(room.Shortfalls) == 0 {
+		return string(room.Use)
+	}
+	var missed []string
+	for _, shortfall := range room.Shortfalls {
+		missed = append(missed, string(shortfall))
+	}
+	return "not a bedroom: " + strings.Join(missed, ", ")
+}

@@ -1,0 +1,53 @@
+package main
+
+import (
+	_ "embed"
+	"strings"
+	"testing"
+)
+
+var (
+	//go:embed testdata/attic.json
+	attic string
+	//go:embed testdata/attic.txt
+	atticStatement string
+)
+
+func call(input string) (code int, out, log string) {
+	var stdout, stderr strings.Builder
+	code = run(strings.NewReader(input), &stdout, &stderr)
+	return code, stdout.String(), stderr.String()
+}
+
+func TestAttic(t *testing.T) {
+	if code, out, log := call(attic); code != 0 || out != atticStatement || log != "" {
+		t.Errorf("exit %d\n%s%s", code, out, log)
+	}
+}
+
+func TestRoomsThatDontFit(t *testing.T) {
+	code, out, _ := call(strings.NewReplacer(
+		`"Y": 720`, `"Y": 700`,
+		`"Name": "Stairs",`, `"Name": "Stairs", "Story": 1,`,
+		`"From": "West room"`, `"From": "Balcony"`,
+	).Replace(attic))
+	want := "Check: West room overlaps Closet by 0.2000 m².\n" +
+		"Check: the opening Stairs is in no room.\n" +
+		"Check: Balcony and Closet are too far apart for a door.\n"
+	if code != 1 || !strings.HasSuffix(out, want) {
+		t.Errorf("exit %d\n%s", code, out)
+	}
+}
+
+func TestBadListings(t *testing.T) {
+	for _, c := range []struct{ input, want string }{
+		{"", "can't read the listing: EOF"},
+		{"{}", "the home has no rooms"},
+		{attic + attic, "there's more input after the listing"},
+		{`{"Rules": {"MinHieght": 150}}`, `can't read the listing: json: unknown field "MinHieght"`},
+	} {
+		if code, out, log := call(c.input); code != 2 || out != "" || log != "statement: "+c.want+"\n" {
+			t.Errorf("exit %d\n%s%s", code, out, log)
+		}
+	}
+}
