@@ -1,0 +1,110 @@
+package floorarea
+
+import (
+	"errors"
+	"fmt"
+	"math"
+	"math/rand"
+	"testing"
+)
+
+var strictRules = Rules{
+	MinHeight:        150,
+	MaxWallThickness: 40,
+	Bedroom: BedroomRules{
+		MinArea: 50_000,
+		Height:  &HeightRule{Height: 220, MinPercent: 50},
+		Window:  &WindowRule{MinPercent: 10},
+		Access:  &AccessRule{},
+	},
+}
+
+// rowOfBedrooms are under one roof, each with 75,000 cm² to include and a door to the one before.
+func rowOfBedrooms(count int) Home {
+	var home Home
+	for i := range count {
+		next := room(fmt.Sprint("Room ", i), Bedroom, Rectangle(i*310, 0, 300, 350))
+		next.Slopes = []Slope{{Spots: []Spot{{0, 0, 50}, {100, 0, 50}, {0, 200, 250}}}}
+		next.Windows = []Window{{Width: 100, Height: 100}}
+		next.HasEntrance = i == 0
+		home.Rooms = append(home.Rooms, next)
+		if i > 0 {
+			home.Doors = append(home.Doors, Door{home.Rooms[i-1].Name, next.Name})
+		}
+	}
+	return home
+}
+
+func circle(x, y int, radius float64, corners int) (outline []Point) {
+	for i := range corners {
+		sin, cos := math.Sincos(2 * math.Pi * float64(i) / float64(corners))
+		outline = append(outline, Point{x + int(math.Round(radius*cos)), y + int(math.Round(radius*sin))})
+	}
+	return outline
+}
+
+func TestAThousandRooms(t *testing.T) {
+	totals := mustMeasure(t, rowOfBedrooms(1000), strictRules).Totals
+	expectEqual(t, totals.Advertisable, 1000*75_000)
+	expectEqual(t, totals.Bedrooms, 1000)
+}
+
+func TestOverlappingRoundRooms(t *testing.T) {
+	const radius = 50_000
+	statement := mustMeasure(t, Home{Rooms: []Room{
+		room("East", Living, circle(radius, 0, radius, 2000)),
+		room("West", Living, circle(0, 0, radius, 2000)),
+	}}, strictRules)
+	union := (4*math.Pi/3 + math.Sqrt(3)/2) * radius * radius
+	if got := float64(statement.Totals.Advertisable); math.Abs(got/union-1) > 1e-5 {
+		t.Errorf("got %v, want %v", got, union)
+	}
+}
+
+// The library has to answer or refuse, and never stop, with numbers at and beyond its limits.
+func TestExtremeNumbers(t *testing.T) {
+	random := rand.New(rand.NewSource(1))
+	between := func(low, high int) int {
+		if random.Intn(1000) == 0 {
+			return []int{math.MinInt, low - 1, high + 1, math.MaxInt}[random.Intn(4)]
+		}
+		return []int{low, low + 1, high - 1, high, low + random.Intn(high-low)}[random.Intn(5)]
+	}
+	place := func() int { return between(-1_000_000, 1_000_000) }
+	height := func() int { return between(1, 100_000) }
+	triangle := func() []Point { return []Point{{place(), place()}, {place(), place()}, {place(), place()}} }
+	spot := func() Spot { return Spot{place(), place(), height()} }
+
+	measured := 0
+	for range 2000 {
+		home := Home{Openings: []Opening{{Name: "Stairs", Outline: triangle()}}, Doors: []Door{{"A", "B"}}}
+		for _, name := range []string{"A", "B", "C"} {
+			home.Rooms = append(home.Rooms, Room{
+				Name: name, Use: Bedroom, Outline: triangle(), CeilingHeight: height(),
+				Slopes:  []Slope{{Spots: []Spot{spot(), spot(), spot()}}, {Spots: []Spot{spot(), spot(), spot()}}},
+				Windows: []Window{{Width: height(), Height: height()}},
+			})
+		}
+		_, err := Measure(home, Rules{MinHeight: height(), MaxWallThickness: height(), Bedroom: BedroomRules{
+			Height: &HeightRule{Height: height(), MinPercent: between(1, 100)},
+			Window: &WindowRule{MinPercent: between(0, 100)},
+		}})
+		if refusal := (*InputError)(nil); err == nil {
+			measured++
+		} else if !errors.As(err, &refusal) {
+			t.Fatalf("%v, for %+v", err, home)
+		}
+	}
+	if measured < 500 {
+		t.Errorf("only %d homes were measured", measured)
+	}
+}
+
+func BenchmarkTenRooms(b *testing.B) {
+	home := rowOfBedrooms(10)
+	for b.Loop() {
+		if _, err := Measure(home, strictRules); err != nil {
+			b.Fatal(err)
+		}
+	}
+}
