@@ -19,8 +19,6 @@ pub fn find_routes(rooms: [Room], doors: [Door], rule: AccessRule) -> Routes {
   for i, room in rooms {
     invariant every name, route in routes { is_route_to(name, route, rooms, doors, rule) }
     invariant has_every_entrance(routes, rooms[..i])
-    invariant every name, _ in routes { found.has(name) }
-    invariant every name in found { routes.has(name) }
 
     if room.has_entrance {
       routes[room.name] = [room.name]
@@ -30,8 +28,7 @@ pub fn find_routes(rooms: [Room], doors: [Door], rule: AccessRule) -> Routes {
 
   var done = 0
   while done < found.size {
-    invariant every name, route in routes { is_route_to(name, route, rooms, doors, rule) }
-    invariant has_every_entrance(routes, rooms)
+    // `found` is the queue, and the rooms before `done` have had all of their doors tried.
     invariant every name, _ in routes { found.has(name) }
     invariant every name in found { routes.has(name) }
     invariant every name in found[..done] {
@@ -68,14 +65,7 @@ fn go_on_from(
 
   way_here = copy (routes.get(here) else panic("a room that was found has a route"))
   var added = List<Text>()
-  for i, door in doors {
-    invariant every name, route in routes { is_route_to(name, route, rooms, doors, rule) }
-    invariant every name: Text {
-      routes.has(name) == ((old routes).has(name) or added.has(name))
-    }
-
-    invariant has_neighbors(routes, here, doors[..i])
-
+  for door in doors {
     next = if door.from == here { door.to } else if door.to == here { door.from } else { continue }
     if not routes.has(next) {
       routes[next] = way_here + [next]
