@@ -11,3 +11,15 @@
 3. Floor that's too low or open is never advertised, and nor is storage or a balcony unless the agency's rules say so. Rounding never makes a home larger.
 4. A room is called a bedroom only if it meets every condition that the agency supplied, for size, height, window and access.
 5. The same home gets the same figures, whatever order its rooms are listed in, and wherever its outlines start.
+
+## Other rules
+- Areas are exact until they're rounded down, once after each cut. An exclusion is the difference between two such figures, so it's within 1 cm² of exact. A reported overlap is rounded up, so that a sliver shows.
+- Floor with several reasons for exclusion is listed under the first of: overlap, opening, low ceiling, use.
+- A figure that equals a rule's minimum meets it. So floor at exactly the minimum height counts, and an opening of exactly the minimum area is cut.
+- Each opening is compared with the minimum area by itself, even if it touches another.
+- Where a slope runs below the floor, that floor is excluded as too low, whatever the rules say.
+- A bedroom's size is its included area. Its width isn't judged. The shares for height and windows are of that area too, in whole square centimeters.
+- Access goes by a room's use, so barring bedrooms also bars a would-be bedroom that doesn't qualify. The room with the entrance is passed through like any other.
+- A door between stories stands for stairs, and is taken on trust. So are windows and entrances.
+- An outline may repeat a corner or touch itself, as it has to around a chimney.
+- Names are compared exactly, and mustn't be blank. A door that names no room is refused, and so is a slope that's over none of its room.
