@@ -64,7 +64,7 @@ fmt.Println(room.Included, room.Excluded.LowCeiling, room.IsBedroom, room.Shortf
 
 - **Outlines** may have any angles. Rooms on one story share a floor plan, so give them the same origin.
 - **A slope** is three measured heights. It covers the whole room unless you outline the part that it's over, which is how to describe a dormer or a beam.
-- **A rule that you leave out isn't applied.** With `Rules{}`, no headroom is too little, every opening is cut, and only living space is advertised.
+- **A rule that you leave out isn't applied.** With `Rules{}`, there's no minimum height, every opening is cut, and only living space is advertised.
 - **Check `Fits()` before you publish.** Overlapping rooms, an opening that's in no room and a door between distant rooms are reported beside the figures. Input that can't be measured, such as an outline that crosses itself, gives an `*InputError`.
 - **Limits.** Points are within 10 km of the origin along each axis, and heights are at most 1 km, which keeps the arithmetic exact. Ten rooms take about 0.2 ms, and a thousand about 0.1 s. Time grows faster than size (one outline of 20,000 corners takes 20 s) and a call can't be canceled, so limit the size of a listing that comes from outside.
 
@@ -73,7 +73,7 @@ fmt.Println(room.Included, room.Excluded.LowCeiling, room.IsBedroom, room.Shortf
 ## What's proved
 These hold for every statement that the Stet library returns.
 - Each room's included and excluded areas add up to its area, and none is negative. The totals are the sums of the rooms' figures. (That no cut makes a room larger, which the signs rely on, is checked on every call.)
-- Storage and balconies are only advertised if the rules say so. Nothing is advertised in a room whose highest ceiling is under the minimum height.
+- Storage and balconies are only advertised if the rules say so. Nothing is advertised in a room whose `CeilingHeight` is under the minimum height.
 - A room is called a bedroom exactly when that's its use, it has some included floor, and it meets every supplied condition for size, height, window and access. That's judged on the areas in its line, and working those out is only tested.
 - A room's route starts at an entrance, uses the home's doors, and passes through no room that the access rule bars. It uses no door that was reported. If such a route exists, one is found.
 - Of two rooms with different names, exactly one has the first right to any floor that they share. Finding that floor and cutting it from the other is only tested.
