@@ -76,6 +76,23 @@ test "a room that's entered three times is counted once" {
   expect statement.overlaps.size == 3
 }
 
+test "shared floor is counted once, whatever the rooms' uses and story" {
+  story = each(-1, 0, 2)
+  large = Room {
+    name: "Large",
+    story,
+    use: each(Use.all),
+    outline: rectangle(0, 0, 500, 400),
+    ceiling_height: 250,
+  }
+
+  small = Room { ..large, name: "Small", use: each(Use.all), outline: rectangle(490, 0, 200, 300) }
+  rules = Rules { include_storage: true, include_balconies: true }
+  statement = measure(Home { rooms: [large, small] }, rules)
+  expect statement.overlaps == [Overlap { room: "Large", yields_to: "Small", area: 3000 }]
+  expect statement.rooms.map(room => room.included) == [197_000, 60_000]
+}
+
 test "rooms don't overlap along a shared wall, or on different stories" {
   rooms: List<Room> = [
     Room { name: "West", outline: corners([(0, 0), (301, 0), (0, 200)]), ceiling_height: 250 },
@@ -108,6 +125,12 @@ test "an opening is cut from each room that it lies in" {
   statement = measure(Home { ..flat(), openings: [stairs(350)] }, Rules {})
   expect statement.rooms.map(room => room.excluded.opening) == [15_000, 4000, 0]
   expect statement.totals.storage == 16_000 and statement.stray_openings.is_empty()
+}
+
+test "an opening is cut from a basement" {
+  cellar = Room { ..flat().rooms[0], story: -1 }
+  statement = measure(Home { rooms: [cellar], openings: [stairs(0, story: -1)] }, Rules {})
+  expect statement.rooms[0].excluded.opening == 20_000 and statement.stray_openings.is_empty()
 }
 
 test "openings that overlap are cut once" {
@@ -145,6 +168,16 @@ fn included(room: Room, min_height: Int) -> Int {
 test "an attic's area depends on the rules' minimum height" {
   (min_height, width) = each((0, 600), (50, 600), (150, 400), (190, 320), (260, 180), (261, 0))
   expect included(attic(), min_height) == width * 400
+}
+
+test "low floor is cut from a room of any use, and from an open balcony under the eaves" {
+  room = each(
+    Use.all.map(use => Room { ..attic(), use })
+      + [Room { ..attic(), use: :balcony, ceiling_height: none }]
+  )
+  rules = Rules { min_height: 150, include_storage: true, include_balconies: true }
+  line = measure(Home { rooms: [room] }, rules).rooms[0]
+  expect line.included == 160_000 and line.excluded.low_ceiling == 80_000
 }
 
 test "a dormer gives back the floor under it" {

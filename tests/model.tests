@@ -1,89 +1,14 @@
-// Compares the library with plain clipping, on random homes. Their corners lie on a coarse grid, so
-// that walls often coincide, touch and cross at corners.
+// Compares the library's areas with plain clipping, on random homes.
 
 import random
 import ./clipping { Piece, Vertex, area, clip, divide, turn }
+import ./random_homes {
+  grid_steps, homes_per_grid, noise, random_home, random_rules, trapezoids, vertex,
+}
 import /floor_area { measure }
 import /geometry/outline { Point }
-import /geometry/plane { Spot }
-import /home { Home, Opening, Room, Slope }
-import /rules { BedroomRules, HeightRule, Rules }
-
-const homes_per_grid = 300
-
-// Corners are from -5 to 5 steps from the origin, so the last of these reaches the 10 km limit.
-const grid_steps = [1, 37, 200_000]
-
-// Draws a row of trapezoids, which is often concave. It lists the bottom corners from left to
-// right, and then the top ones from right to left.
-fn random_outline(edit rng: random.Rng, step: Int) -> List<Point> {
-  var bottom = List<Point>(), top = List<Point>(), x = rng.below(4) - 5
-  for _ in 0..2 + rng.below(3) {
-    y = rng.below(5) - 5
-    bottom.push(Point { x: x * step, y: y * step })
-    top.push(Point { x: x * step, y: (y + 1 + rng.below(6)) * step })
-    x += 1 + rng.below(2)
-  }
-
-  bottom + top.reversed()
-}
-
-fn vertex(point: Point) -> Vertex { Vertex { x: F64(point.x), y: F64(point.y) } }
-
-fn trapezoids(outline: [Point]) -> List<Piece> {
-  last = outline.size - 1
-  List.filled_by(
-    outline.size / 2 - 1,
-    i => [i, i + 1, last - i - 1, last - i].map(at => vertex(outline[at])),
-  )
-}
-
-fn random_spot(edit rng: random.Rng, step: Int, height_step: Int) -> Spot {
-  at = Point { x: (rng.below(11) - 5) * step, y: (rng.below(11) - 5) * step }
-  Spot { at, height: rng.below(5) * height_step }
-}
-
-fn random_home(edit rng: random.Rng, step: Int, height_step: Int) -> Home {
-  var home = Home { rooms: [] }
-  for number in 0..1 + rng.below(4) {
-    var slopes = List<Slope>()
-    outline = random_outline(edit rng, step)
-    for _ in 0..rng.below(3) {
-      var spots = [Spot { at: outline[0], height: 0 }; 3]
-      for edit spot in spots { spot = random_spot(edit rng, step, height_step) }
-      over = random_outline(edit rng, step)
-      is_over_room = area(divide(trapezoids(outline), trapezoids(over)).inside) > noise(step)
-      if turn(vertex(spots[0].at), vertex(spots[1].at), vertex(spots[2].at)) != 0.0 {
-        slopes.push(Slope {
-          spots,
-          over: if is_over_room and rng.below(2) == 0 { over } else { [] },
-        })
-      }
-    }
-
-    ceiling_height = (2 + rng.below(3)) * height_step
-    home.rooms.push(Room {
-      name: "{number}",
-      story: rng.below(4) / 3,
-      outline,
-      ceiling_height,
-      slopes,
-    })
-  }
-
-  for _ in 0..rng.below(3) {
-    home.openings.push(Opening {
-      name: "Stairs",
-      story: rng.below(2),
-      outline: random_outline(edit rng, step),
-    })
-  }
-
-  home
-}
-
-// The most that floating point may be out by.
-fn noise(step: Int) -> F64 { F64(step * step) * 1e-12 }
+import /home { Home, Room, Slope }
+import /rules { Rules }
 
 fn is_rounded_down(figure: Int, region: [Piece], step: Int) -> Bool {
   -noise(step) <= area(region) - F64(figure) < 1.0 + noise(step)
@@ -152,6 +77,10 @@ fn expect_same_as_model(home: Home, rules: Rules, step: Int) {
     expect is_rounded_down(line.area - line.excluded.overlap - line.excluded.opening, rest, step)
 
     rest = with_headroom(rest, room, rules.min_height)
+    expect is_rounded_down(line.included + line.excluded.by_use, rest, step)
+
+    if room.use == :storage and not rules.include_storage { rest = [] }
+    if room.use == :balcony and not rules.include_balconies { rest = [] }
     expect is_rounded_down(line.included, rest, step)
 
     if rules.bedroom.height is some(rule) { rest = with_headroom(rest, room, rule.height) }
@@ -159,6 +88,13 @@ fn expect_same_as_model(home: Home, rules: Rules, step: Int) {
   }
 
   expect statement.overlaps.size == reports
+
+  strays = home.openings.filter(opening => home.rooms.all(room => {
+    shared = area(divide(trapezoids(room.outline), trapezoids(opening.outline)).inside)
+    room.story != opening.story or shared <= noise(step)
+  }))
+
+  expect statement.stray_openings == strays.map(opening => opening.name)
 }
 
 test "every figure agrees with plain clipping" {
@@ -167,14 +103,7 @@ test "every figure agrees with plain clipping" {
   height_step = each(70, 25_000)
   var rng = random.new(u64(step + height_step))
   for _ in 0..homes_per_grid {
-    rules = Rules {
-      min_height: rng.below(4) * height_step,
-      min_opening_area: rng.below(12) * step * step,
-      bedroom: BedroomRules {
-        height: HeightRule { height: rng.below(5) * height_step, min_percent: 50 },
-      },
-    }
-
+    rules = random_rules(edit rng, step, height_step)
     expect_same_as_model(random_home(edit rng, step, height_step), rules, step)
   }
 }

@@ -1,0 +1,119 @@
+// Draws homes and rules at random. Corners lie on a coarse grid, so that walls often coincide,
+// touch and cross at corners.
+
+import random
+import ./clipping { Piece, Vertex, area, divide, turn }
+import /geometry/outline { Point }
+import /geometry/plane { Spot }
+import /home { Home, Opening, Room, Slope, Use }
+import /rules { BedroomRules, HeightRule, Rules }
+
+pub const homes_per_grid = 300
+
+// Corners are from -5 to 5 steps from the origin, so the last of these reaches the 10 km limit.
+pub const grid_steps = [1, 37, 200_000]
+
+// Draws a row of trapezoids, which is often concave. It lists the bottom corners from left to
+// right, and then the top ones from right to left.
+fn random_outline(edit rng: random.Rng, step: Int) -> List<Point> {
+  var bottom = List<Point>(), top = List<Point>(), x = rng.below(4) - 5
+  for _ in 0..2 + rng.below(3) {
+    y = rng.below(5) - 5
+    bottom.push(Point { x: x * step, y: y * step })
+    top.push(Point { x: x * step, y: (y + 1 + rng.below(6)) * step })
+    x += 1 + rng.below(2)
+  }
+
+  bottom + top.reversed()
+}
+
+pub fn vertex(point: Point) -> Vertex { Vertex { x: F64(point.x), y: F64(point.y) } }
+
+pub fn trapezoids(outline: [Point]) -> List<Piece> {
+  last = outline.size - 1
+  List.filled_by(
+    outline.size / 2 - 1,
+    i => [i, i + 1, last - i - 1, last - i].map(at => vertex(outline[at])),
+  )
+}
+
+fn random_spot(edit rng: random.Rng, step: Int, height_step: Int) -> Spot {
+  at = Point { x: (rng.below(11) - 5) * step, y: (rng.below(11) - 5) * step }
+  Spot { at, height: rng.below(5) * height_step }
+}
+
+fn random_slopes(
+  edit rng: random.Rng,
+  outline: [Point],
+  step: Int,
+  height_step: Int,
+) -> List<Slope> {
+  var slopes = List<Slope>()
+  for _ in 0..rng.below(3) {
+    var spots = [Spot { at: outline[0], height: 0 }; 3]
+    for edit spot in spots { spot = random_spot(edit rng, step, height_step) }
+    over = random_outline(edit rng, step)
+    is_over_room = area(divide(trapezoids(outline), trapezoids(over)).inside) > noise(step)
+    if turn(vertex(spots[0].at), vertex(spots[1].at), vertex(spots[2].at)) != 0.0 {
+      slopes.push(Slope { spots, over: if is_over_room and flip(edit rng) { over } else { [] } })
+    }
+  }
+
+  slopes
+}
+
+fn random_room(edit rng: random.Rng, name: Str, story: Int, step: Int, height_step: Int) -> Room {
+  use = Use.all[rng.below(Use.all.size)]
+  outline = random_outline(edit rng, step)
+  is_open = use == :balcony and flip(edit rng)
+  Room {
+    name,
+    story,
+    use,
+    ceiling_height: if is_open { none } else { (2 + rng.below(3)) * height_step },
+    slopes: random_slopes(edit rng, outline, step, height_step),
+    outline,
+  }
+}
+
+// A home is on one of these and the story above, so that its rooms often share a floor plan.
+const lower_stories = [Int.min_value(), -2, -1, 0, 1, 30, Int.max_value() - 1]
+
+pub fn random_home(edit rng: random.Rng, step: Int, height_step: Int) -> Home {
+  lower = lower_stories[rng.below(lower_stories.size)]
+  var home = Home { rooms: [] }
+  for number in 0..1 + rng.below(5) {
+    story = lower + rng.below(4) / 3
+    home.rooms.push(random_room(edit rng, "{number}", story, step, height_step))
+  }
+
+  // Names settle a tie, so they mustn't follow the order of the list.
+  rng.shuffle(edit home.rooms)
+
+  for number in 0..rng.below(3) {
+    home.openings.push(Opening {
+      name: if flip(edit rng) { "Stairs" } else { "Hatch {number}" },
+      story: lower + rng.below(2),
+      outline: random_outline(edit rng, step),
+    })
+  }
+
+  home
+}
+
+pub fn random_rules(edit rng: random.Rng, step: Int, height_step: Int) -> Rules {
+  Rules {
+    min_height: rng.below(4) * height_step,
+    min_opening_area: rng.below(12) * step * step,
+    include_storage: flip(edit rng),
+    include_balconies: flip(edit rng),
+    bedroom: BedroomRules {
+      height: HeightRule { height: rng.below(5) * height_step, min_percent: 50 },
+    },
+  }
+}
+
+fn flip(edit rng: random.Rng) -> Bool { rng.below(2) == 0 }
+
+// The most that floating point may be out by.
+pub fn noise(step: Int) -> F64 { F64(step * step) * 1e-12 }
