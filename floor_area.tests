@@ -278,8 +278,8 @@ test "a door between distant rooms is reported, and gives no access" {
   statement = measure(home, rules)
   expect statement.stray_doors == [shortcut] and statement.totals.bedrooms == 1
 
-  // Between stories, it's a flight of stairs.
-  home.rooms[2].story = 1
-  upstairs = measure(home, rules)
-  expect upstairs.stray_doors.is_empty() and upstairs.totals.bedrooms == 2
+  // Between stories, it's a flight of stairs, which may go up or down.
+  home.rooms[2].story = each(1, -1, 2, -2)
+  with_stairs = measure(home, rules)
+  expect with_stairs.stray_doors.is_empty() and with_stairs.totals.bedrooms == 2
 }

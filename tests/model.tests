@@ -7,8 +7,9 @@ import ./random_homes {
 }
 import /floor_area { measure }
 import /geometry/outline { Point }
-import /home { Home, Room, Slope }
+import /home { Door, Home, Room, Slope }
 import /rules { Rules }
+import /statement { RoomStatement }
 
 fn is_rounded_down(figure: Int, region: [Piece], step: Int) -> Bool {
   -noise(step) <= area(region) - F64(figure) < 1.0 + noise(step)
@@ -135,11 +136,22 @@ fn redrawn(outline: [Point]) -> List<Point> {
 test "a home that's drawn and listed another way gets the same figures" {
   set_time_limit(120s)
   step = each(grid_steps)
-  rules = Rules { min_height: 100 }
+  has_random_rules = each(false, true)
   var rng = random.new(2)
   for _ in 0..homes_per_grid {
+    rules = if has_random_rules {
+      random_rules(edit rng, step, 70)
+    } else {
+      Rules { min_height: 100 }
+    }
+
     home = random_home(edit rng, step, 70)
-    var other = Home { rooms: home.rooms.reversed(), openings: home.openings.reversed() }
+    var other = Home {
+      rooms: home.rooms.reversed(),
+      openings: home.openings.reversed(),
+      doors: home.doors.reversed().map(door => Door { from: door.to, to: door.from }),
+    }
+
     for edit opening in other.openings { opening.outline = redrawn(opening.outline) }
     for edit room in other.rooms {
       room.outline = redrawn(room.outline)
@@ -150,6 +162,13 @@ test "a home that's drawn and listed another way gets the same figures" {
       }
     }
 
-    expect measure(other, rules).rooms.reversed() == measure(home, rules).rooms
+    (first, second) = (measure(home, rules), measure(other, rules))
+    expect first.totals == second.totals
+    expect first.overlaps == second.overlaps.reversed()
+    for i, line in second.rooms.reversed() {
+      // Of two routes that are equally short, either may be given.
+      route = first.rooms[i].route
+      expect line.route.size == route.size and RoomStatement { ..line, route } == first.rooms[i]
+    }
   }
 }

@@ -5,8 +5,8 @@ import random
 import ./clipping { Piece, Vertex, area, divide, turn }
 import /geometry/outline { Point }
 import /geometry/plane { Spot }
-import /home { Home, Opening, Room, Slope, Use }
-import /rules { BedroomRules, HeightRule, Rules }
+import /home { Door, Home, Opening, Room, Slope, Use, Window }
+import /rules { AccessRule, BedroomRules, HeightRule, Rules, WindowRule }
 
 pub const homes_per_grid = 300
 
@@ -62,8 +62,19 @@ fn random_slopes(
   slopes
 }
 
+// Windows and walls are drawn on a finer grid if they'd otherwise pass the 1 km limit.
+fn small_step(step: Int) -> Int { min(step, 50_000) }
+
+fn random_windows(edit rng: random.Rng, step: Int) -> List<Window> {
+  List.filled_by(rng.below(4), _ => Window {
+    width: (1 + rng.below(2)) * small_step(step),
+    height: (1 + rng.below(2)) * small_step(step),
+    opens: flip(edit rng),
+  })
+}
+
 fn random_room(edit rng: random.Rng, name: Str, story: Int, step: Int, height_step: Int) -> Room {
-  use = Use.all[rng.below(Use.all.size)]
+  use = if rng.below(4) == 0 { Use.bedroom } else { Use.all[rng.below(Use.all.size)] }
   outline = random_outline(edit rng, step)
   is_open = use == :balcony and flip(edit rng)
   Room {
@@ -73,6 +84,8 @@ fn random_room(edit rng: random.Rng, name: Str, story: Int, step: Int, height_st
     ceiling_height: if is_open { none } else { (2 + rng.below(3)) * height_step },
     slopes: random_slopes(edit rng, outline, step, height_step),
     outline,
+    windows: random_windows(edit rng, step),
+    has_entrance: rng.below(3) == 0,
   }
 }
 
@@ -98,6 +111,15 @@ pub fn random_home(edit rng: random.Rng, step: Int, height_step: Int) -> Home {
     })
   }
 
+  for from in home.rooms {
+    for to in home.rooms {
+      if from.name != to.name and rng.below(3) == 0 {
+        home.doors.push(Door { from: from.name, to: to.name })
+      }
+    }
+  }
+
+  rng.shuffle(edit home.doors)
   home
 }
 
@@ -107,10 +129,35 @@ pub fn random_rules(edit rng: random.Rng, step: Int, height_step: Int) -> Rules 
     min_opening_area: rng.below(12) * step * step,
     include_storage: flip(edit rng),
     include_balconies: flip(edit rng),
-    bedroom: BedroomRules {
-      height: HeightRule { height: rng.below(5) * height_step, min_percent: 50 },
-    },
+    max_wall_thickness: if rng.below(4) == 0 { none } else { rng.below(3) * small_step(step) / 2 },
+    bedroom: random_bedroom_rules(edit rng, step, height_step),
   }
+}
+
+fn random_bedroom_rules(edit rng: random.Rng, step: Int, height_step: Int) -> BedroomRules {
+  var rules = BedroomRules { min_area: rng.below(4) * step * step }
+  if rng.below(8) > 0 {
+    rules.height = HeightRule {
+      height: rng.below(5) * height_step,
+      min_percent: 25 * (1 + rng.below(4)),
+    }
+  }
+
+  if flip(edit rng) {
+    rules.window = WindowRule {
+      min_area: rng.below(5) * small_step(step).pow(2),
+      min_percent: 25 * rng.below(3),
+      must_open: flip(edit rng),
+    }
+  }
+
+  if rng.below(4) > 0 {
+    var never_through = Use.all.filter(_ => rng.below(4) == 0)
+    rng.shuffle(edit never_through)
+    rules.access = AccessRule { never_through }
+  }
+
+  rules
 }
 
 fn flip(edit rng: random.Rng) -> Bool { rng.below(2) == 0 }

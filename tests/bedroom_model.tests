@@ -1,0 +1,128 @@
+// Compares the library's doors, routes and bedrooms with a plain reading of the rules, on random
+// homes. It takes each room's areas from the statement, since model.tests checks those.
+
+import random
+import ./clipping { Vertex, area, divide }
+import ./random_homes {
+  grid_steps, homes_per_grid, noise, random_home, random_rules, trapezoids, vertex,
+}
+import /floor_area { measure }
+import /home { Door, Home, Room }
+import /rules { AccessRule, BedroomRules, Rules }
+import /statement { RoomStatement, Shortfall }
+
+fn distance_to_wall(p: Vertex, a: Vertex, b: Vertex) -> F64 {
+  (run, rise) = (b.x - a.x, b.y - a.y)
+  along = (((p.x - a.x) * run + (p.y - a.y) * rise) / (run * run + rise * rise)).clamp(0.0, 1.0)
+  ((a.x + along * run - p.x).powi(2) + (a.y + along * rise - p.y).powi(2)).sqrt()
+}
+
+fn has_corner_near(room: Room, other: Room, limit: Int) -> Bool {
+  for i, from in other.outline {
+    to = other.outline[(i + 1) % other.outline.size]
+    for corner in room.outline {
+      if distance_to_wall(vertex(corner), vertex(from), vertex(to)) <= F64(limit) + 1e-7 {
+        return true
+      }
+    }
+  }
+
+  false
+}
+
+fn is_stray(door: Door, home: Home, rules: Rules, step: Int) -> Bool {
+  limit = rules.max_wall_thickness else return false
+  (a, b) = (named(home, door.from), named(home, door.to))
+  a.story == b.story
+    and not has_corner_near(a, b, limit)
+    and not has_corner_near(b, a, limit)
+    and area(divide(trapezoids(a.outline), trapezoids(b.outline)).inside) <= noise(step)
+}
+
+fn named(home: Home, name: Str) -> Room {
+  home.rooms.first_where(room => room.name == name) else panic("no room has this name")
+}
+
+fn are_joined(a: Str, b: Str, doors: [Door]) -> Bool {
+  doors.has(Door { from: a, to: b }) or doors.has(Door { from: b, to: a })
+}
+
+// Lists every allowed way from an entrance that visits no room twice, shortest first.
+fn all_ways(home: Home, doors: [Door], rule: AccessRule) -> List<List<Text>> {
+  var ways = List<List<Text>>(), done = 0
+  for room in home.rooms {
+    if room.has_entrance { ways.push([room.name]) }
+  }
+
+  while done < ways.size {
+    way = copy ways[done]
+    here = named(home, way[way.size - 1])
+    done += 1
+    if rule.never_through.has(here.use) { continue }
+    for next in home.rooms {
+      if not way.has(next.name) and are_joined(here.name, next.name, doors) {
+        ways.push(way + [next.name])
+      }
+    }
+  }
+
+  ways
+}
+
+fn missed_conditions(room: Room, line: RoomStatement, rules: BedroomRules) -> List<Shortfall> {
+  var missed = List<Shortfall>()
+  if line.included == 0 or line.included < rules.min_area { missed.push(:size) }
+  if rules.height is some(rule)
+      and line.tall_area < (line.included * rule.min_percent).ceil_div(100) {
+    missed.push(:height)
+  }
+
+  if rules.window is some(rule) {
+    needed = max(rule.min_area, (line.included * rule.min_percent).ceil_div(100))
+    has_one = room.windows.any(window => window.opens or not rule.must_open)
+    if not has_one or room.windows.sum(window => window.width * window.height) < needed {
+      missed.push(:window)
+    }
+  }
+
+  if rules.access is not none and line.route.is_empty() { missed.push(:access) }
+  missed
+}
+
+test "doors, routes and bedrooms agree with a plain reading of the rules" {
+  set_time_limit(120s)
+  step = each(grid_steps)
+  var rng = random.new(3), verdicts = Set<List<Shortfall>>(), stray_doors = 0, longest_route = 0
+  for _ in 0..3 * homes_per_grid {
+    home = random_home(edit rng, step, 70)
+    rules = random_rules(edit rng, step, 70)
+    statement = measure(home, rules)
+    expect statement.stray_doors == home.doors.filter(door => is_stray(door, home, rules, step))
+    stray_doors += statement.stray_doors.size
+
+    doors = home.doors.filter(door => not is_stray(door, home, rules, step))
+    ways = if rules.bedroom.access is some(rule) { all_ways(home, doors, rule) } else { [] }
+    for i, room in home.rooms {
+      line = statement.rooms[i]
+      if ways.first_where(way => way[way.size - 1] == room.name) is some(shortest) {
+        expect ways.has(line.route) and line.route.size == shortest.size
+        expect line.route[line.route.size - 1] == room.name
+        longest_route = max(longest_route, shortest.size)
+      } else {
+        expect line.route.is_empty()
+      }
+
+      if room.use == :bedroom {
+        missed = missed_conditions(room, line, rules.bedroom)
+        expect line.shortfalls == missed and line.is_bedroom == missed.is_empty()
+        verdicts.add(missed)
+      } else {
+        expect line.shortfalls.is_empty() and not line.is_bedroom
+      }
+    }
+  }
+
+  // The homes have to be varied enough that each condition decides a verdict by itself.
+  expect verdicts.has([]) and Shortfall.all.all(shortfall => verdicts.has([shortfall]))
+  expect stray_doors >= 10 and longest_route >= 4
+}
