@@ -1,0 +1,211 @@
+package floorarea
+
+// The proofs stop at the library's edge, so this model checks every field that a Go caller gets. It
+// works a statement out from the Go types alone, by counting floor tiles. That's exact for the homes
+// in random_test.go, where no wall or cut passes through a tile.
+
+import "slices"
+
+const (
+	tile     = 10
+	tileArea = tile * tile
+	planSize = 10 * tile // Every outline is within this of the origin, along each axis.
+)
+
+// encloses counts the upright walls to the right of a point.
+func encloses(outline []Point, p Point) (inside bool) {
+	for i, a := range outline {
+		if b := outline[(i+1)%len(outline)]; a.X > p.X && (a.Y < p.Y) != (b.Y < p.Y) {
+			inside = !inside
+		}
+	}
+	return inside
+}
+
+// tilesIn returns the middle of each tile that's inside all of the outlines.
+func tilesIn(outlines ...[]Point) (middles []Point) {
+	for x := tile/2 - planSize; x < planSize; x += tile {
+		for y := tile/2 - planSize; y < planSize; y += tile {
+			if !slices.ContainsFunc(outlines, func(o []Point) bool { return !encloses(o, Point{x, y}) }) {
+				middles = append(middles, Point{x, y})
+			}
+		}
+	}
+	return middles
+}
+
+func areaIn(outlines ...[]Point) int { return len(tilesIn(outlines...)) * tileArea }
+
+func hasHeadroom(room Room, p Point, height int) bool {
+	for _, slope := range room.Slopes {
+		// Each spot is weighted by the triangle that p makes with the other two.
+		spare, total := 0, 0
+		for i, spot := range slope.Spots {
+			a, b := slope.Spots[(i+1)%3], slope.Spots[(i+2)%3]
+			weight := (a.X-p.X)*(b.Y-p.Y) - (b.X-p.X)*(a.Y-p.Y)
+			spare += weight * (spot.Height - height)
+			total += weight
+		}
+		if spare*total < 0 && (len(slope.Over) == 0 || encloses(slope.Over, p)) {
+			return false
+		}
+	}
+	return room.CeilingHeight == 0 || room.CeilingHeight >= height
+}
+
+func yields(room, to Room) bool {
+	larger := areaIn(room.Outline) - areaIn(to.Outline)
+	return room.Story == to.Story && (larger > 0 || larger == 0 && room.Name > to.Name)
+}
+
+func modelAreas(room Room, home Home, rules Rules) RoomStatement {
+	var kept, open []Point
+	for _, other := range home.Rooms {
+		if yields(room, other) {
+			kept = append(kept, tilesIn(other.Outline)...)
+		}
+	}
+	for _, opening := range home.Openings {
+		if opening.Story == room.Story && areaIn(opening.Outline) >= rules.MinOpeningArea {
+			open = append(open, tilesIn(opening.Outline)...)
+		}
+	}
+
+	line := RoomStatement{Name: room.Name, Story: room.Story, Use: room.Use, Area: areaIn(room.Outline)}
+	for _, p := range tilesIn(room.Outline) {
+		switch {
+		case slices.Contains(kept, p):
+			line.Excluded.Overlap += tileArea
+		case slices.Contains(open, p):
+			line.Excluded.Opening += tileArea
+		case !hasHeadroom(room, p, rules.MinHeight):
+			line.Excluded.LowCeiling += tileArea
+		case room.Use == Storage && !rules.IncludeStorage, room.Use == Balcony && !rules.IncludeBalconies:
+			line.Excluded.ByUse += tileArea
+		default:
+			line.Included += tileArea
+			if rule := rules.Bedroom.Height; rule == nil || hasHeadroom(room, p, rule.Height) {
+				line.TallArea += tileArea
+			}
+		}
+	}
+	return line
+}
+
+func named(home Home, name string) Room {
+	return home.Rooms[slices.IndexFunc(home.Rooms, func(room Room) bool { return room.Name == name })]
+}
+
+func isStray(door Door, home Home, limit int) bool {
+	from, to := named(home, door.From), named(home, door.To)
+	if limit == 0 || from.Story != to.Story {
+		return false
+	}
+	others := tilesIn(to.Outline)
+	for _, p := range tilesIn(from.Outline) {
+		for _, q := range others {
+			x, y := max(p.X-q.X, q.X-p.X, tile)-tile, max(p.Y-q.Y, q.Y-p.Y, tile)-tile
+			if x*x+y*y <= limit*limit {
+				return false
+			}
+		}
+	}
+	return true
+}
+
+// waysTo lists every allowed way from an entrance that ends with the given rooms.
+func waysTo(end []string, home Home, doors []Door, rule AccessRule) (ways [][]string) {
+	if named(home, end[0]).HasEntrance {
+		return [][]string{end}
+	}
+	for _, room := range home.Rooms {
+		joined := slices.Contains(doors, Door{room.Name, end[0]}) || slices.Contains(doors, Door{end[0], room.Name})
+		if joined && !slices.Contains(end, room.Name) && !slices.Contains(rule.NeverThrough, room.Use) {
+			ways = append(ways, waysTo(append([]string{room.Name}, end...), home, doors, rule)...)
+		}
+	}
+	return ways
+}
+
+func modelShortfalls(room Room, line RoomStatement, rules BedroomRules) (missed []Shortfall) {
+	if line.Included == 0 || line.Included < rules.MinArea {
+		missed = append(missed, ShortOfSize)
+	}
+	if rule := rules.Height; rule != nil && 100*line.TallArea < rule.MinPercent*line.Included {
+		missed = append(missed, ShortOfHeight)
+	}
+	if rule := rules.Window; rule != nil {
+		glass, hasOne := 0, false
+		for _, window := range room.Windows {
+			glass += window.Width * window.Height
+			hasOne = hasOne || window.Opens || !rule.MustOpen
+		}
+		if !hasOne || glass < rule.MinArea || 100*glass < rule.MinPercent*line.Included {
+			missed = append(missed, ShortOfWindow)
+		}
+	}
+	if rules.Access != nil && line.Route == nil {
+		missed = append(missed, ShortOfAccess)
+	}
+	return missed
+}
+
+func modelTotals(lines []RoomStatement) (totals Totals) {
+	for _, line := range lines {
+		totals.Advertisable += line.Included
+		totals.Excluded += line.Area - line.Included
+		switch usable := line.Included + line.Excluded.ByUse; line.Use {
+		case Storage:
+			totals.Storage += usable
+		case Balcony:
+			totals.Balcony += usable
+		default:
+			totals.Living += usable
+		}
+		if line.IsBedroom {
+			totals.Bedrooms++
+		}
+	}
+	return totals
+}
+
+// modelStatement only looks at the library's answer to choose among several allowed routes.
+func modelStatement(home Home, rules Rules, answer Statement) (statement Statement) {
+	var doors []Door
+	for _, door := range home.Doors {
+		if isStray(door, home, rules.MaxWallThickness) {
+			statement.StrayDoors = append(statement.StrayDoors, door)
+		} else {
+			doors = append(doors, door)
+		}
+	}
+	for _, opening := range home.Openings {
+		if !slices.ContainsFunc(home.Rooms, func(room Room) bool {
+			return room.Story == opening.Story && areaIn(room.Outline, opening.Outline) > 0
+		}) {
+			statement.StrayOpenings = append(statement.StrayOpenings, opening.Name)
+		}
+	}
+	for i, room := range home.Rooms {
+		for _, other := range home.Rooms {
+			if shared := areaIn(room.Outline, other.Outline); shared > 0 && yields(room, other) {
+				statement.Overlaps = append(statement.Overlaps, Overlap{room.Name, other.Name, shared})
+			}
+		}
+		line := modelAreas(room, home, rules)
+		if rule := rules.Bedroom.Access; rule != nil {
+			for _, way := range waysTo([]string{room.Name}, home, doors, *rule) {
+				if line.Route == nil || slices.Equal(way, answer.Rooms[i].Route) {
+					line.Route = way
+				}
+			}
+		}
+		if room.Use == Bedroom {
+			line.Shortfalls = modelShortfalls(room, line, rules.Bedroom)
+			line.IsBedroom = line.Shortfalls == nil
+		}
+		statement.Rooms = append(statement.Rooms, line)
+	}
+	statement.Totals = modelTotals(statement.Rooms)
+	return statement
+}
