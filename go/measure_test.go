@@ -23,6 +23,15 @@ func expectEqual[T any](t *testing.T, got, want T) {
 	}
 }
 
+func expectRefusal(t *testing.T, home Home, rules Rules, message string) {
+	t.Helper()
+	_, err := Measure(home, rules)
+	var refusal *InputError
+	if !errors.As(err, &refusal) || refusal.Error() != message {
+		t.Errorf("got %v, want %s", err, message)
+	}
+}
+
 func room(name string, use Use, outline []Point) Room {
 	return Room{Name: name, Use: use, Outline: outline, CeilingHeight: 250}
 }
@@ -85,6 +94,20 @@ func TestCeilings(t *testing.T) {
 	expectEqual(t, statement.Rooms[1].Excluded, Exclusions{ByUse: 20_000})
 }
 
+func TestALineWithEveryKindOfCut(t *testing.T) {
+	attic := room("Attic", Bedroom, Rectangle(0, 0, 600, 400))
+	attic.Slopes = []Slope{{Spots: []Spot{{0, 0, 50}, {0, 400, 50}, {300, 0, 350}}}}
+	line := mustMeasure(t, Home{
+		Rooms:    []Room{attic, room("Closet", Storage, Rectangle(500, 0, 100, 60))},
+		Openings: []Opening{{Name: "Stairs", Outline: Rectangle(300, 300, 200, 100)}},
+	}, Rules{MinHeight: 150, Bedroom: BedroomRules{Height: &HeightRule{Height: 230, MinPercent: 50}}}).Rooms[0]
+	expectEqual(t, line, RoomStatement{
+		Name: "Attic", Use: Bedroom, Area: 240_000, Included: 174_000, TallArea: 142_000, IsBedroom: true,
+		Excluded: Exclusions{Overlap: 6000, Opening: 20_000, LowCeiling: 40_000},
+	})
+	expectEqual(t, line.Excluded.Total(), 66_000)
+}
+
 func TestBedroomConditions(t *testing.T) {
 	bed := room("Bed", Bedroom, Rectangle(0, 0, 300, 300))
 	bed.Windows = []Window{{Width: 90, Height: 100}}
@@ -127,6 +150,16 @@ func TestAccess(t *testing.T) {
 	expectEqual(t, statement.Rooms[2].Shortfalls, []Shortfall{ShortOfAccess})
 }
 
+func TestEveryBarredUseIsApplied(t *testing.T) {
+	home := railroadFlat()
+	rule := &AccessRule{NeverThrough: []Use{Bedroom, Bathroom, Storage}}
+	for use, isAllowed := range map[Use]bool{Bedroom: false, Bathroom: false, Storage: false, Kitchen: true} {
+		home.Rooms[1].Use = use
+		back := mustMeasure(t, home, Rules{Bedroom: BedroomRules{Access: rule}}).Rooms[2]
+		expectEqual(t, back.IsBedroom, isAllowed)
+	}
+}
+
 func TestStrayDoor(t *testing.T) {
 	home := railroadFlat()
 	home.Doors = append(home.Doors, Door{"Hall", "Back"})
@@ -147,16 +180,35 @@ func TestRefusals(t *testing.T) {
 		`room "Den" has an outline that encloses nothing`: {room("Den", Living, nil)},
 		`room "Den" has no ceiling height`:                {{Name: "Den", Use: Living, Outline: square}},
 
+		`room "Den" has a height that's negative or over 1 km`: {{
+			Name: "Den", Use: Balcony, Outline: square, CeilingHeight: -1,
+		}},
 		`room "Den" has a slope that doesn't have three spots`: {{
 			Name: "Den", Use: Living, Outline: square, CeilingHeight: 250,
 			Slopes: []Slope{{Spots: []Spot{{0, 300, 50}, {200, 0, 250}}}},
 		}},
 	} {
-		_, err := Measure(Home{Rooms: rooms}, Rules{})
-		var refusal *InputError
-		if !errors.As(err, &refusal) || refusal.Error() != message {
-			t.Errorf("got %v, want %s", err, message)
-		}
+		expectRefusal(t, Home{Rooms: rooms}, Rules{}, message)
+	}
+}
+
+// A bad rule mustn't be dropped on its way to the library, since that would let more through.
+func TestBadRules(t *testing.T) {
+	for message, rules := range map[string]Rules{
+		`the headroom rule has a height that's negative or over 1 km`: {MinHeight: -1},
+		`the maximum wall thickness is negative or over 1 km`:         {MaxWallThickness: -1},
+		`the minimum opening area is negative`:                        {MinOpeningArea: -1},
+	} {
+		expectRefusal(t, railroadFlat(), rules, message)
+	}
+	for message, rules := range map[string]BedroomRules{
+		`the minimum bedroom area is negative`:                         {MinArea: -1},
+		`the bedroom height rule has a percentage that's out of range`: {Height: &HeightRule{}},
+		`the bedroom window rule has a percentage that's out of range`: {Window: &WindowRule{MinPercent: 101}},
+		`the minimum window area is negative`:                          {Window: &WindowRule{MinArea: -1}},
+		`the bedroom access rule has the unknown use "bath"`:           {Access: &AccessRule{[]Use{Bedroom, "bath"}}},
+	} {
+		expectRefusal(t, railroadFlat(), Rules{Bedroom: rules}, message)
 	}
 }
 

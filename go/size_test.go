@@ -61,6 +61,30 @@ func TestOverlappingRoundRooms(t *testing.T) {
 	}
 }
 
+// Each figure and limit here needs more than 32 bits.
+func TestTheLargestAreas(t *testing.T) {
+	const km, strip = 100_000, 200_000_000_000
+	strips := func(from, count int) []Point { return Rectangle(from*km, -10*km, count*km, 20*km) }
+	hangar := room("Hangar", Bedroom, strips(-10, 20))
+	hangar.Slopes = []Slope{{Spots: []Spot{{0, 0, 1}, {1, 0, 1}, {0, 1, 1}}, Over: strips(3, 3)}}
+	hangar.Windows = []Window{{Width: km, Height: km}}
+	statement := mustMeasure(t, Home{
+		Rooms:    []Room{hangar, room("Store", Storage, strips(0, 1)), room("Deck", Balcony, strips(-10, 1))},
+		Openings: []Opening{{Name: "Ramp", Outline: strips(1, 2)}, {Name: "Drain", Outline: strips(9, 1)}},
+	}, Rules{MinHeight: 150, MinOpeningArea: strip + 1, Bedroom: BedroomRules{
+		MinArea: 13*strip + 1, Window: &WindowRule{MinArea: km*km + 1},
+	}})
+	expectEqual(t, statement.Rooms[0], RoomStatement{
+		Name: "Hangar", Use: Bedroom, Area: 20 * strip, Included: 13 * strip, TallArea: 13 * strip,
+		Excluded:   Exclusions{Overlap: 2 * strip, Opening: 2 * strip, LowCeiling: 3 * strip},
+		Shortfalls: []Shortfall{ShortOfSize, ShortOfWindow},
+	})
+	expectEqual(t, statement.Rooms[1].Excluded, Exclusions{ByUse: strip})
+	expectEqual(t, statement.Overlaps, []Overlap{{"Hangar", "Store", strip}, {"Hangar", "Deck", strip}})
+	expectEqual(t, statement.Totals,
+		Totals{Advertisable: 13 * strip, Excluded: 9 * strip, Living: 13 * strip, Storage: strip, Balcony: strip})
+}
+
 // The library has to answer or refuse, and never stop, with numbers at and beyond its limits.
 func TestExtremeNumbers(t *testing.T) {
 	random := rand.New(rand.NewSource(1))

@@ -4,6 +4,8 @@ import (
 	_ "embed"
 	"strings"
 	"testing"
+
+	"floorarea"
 )
 
 var (
@@ -36,6 +38,24 @@ func TestRoomsThatDontFit(t *testing.T) {
 		"Check: Balcony and Closet are too far apart for a door.\n"
 	if code != 1 || !strings.HasSuffix(out, want) {
 		t.Errorf("exit %d\n%s", code, out)
+	}
+}
+
+func TestEachFigureIsPrintedInItsOwnPlace(t *testing.T) {
+	got := format(floorarea.Statement{
+		Rooms: []floorarea.RoomStatement{{
+			Name: "Den", Use: floorarea.Living, Area: 20_010, Included: 20_000, TallArea: 9,
+			Excluded: floorarea.Exclusions{Overlap: 1, Opening: 2, LowCeiling: 3, ByUse: 4},
+		}},
+		Totals: floorarea.Totals{Advertisable: 11, Excluded: 12, Living: 13, Storage: 14, Balcony: 15, Bedrooms: 16},
+	})
+	want := "  Area m²  Included  Overlap  Opening  Too low  By use  Room\n" +
+		"   2.0010    2.0000   0.0001   0.0002   0.0003  0.0004  Den (living)\n\n" +
+		"Advertisable: 0.0011 m², with 0.0012 m² excluded\n" +
+		"Living space: 0.0013 m², storage: 0.0014 m², balconies: 0.0015 m²\n" +
+		"Bedrooms: 16\n"
+	if got != want {
+		t.Errorf("got\n%swant\n%s", got, want)
 	}
 }
 
