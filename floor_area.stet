@@ -6,6 +6,7 @@ import ./checks { Problem, check_home, check_rules }
 import ./doors { find_stray_doors }
 import ./floors { Floor, has_ceiling_below, measure_floor }
 import ./footprints { Footprint }
+import ./geometry/outline { twice_the_area }
 import ./home { Door, Home, Room }
 import ./rules { Rules }
 import ./statement { Exclusions, Overlap, RoomStatement, Statement, totals_of }
@@ -15,6 +16,11 @@ export fn measure(home: Home, rules: Rules) -> Statement fails Problem {
   claim if succeeds {
     result.rooms.size == home.rooms.size
       and every i, room in home.rooms { accounts_for(result.rooms[i], room, rules) }
+  }
+
+  // A room's area is its outline's, rounded down.
+  claim if succeeds {
+    every i, room in home.rooms { result.rooms[i].area == twice_the_area(room.outline) / 2 }
   }
 
   // A room is a bedroom exactly when it's meant as one, and meets every condition.
@@ -114,7 +120,7 @@ fn find_keepers(
 fn room_statement(room: Room, floor: Floor, route: [Text], rules: Rules) -> RoomStatement {
   claim accounts_for(result, room, rules)
   claim result.is_bedroom == qualifies(result, room, rules)
-  claim result.route == route
+  claim result.route == route and result.area == floor.whole
   claim result.included <= floor.usable and result.tall_area <= floor.tall
 
   (included, tall_area) = if rules.includes(room.use.space) {

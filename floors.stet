@@ -28,6 +28,7 @@ pub fn measure_floor(
   holes: [Footprint],
   rules: Rules,
 ) -> Floor {
+  claim result.whole == footprint.double_area / 2
   claim if has_ceiling_below(room, rules.min_height) { result.usable == 0 }
   claim if rules.bedroom.height is some(rule) and has_ceiling_below(room, rule.height) {
     result.tall == 0

@@ -1,14 +1,23 @@
 // Where things lie on the floor plans, and which room keeps floor that two of them claim.
 
-import ./geometry/outline { Bounds, Point, signed_double_area }
+import ./geometry/outline { Bounds, Point, signed_double_area, twice_the_area }
 import ./geometry/region { Shape, shared_area }
 
-pub data Footprint { name: Text, story: Int, double_area: Int, bounds: Bounds, shape: Shape }
+pub type Footprint {
+  pub readonly name: Text,
+  pub readonly story: Int,
+  pub readonly outline: List<Point>,
+  pub readonly double_area: Int,
+  bounds: Bounds,
+  pub readonly shape: Shape,
+}
+  claim @double_area == twice_the_area(@outline)
 
 pub fn Footprint.new(name: Str, story: Int, outline: [Point]) -> Footprint {
   Footprint {
     name,
     story,
+    outline,
     double_area: signed_double_area(outline).abs(),
     bounds: Bounds.around(outline),
     shape: Shape.polygon(outline),

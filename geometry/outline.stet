@@ -20,7 +20,19 @@ pub fn sides(outline: [Point]) -> List<Side> {
 
 // Twice the area, which is always a whole number. It's negative for an outline that runs clockwise.
 pub fn signed_double_area(outline: [Point]) -> Int {
+  claim result.abs() == twice_the_area(outline)
+
   sides(outline).sum(side => side.from.x * side.to.y - side.to.x * side.from.y)
+}
+
+// This is the shoelace formula.
+pub spec fn twice_the_area(outline: [Point]) -> Int {
+  signed = range_list(0, outline.size).sum(i => {
+    next = outline[(i + 1) % outline.size]
+    outline[i].x * next.y - next.x * outline[i].y
+  })
+
+  max(signed, -signed)
 }
 
 // The smallest upright rectangle around an outline.
