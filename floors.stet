@@ -1,8 +1,8 @@
 // Cuts away the parts of a room's floor that don't count.
 
+import ./areas { area_left }
 import ./footprints { Footprint }
-import ./geometry/plane { lower_than }
-import ./geometry/region { Shape, area_where }
+import ./geometry/outline { Point }
 import ./home { Room }
 import ./rules { Rules }
 
@@ -34,51 +34,23 @@ pub fn measure_floor(
     result.tall == 0
   }
 
-  var rest = Remainder { shapes: [footprint.shape] }
-  for keeper in keepers { rest.cut([keeper.shape]) }
-  own = rest.area()
-
-  for hole in holes {
-    if footprint.overlap(hole) > 0 { rest.cut([hole.shape]) }
+  kept = keepers.map(keeper => keeper.outline)
+  open = holes.filter(hole => footprint.overlap(hole) > 0).map(hole => hole.outline)
+  bedroom_height = rules.bedroom.height?.height else rules.min_height
+  Floor {
+    whole: footprint.double_area / 2,
+    own: area_left(room.outline, kept),
+    solid: area_left(room.outline, kept, open),
+    usable: area_with_headroom(room, kept, open, rules.min_height),
+    tall: area_with_headroom(room, kept, open, max(rules.min_height, bedroom_height)),
   }
+}
 
-  solid = rest.area()
-
-  rest.cut_below(room, rules.min_height)
-  usable = rest.area()
-
-  if rules.bedroom.height is some(rule) { rest.cut_below(room, rule.height) }
-  Floor { whole: footprint.double_area / 2, own, solid, usable, tall: rest.area() }
+fn area_with_headroom(room: Room, kept: [List<Point>], open: [List<Point>], height: Int) -> Int {
+  if room.ceiling_height is some(ceiling) and ceiling < height { return 0 }
+  area_left(room.outline, kept, open, room.slopes, height)
 }
 
 pub spec fn has_ceiling_below(room: Room, height: Int) -> Bool {
   room.ceiling_height is some(ceiling) and ceiling < height
-}
-
-// The first shape is the room. A cut takes away the points that are inside all of its shapes, which
-// it lists by position.
-type Remainder { shapes: List<Shape>, cuts: List<List<Size>> = [], is_all_cut: Bool = false }
-
-fn Remainder.cut(edit self, shapes: [Shape]) {
-  @cuts.push(List.filled_by(shapes.size, i => Size(@shapes.size + i)))
-  @shapes.extend(shapes)
-}
-
-// Cuts away the floor that has less headroom than `height`.
-fn Remainder.cut_below(edit self, room: Room, height: Int) {
-  if room.ceiling_height is some(ceiling) and ceiling < height { @is_all_cut = true }
-  for slope in room.slopes {
-    low = Shape.half_plane(lower_than(slope.spots, height))
-    if slope.over.is_empty() { @cut([low]) } else { @cut([low, Shape.polygon(slope.over)]) }
-  }
-}
-
-fn Remainder.area(self) -> Int {
-  if @is_all_cut { return 0 }
-
-  left = area_where(@shapes, windings => {
-    windings[0] > 0 and not @cuts.any(cut => cut.all(shape => windings[shape] > 0))
-  })
-
-  left.rounded(:floor)
 }

@@ -1,7 +1,7 @@
 // Where things lie on the floor plans, and which room keeps floor that two of them claim.
 
+import ./areas { common_area }
 import ./geometry/outline { Bounds, Point, signed_double_area, twice_the_area }
-import ./geometry/region { Shape, shared_area }
 
 pub type Footprint {
   pub readonly name: Text,
@@ -9,7 +9,6 @@ pub type Footprint {
   pub readonly outline: List<Point>,
   pub readonly double_area: Int,
   bounds: Bounds,
-  pub readonly shape: Shape,
 }
   claim @double_area == twice_the_area(@outline)
 
@@ -20,14 +19,12 @@ pub fn Footprint.new(name: Str, story: Int, outline: [Point]) -> Footprint {
     outline,
     double_area: signed_double_area(outline).abs(),
     bounds: Bounds.around(outline),
-    shape: Shape.polygon(outline),
   }
 }
 
-// Rounds up, so that even a sliver isn't mistaken for nothing.
 pub fn Footprint.overlap(self, other: Footprint) -> Int {
   if @story != other.story or not @bounds.overlaps(other.bounds) { return 0 }
-  shared_area(@shape, other.shape).rounded(:ceiling)
+  common_area(@outline, other.outline)
 }
 
 // The smaller room keeps shared floor, so that a closet that's drawn inside a bedroom stays a

@@ -1,0 +1,60 @@
+// Measures outlines in whole square centimeters.
+//
+// The proofs stop at these two functions, so they're only given geometry. They can't treat a room
+// differently for its name, use or story.
+
+import ./geometry/outline { Point, signed_double_area, twice_the_area }
+import ./geometry/plane { lower_than }
+import ./geometry/region { Shape, area_where, shared_area }
+import ./home { Slope }
+
+// The area that's inside both outlines. It's rounded up, so that even a sliver isn't mistaken for
+// nothing.
+pub fn common_area(a: [Point], b: [Point]) -> Int {
+  shared_area(Shape.polygon(a), Shape.polygon(b)).rounded(:ceiling)
+}
+
+// The area inside `outline` that's in none of the `keepers` or `holes`, and that has at least
+// `height` under every slope. It's rounded down.
+pub fn area_left(
+  outline: [Point],
+  keepers: [List<Point>],
+  holes: [List<Point>] = [],
+  slopes: [Slope] = [],
+  height: Int = 0,
+) -> Int {
+  claim if keepers.is_empty() and holes.is_empty() and slopes.is_empty() {
+    result == twice_the_area(outline) / 2
+  }
+
+  if keepers.is_empty() and holes.is_empty() and slopes.is_empty() {
+    return signed_double_area(outline).abs() / 2
+  }
+
+  var rest = Remainder { shapes: [Shape.polygon(outline)] }
+  for keeper in keepers { rest.cut([Shape.polygon(keeper)]) }
+  for hole in holes { rest.cut([Shape.polygon(hole)]) }
+  for slope in slopes {
+    low = Shape.half_plane(lower_than(slope.spots, height))
+    if slope.over.is_empty() { rest.cut([low]) } else { rest.cut([low, Shape.polygon(slope.over)]) }
+  }
+
+  rest.area()
+}
+
+// The first shape is the room. A cut takes away the points that are inside all of its shapes, which
+// it lists by position.
+type Remainder { shapes: List<Shape>, cuts: List<List<Size>> = [] }
+
+fn Remainder.cut(edit self, shapes: [Shape]) {
+  @cuts.push(List.filled_by(shapes.size, i => Size(@shapes.size + i)))
+  @shapes.extend(shapes)
+}
+
+fn Remainder.area(self) -> Int {
+  left = area_where(@shapes, windings => {
+    windings[0] > 0 and not @cuts.any(cut => cut.all(shape => windings[shape] > 0))
+  })
+
+  left.rounded(:floor)
+}
