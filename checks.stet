@@ -32,6 +32,8 @@ pub data Problem { subject: Text, fault: Fault }
 export fn explain(fault: Fault) -> Text { fault.reason }
 
 pub fn check_home(home: Home) fails Problem {
+  claim if succeeds { has_distinct_names(home.rooms) }
+
   if home.rooms.is_empty() { fail Problem { subject: "the home", fault: :no_rooms } }
 
   var names = Set<Text>()
@@ -63,6 +65,12 @@ pub fn check_home(home: Home) fails Problem {
     }
 
     if door.from == door.to { fail Problem { subject, fault: :door_to_itself } }
+  }
+}
+
+pub spec fn has_distinct_names(rooms: [Room]) -> Bool {
+  every i, room in rooms {
+    every j in 0..i { rooms[j].name != room.name }
   }
 }
 

@@ -4,10 +4,11 @@ import ./access { Routes, find_routes, is_route_to }
 import ./bedrooms { Evidence, meets_conditions, shortfalls }
 import ./checks { Problem, check_home, check_rules }
 import ./doors { find_stray_doors }
-import ./floors { Floor, has_ceiling_below, measure_floor }
+import ./floors { Floor, has_ceiling_below, measure_floors }
 import ./footprints { Footprint }
 import ./geometry/outline { twice_the_area }
 import ./home { Door, Home, Room }
+import ./overlaps { is_reported, is_true_of, loses_floor_to, shares_floor }
 import ./rules { Rules }
 import ./statement { Exclusions, Overlap, RoomStatement, Statement, totals_of }
 
@@ -21,6 +22,21 @@ export fn measure(home: Home, rules: Rules) -> Statement fails Problem {
   // A room's area is its outline's, rounded down.
   claim if succeeds {
     every i, room in home.rooms { result.rooms[i].area == twice_the_area(room.outline) / 2 }
+  }
+
+  // Two rooms that share floor are reported, one way round, and every report is true.
+  claim if succeeds {
+    every i, a in home.rooms {
+      every j, b in home.rooms {
+        if i != j and shares_floor(a, b) and shares_floor(b, a) {
+          is_reported(a, b, result.overlaps) != is_reported(b, a, result.overlaps)
+        }
+      }
+    }
+  }
+
+  claim if succeeds {
+    every report in result.overlaps { is_true_of(report, home.rooms) }
   }
 
   // A room is a bedroom exactly when it's meant as one, and meets every condition.
@@ -60,10 +76,6 @@ export fn measure(home: Home, rules: Rules) -> Statement fails Problem {
   check_home(home)
   check_rules(rules)
 
-  footprints = home.rooms.map(room => Footprint(room.name, room.story, room.outline))
-  openings = home.openings.map(opening => Footprint(opening.name, opening.story, opening.outline))
-  holes = openings.filter(opening => opening.double_area / 2 >= rules.min_opening_area)
-
   stray_doors = if rules.max_wall_thickness is some(limit) {
     find_stray_doors(home, limit)
   } else {
@@ -76,19 +88,17 @@ export fn measure(home: Home, rules: Rules) -> Statement fails Problem {
     Routes()
   }
 
-  var rooms = List<RoomStatement>(), overlaps = List<Overlap>()
+  survey = measure_floors(home, rules)
+  var rooms = List<RoomStatement>()
   for i, room in home.rooms {
-    keepers = find_keepers(footprints[i], footprints, edit overlaps)
-    floor = measure_floor(room, footprints[i], keepers, holes, rules)
-    rooms.push(room_statement(room, floor, routes.get(room.name) else [], rules))
+    rooms.push(room_statement(room, survey.floors[i], routes.get(room.name) else [], rules))
   }
 
-  stray_openings = openings.filter(opening => footprints.all(room => room.overlap(opening) == 0))
   Statement {
     totals: totals_of(rooms),
     rooms,
-    overlaps,
-    stray_openings: stray_openings.map(opening => opening.name),
+    overlaps: survey.overlaps,
+    stray_openings: survey.stray_openings,
     stray_doors,
   }
 }
@@ -97,24 +107,6 @@ fn doors_except(home: Home, strays: [Door]) -> List<Door> {
   claim every door in result { home.doors.has(door) and not strays.has(door) }
 
   home.doors.filter(door => not strays.has(door))
-}
-
-// Returns the rooms that keep some of this one's floor, and reports each of them.
-fn find_keepers(
-  room: Footprint,
-  rooms: [Footprint],
-  edit overlaps: List<Overlap>,
-) -> List<Footprint> {
-  var keepers = List<Footprint>()
-  for other in rooms {
-    area = if room.yields_to(other) { room.overlap(other) } else { 0 }
-    if area > 0 {
-      overlaps.push(Overlap { room: room.name, yields_to: other.name, area })
-      keepers.push(other)
-    }
-  }
-
-  keepers
 }
 
 fn room_statement(room: Room, floor: Floor, route: [Text], rules: Rules) -> RoomStatement {

@@ -2,9 +2,11 @@
 
 import ./areas { area_left }
 import ./footprints { Footprint }
-import ./geometry/outline { Point }
-import ./home { Room }
+import ./geometry/outline { Point, twice_the_area }
+import ./home { Home, Room }
+import ./overlaps { find_overlaps, is_reported, is_true_of, loses_floor_to }
 import ./rules { Rules }
+import ./statement { Overlap }
 
 // What's left of a room after each cut. Each figure is the exact area rounded down, so what's left
 // is never overstated, and the differences between the figures add up to the whole.
@@ -20,11 +22,62 @@ pub data Floor {
   tall: Int,
 } where whole >= own >= solid >= usable >= tall >= 0
 
+// Each room's floor, and what was found not to fit while they were measured.
+pub data Survey { floors: List<Floor>, overlaps: List<Overlap>, stray_openings: List<Text> }
+
+pub fn measure_floors(home: Home, rules: Rules) -> Survey {
+  claim result.floors.size == home.rooms.size
+  claim every i, room in home.rooms { is_floor_of(result.floors[i], room, rules) }
+  claim every report in result.overlaps { is_true_of(report, home.rooms) }
+  claim every room in home.rooms {
+    every other in home.rooms {
+      if loses_floor_to(room, other) { is_reported(room, other, result.overlaps) }
+    }
+  }
+
+  footprints = home.rooms.map(room => Footprint(room.name, room.story, room.outline))
+  openings = home.openings.map(opening => Footprint(opening.name, opening.story, opening.outline))
+  holes = openings.filter(opening => opening.double_area / 2 >= rules.min_opening_area)
+
+  var floors = List<Floor>(), overlaps = List<Overlap>()
+  for i, room in home.rooms {
+    invariant every report in overlaps { is_true_of(report, home.rooms) }
+    invariant every done in home.rooms[..i] {
+      every other in home.rooms {
+        if loses_floor_to(done, other) { is_reported(done, other, overlaps) }
+      }
+    }
+
+    found = find_overlaps(footprints[i], footprints)
+    prove every report in found { is_true_of(report, home.rooms) }
+    prove every other in home.rooms {
+      if loses_floor_to(room, other) { is_reported(room, other, found) }
+    }
+
+    keepers = home.rooms.filter(other => found.any(report => report.yields_to == other.name))
+    floors.push(measure_floor(room, footprints[i], keepers, holes, rules))
+    overlaps.append(found)
+  }
+
+  strays = openings.filter(opening => footprints.all(room => room.overlap(opening) == 0))
+  Survey { floors, overlaps, stray_openings: strays.map(opening => opening.name) }
+}
+
+spec fn is_floor_of(floor: Floor, room: Room, rules: Rules) -> Bool {
+  floor.whole == twice_the_area(room.outline) / 2
+    and (not has_ceiling_below(room, rules.min_height) or floor.usable == 0)
+    and (if rules.bedroom.height is some(rule) and has_ceiling_below(room, rule.height) {
+      floor.tall == 0
+    } else {
+      true
+    })
+}
+
 // `keepers` are the rooms that overlap this one, and that it yields to.
-pub fn measure_floor(
+fn measure_floor(
   room: Room,
   footprint: Footprint,
-  keepers: [Footprint],
+  keepers: [Room],
   holes: [Footprint],
   rules: Rules,
 ) -> Floor {

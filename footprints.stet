@@ -1,7 +1,7 @@
 // Where things lie on the floor plans, and which room keeps floor that two of them claim.
 
 import ./areas { common_area }
-import ./geometry/outline { Bounds, Point, signed_double_area, twice_the_area }
+import ./geometry/outline { Bounds, Point, are_apart, signed_double_area, twice_the_area }
 
 pub type Footprint {
   pub readonly name: Text,
@@ -11,6 +11,7 @@ pub type Footprint {
   bounds: Bounds,
 }
   claim @double_area == twice_the_area(@outline)
+  claim @bounds.fits(@outline)
 
 pub fn Footprint.new(name: Str, story: Int, outline: [Point]) -> Footprint {
   Footprint {
@@ -23,8 +24,15 @@ pub fn Footprint.new(name: Str, story: Int, outline: [Point]) -> Footprint {
 }
 
 pub fn Footprint.overlap(self, other: Footprint) -> Int {
+  claim (result > 0) == (@story == other.story and intersect(@outline, other.outline))
+  claim if result != 0 { result == common_area(@outline, other.outline) }
+
   if @story != other.story or not @bounds.overlaps(other.bounds) { return 0 }
   common_area(@outline, other.outline)
+}
+
+pub spec fn intersect(a: [Point], b: [Point]) -> Bool {
+  not are_apart(a, b) and common_area(a, b) > 0
 }
 
 // The smaller room keeps shared floor, so that a closet that's drawn inside a bedroom stays a

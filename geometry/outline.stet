@@ -40,6 +40,7 @@ pub data Bounds { low: Point, high: Point }
 
 pub fn Bounds.around(outline: [Point]) -> Bounds {
   require not outline.is_empty()
+  claim result.fits(outline)
 
   var low = outline[0], high = outline[0]
   for corner in outline {
@@ -48,6 +49,32 @@ pub fn Bounds.around(outline: [Point]) -> Bounds {
   }
 
   Bounds { low, high }
+}
+
+// No corner is outside the rectangle, and each of its sides touches one.
+pub spec fn Bounds.fits(self, outline: [Point]) -> Bool {
+  (every p in outline { @low.x <= p.x <= @high.x and @low.y <= p.y <= @high.y })
+    and (any p in outline { p.x == @low.x })
+    and (any p in outline { p.x == @high.x })
+    and (any p in outline { p.y == @low.y })
+    and (any p in outline { p.y == @high.y })
+}
+
+// One outline is wholly to the left of the other, or to its right, or below it or above it.
+pub spec fn are_apart(a: [Point], b: [Point]) -> Bool {
+  opaque
+  (every p in a {
+    every q in b { p.x <= q.x }
+  })
+    or (every p in a {
+      every q in b { p.x >= q.x }
+    })
+    or (every p in a {
+      every q in b { p.y <= q.y }
+    })
+    or (every p in a {
+      every q in b { p.y >= q.y }
+    })
 }
 
 // Rectangles that only touch don't overlap.
