@@ -1,14 +1,16 @@
 // Works out a home's advertisable area from its room outlines and an agency's measuring rules.
 
 import ./access { Routes, find_routes, is_route_to }
+import ./areas { area_left }
 import ./bedrooms { Evidence, meets_conditions, shortfalls }
 import ./checks { Problem, check_home, check_rules }
 import ./doors { find_stray_doors }
-import ./floors { Floor, has_ceiling_below, measure_floors }
+import ./floors { Floor, area_reaching, has_ceiling_below, measure_floors, tall_height }
 import ./footprints { Footprint }
 import ./geometry/outline { twice_the_area }
 import ./home { Door, Home, Room }
-import ./overlaps { is_reported, is_true_of, loses_floor_to, shares_floor }
+import ./openings { holes_in }
+import ./overlaps { is_reported, is_true_of, keepers_of, loses_floor_to, shares_floor }
 import ./rules { Rules }
 import ./statement { Exclusions, Overlap, RoomStatement, Statement, totals_of }
 
@@ -37,6 +39,28 @@ export fn measure(home: Home, rules: Rules) -> Statement fails Problem {
 
   claim if succeeds {
     every report in result.overlaps { is_true_of(report, home.rooms) }
+  }
+
+  // A room's figures are what's left of its outline after each cut that's due.
+  claim if succeeds {
+    every i, room in home.rooms { has_every_cut(result.rooms[i], room, home, rules) }
+  }
+
+  // The rooms that are cut from a room are the ones that it's reported to yield to.
+  claim if succeeds {
+    every room in home.rooms {
+      every other in home.rooms {
+        is_reported(room, other, result.overlaps) == loses_floor_to(room, other)
+      }
+    }
+  }
+
+  // No floor is excluded as an overlap without a report.
+  claim if succeeds {
+    every i, room in home.rooms {
+      result.rooms[i].excluded.overlap == 0
+        or any other in home.rooms { is_reported(room, other, result.overlaps) }
+    }
   }
 
   // A room is a bedroom exactly when it's meant as one, and meets every condition.
@@ -91,6 +115,8 @@ export fn measure(home: Home, rules: Rules) -> Statement fails Problem {
   survey = measure_floors(home, rules)
   var rooms = List<RoomStatement>()
   for i, room in home.rooms {
+    invariant rooms.size == i and every k, line in rooms { shows(line, survey.floors[k]) }
+
     rooms.push(room_statement(room, survey.floors[i], routes.get(room.name) else [], rules))
   }
 
@@ -112,7 +138,7 @@ fn doors_except(home: Home, strays: [Door]) -> List<Door> {
 fn room_statement(room: Room, floor: Floor, route: [Text], rules: Rules) -> RoomStatement {
   claim accounts_for(result, room, rules)
   claim result.is_bedroom == qualifies(result, room, rules)
-  claim result.route == route and result.area == floor.whole
+  claim result.route == route and shows(result, floor)
   claim result.included <= floor.usable and result.tall_area <= floor.tall
 
   (included, tall_area) = if rules.includes(room.use.space) {
@@ -142,6 +168,14 @@ fn room_statement(room: Room, floor: Floor, route: [Text], rules: Rules) -> Room
   }
 }
 
+spec fn shows(line: RoomStatement, floor: Floor) -> Bool {
+  line.area == floor.whole
+    and line.excluded.overlap == floor.whole - floor.own
+    and line.excluded.opening == floor.own - floor.solid
+    and line.included + line.excluded.by_use == floor.usable
+    and (line.included == 0 or line.tall_area == floor.tall)
+}
+
 // The line is about this room, its parts add up, and it only includes what the room's use allows.
 spec fn accounts_for(line: RoomStatement, room: Room, rules: Rules) -> Bool {
   out = line.excluded
@@ -158,6 +192,18 @@ spec fn accounts_for(line: RoomStatement, room: Room, rules: Rules) -> Bool {
     and out.low_ceiling >= 0
     and out.by_use >= 0
     and (if is_left_out { line.included == 0 } else { out.by_use == 0 })
+}
+
+spec fn has_every_cut(line: RoomStatement, room: Room, home: Home, rules: Rules) -> Bool {
+  out = line.excluded
+  kept = keepers_of(room, home)
+
+  line.area - out.overlap == area_left(room.outline, kept)
+    and line.area - out.overlap - out.opening
+      == area_left(room.outline, kept, holes_in(room, home, rules))
+    and line.included + out.by_use == area_reaching(rules.min_height, room, home, rules)
+    and (line.included == 0
+      or line.tall_area == area_reaching(tall_height(rules), room, home, rules))
 }
 
 spec fn qualifies(line: RoomStatement, room: Room, rules: Rules) -> Bool {

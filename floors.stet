@@ -1,10 +1,14 @@
 // Cuts away the parts of a room's floor that don't count.
 
 import ./areas { area_left }
+import ./checks { has_distinct_names }
 import ./footprints { Footprint }
-import ./geometry/outline { Point, twice_the_area }
+import ./geometry/outline { Point, signed_double_area, twice_the_area }
 import ./home { Home, Room }
-import ./overlaps { find_overlaps, is_reported, is_true_of, loses_floor_to }
+import ./openings { find_holes, holes_in, same_holes }
+import ./overlaps {
+  find_keepers, find_overlaps, is_reported, is_true_of, keepers_of, loses_floor_to,
+}
 import ./rules { Rules }
 import ./statement { Overlap }
 
@@ -26,8 +30,9 @@ pub data Floor {
 pub data Survey { floors: List<Floor>, overlaps: List<Overlap>, stray_openings: List<Text> }
 
 pub fn measure_floors(home: Home, rules: Rules) -> Survey {
+  proved require has_distinct_names(home.rooms)
   claim result.floors.size == home.rooms.size
-  claim every i, room in home.rooms { is_floor_of(result.floors[i], room, rules) }
+  claim every i, room in home.rooms { is_floor_of(result.floors[i], room, home, rules) }
   claim every report in result.overlaps { is_true_of(report, home.rooms) }
   claim every room in home.rooms {
     every other in home.rooms {
@@ -37,10 +42,11 @@ pub fn measure_floors(home: Home, rules: Rules) -> Survey {
 
   footprints = home.rooms.map(room => Footprint(room.name, room.story, room.outline))
   openings = home.openings.map(opening => Footprint(opening.name, opening.story, opening.outline))
-  holes = openings.filter(opening => opening.double_area / 2 >= rules.min_opening_area)
 
   var floors = List<Floor>(), overlaps = List<Overlap>()
   for i, room in home.rooms {
+    invariant floors.size == i
+      and every k, floor in floors { is_floor_of(floor, home.rooms[k], home, rules) }
     invariant every report in overlaps { is_true_of(report, home.rooms) }
     invariant every done in home.rooms[..i] {
       every other in home.rooms {
@@ -54,8 +60,13 @@ pub fn measure_floors(home: Home, rules: Rules) -> Survey {
       if loses_floor_to(room, other) { is_reported(room, other, found) }
     }
 
-    keepers = home.rooms.filter(other => found.any(report => report.yields_to == other.name))
-    floors.push(measure_floor(room, footprints[i], keepers, holes, rules))
+    kept = find_keepers(room, home, found)
+    open = find_holes(footprints[i], openings, rules)
+    proof same_holes(room, footprints[i], home.openings, openings, rules)
+    prove open == holes_in(room, home, rules)
+    floor = measure_floor(room, kept, open, rules)
+    prove is_floor_of(floor, room, home, rules)
+    floors.push(floor)
     overlaps.append(found)
   }
 
@@ -63,35 +74,48 @@ pub fn measure_floors(home: Home, rules: Rules) -> Survey {
   Survey { floors, overlaps, stray_openings: strays.map(opening => opening.name) }
 }
 
-spec fn is_floor_of(floor: Floor, room: Room, rules: Rules) -> Bool {
+// Each figure is what's left of the room's outline after the cuts so far.
+spec fn is_floor_of(floor: Floor, room: Room, home: Home, rules: Rules) -> Bool {
+  kept = keepers_of(room, home)
+
   floor.whole == twice_the_area(room.outline) / 2
-    and (not has_ceiling_below(room, rules.min_height) or floor.usable == 0)
-    and (if rules.bedroom.height is some(rule) and has_ceiling_below(room, rule.height) {
-      floor.tall == 0
-    } else {
-      true
-    })
+    and floor.own == area_left(room.outline, kept)
+    and (floor.own == floor.whole or any other in home.rooms { loses_floor_to(room, other) })
+    and floor.solid == area_left(room.outline, kept, holes_in(room, home, rules))
+    and floor.usable == area_reaching(rules.min_height, room, home, rules)
+    and floor.tall == area_reaching(tall_height(rules), room, home, rules)
 }
 
-// `keepers` are the rooms that overlap this one, and that it yields to.
-fn measure_floor(
-  room: Room,
-  footprint: Footprint,
-  keepers: [Room],
-  holes: [Footprint],
-  rules: Rules,
-) -> Floor {
-  claim result.whole == footprint.double_area / 2
+// The room's own solid floor that has this much headroom.
+pub spec fn area_reaching(height: Int, room: Room, home: Home, rules: Rules) -> Int {
+  if has_ceiling_below(room, height) { return 0 }
+  area_left(room.outline, keepers_of(room, home), holes_in(room, home, rules), room.slopes, height)
+}
+
+pub spec fn tall_height(rules: Rules) -> Int {
+  if rules.bedroom.height is some(rule) and rule.height > rules.min_height {
+    rule.height
+  } else {
+    rules.min_height
+  }
+}
+
+// `kept` and `open` are the outlines of the rooms and the openings to cut from this room.
+fn measure_floor(room: Room, kept: [List<Point>], open: [List<Point>], rules: Rules) -> Floor {
+  claim every home: Home {
+    if kept == keepers_of(room, home) and open == holes_in(room, home, rules) {
+      is_floor_of(result, room, home, rules)
+    }
+  }
+
   claim if has_ceiling_below(room, rules.min_height) { result.usable == 0 }
   claim if rules.bedroom.height is some(rule) and has_ceiling_below(room, rule.height) {
     result.tall == 0
   }
 
-  kept = keepers.map(keeper => keeper.outline)
-  open = holes.filter(hole => footprint.overlap(hole) > 0).map(hole => hole.outline)
   bedroom_height = rules.bedroom.height?.height else rules.min_height
   Floor {
-    whole: footprint.double_area / 2,
+    whole: signed_double_area(room.outline).abs() / 2,
     own: area_left(room.outline, kept),
     solid: area_left(room.outline, kept, open),
     usable: area_with_headroom(room, kept, open, rules.min_height),

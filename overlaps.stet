@@ -1,9 +1,10 @@
 // Finds and reports the rooms that claim the same floor.
 
 import ./areas { common_area }
+import ./checks { has_distinct_names }
 import ./footprints { Footprint, intersect }
-import ./geometry/outline { twice_the_area }
-import ./home { Room }
+import ./geometry/outline { Point, twice_the_area }
+import ./home { Home, Room }
 import ./statement { Overlap }
 
 // Reports each room that keeps some of this one's floor.
@@ -29,6 +30,26 @@ pub fn find_overlaps(room: Footprint, rooms: [Footprint]) -> List<Overlap> {
   overlaps
 }
 
+// Returns the outlines of the rooms that this one's reports name.
+pub fn find_keepers(room: Room, home: Home, reports: [Overlap]) -> List<List<Point>> {
+  proved require has_distinct_names(home.rooms) and home.rooms.has(room)
+  proved require every report in reports { is_true_of(report, home.rooms) }
+  proved require every other in home.rooms {
+    if loses_floor_to(room, other) { is_reported(room, other, reports) }
+  }
+
+  claim result == keepers_of(room, home)
+
+  prove every other in home.rooms {
+    is_reported(room, other, reports) == loses_floor_to(room, other)
+  }
+
+  keepers = home.rooms.filter(
+    other => reports.any(report => report.room == room.name and report.yields_to == other.name)
+  )
+  keepers.map(keeper => keeper.outline)
+}
+
 spec fn is_keeper(keeper: Footprint, room: Footprint) -> Bool {
   room.yields_to(keeper) and room.story == keeper.story and intersect(room.outline, keeper.outline)
 }
@@ -37,6 +58,15 @@ spec fn is_about(report: Overlap, room: Footprint, keeper: Footprint) -> Bool {
   report.room == room.name
     and report.yields_to == keeper.name
     and report.area == common_area(room.outline, keeper.outline)
+}
+
+// The outlines of the rooms that keep some of this one's floor.
+pub spec fn keepers_of(room: Room, home: Home) -> [List<Point>] {
+  opaque
+
+  claim result.size <= home.rooms.size
+
+  home.rooms.filter(other => loses_floor_to(room, other)).map(other => other.outline)
 }
 
 // The rooms share floor, and the keeper is the smaller, or else has the name that sorts first.
@@ -63,4 +93,12 @@ pub spec fn is_true_of(report: Overlap, rooms: [Room]) -> Bool {
         and report.area == common_area(room.outline, keeper.outline)
     }
   }
+}
+
+// Whatever two rooms are for, and whichever is meant to keep the floor that they share, one's whole
+// outline is cut from the other.
+pub proof fn no_floor_is_left_to_both(home: Home, a: Room, b: Room) {
+  require home.rooms.has(a) and home.rooms.has(b) and a.name != b.name
+  require shares_floor(a, b) and shares_floor(b, a)
+  claim keepers_of(a, home).has(b.outline) or keepers_of(b, home).has(a.outline)
 }
