@@ -1,5 +1,6 @@
 // Checks that a door could join the rooms that it names.
 
+import ./checks { has_distinct_names }
 import ./geometry/outline { Point, comes_within }
 import ./geometry/region { Shape, shared_area }
 import ./home { Door, Home, Room }
@@ -7,11 +8,28 @@ import ./home { Door, Home, Room }
 // Returns the doors whose rooms are on one story, and further apart than a wall is thick. A door
 // between stories stands for stairs, which may lead anywhere.
 pub fn find_stray_doors(home: Home, max_wall_thickness: Int) -> List<Door> {
+  proved require has_distinct_names(home.rooms)
+  claim every door in result { home.doors.has(door) }
+  claim every door in home.doors {
+    result.has(door) == joins_distant_rooms(door, home, max_wall_thickness)
+  }
+
   home.doors.filter(door => {
     from = room_named(home, door.from)
     to = room_named(home, door.to)
     from.story == to.story and not are_neighbors(from.outline, to.outline, max_wall_thickness)
   })
+}
+
+pub spec fn joins_distant_rooms(door: Door, home: Home, limit: Int) -> Bool {
+  any a in home.rooms {
+    any b in home.rooms {
+      a.name == door.from
+        and b.name == door.to
+        and a.story == b.story
+        and not are_neighbors(a.outline, b.outline, limit)
+    }
+  }
 }
 
 fn room_named(home: Home, name: Str) -> read Room {

@@ -4,12 +4,12 @@ import ./access { Routes, find_routes, is_route_to }
 import ./areas { area_left }
 import ./bedrooms { Evidence, meets_conditions, shortfalls }
 import ./checks { Problem, check_home, check_rules }
-import ./doors { find_stray_doors }
+import ./doors { find_stray_doors, joins_distant_rooms }
 import ./floors { Floor, area_reaching, has_ceiling_below, measure_floors, tall_height }
 import ./footprints { Footprint }
 import ./geometry/outline { twice_the_area }
 import ./home { Door, Home, Room }
-import ./openings { holes_in }
+import ./openings { holes_in, names_stray_openings }
 import ./overlaps { is_reported, is_true_of, keepers_of, loses_floor_to, shares_floor }
 import ./rules { Rules }
 import ./statement { Exclusions, Overlap, RoomStatement, Statement, totals_of }
@@ -60,6 +60,18 @@ export fn measure(home: Home, rules: Rules) -> Statement fails Problem {
     every i, room in home.rooms {
       result.rooms[i].excluded.overlap == 0
         or any other in home.rooms { is_reported(room, other, result.overlaps) }
+    }
+  }
+
+  claim if succeeds { names_stray_openings(result.stray_openings, home) }
+
+  // A door is reported exactly when its rooms are on one story, and too far apart.
+  claim if succeeds {
+    every door: Door {
+      result.stray_doors.has(door)
+        == (home.doors.has(door)
+          and rules.max_wall_thickness is some(limit)
+          and joins_distant_rooms(door, home, limit))
     }
   }
 
@@ -131,6 +143,7 @@ export fn measure(home: Home, rules: Rules) -> Statement fails Problem {
 
 fn doors_except(home: Home, strays: [Door]) -> List<Door> {
   claim every door in result { home.doors.has(door) and not strays.has(door) }
+  claim every door in home.doors { strays.has(door) or result.has(door) }
 
   home.doors.filter(door => not strays.has(door))
 }

@@ -5,7 +5,7 @@ import ./checks { has_distinct_names }
 import ./footprints { Footprint }
 import ./geometry/outline { Point, signed_double_area, twice_the_area }
 import ./home { Home, Room }
-import ./openings { find_holes, holes_in, same_holes }
+import ./openings { find_holes, find_stray_openings, holes_in, names_stray_openings, same_holes }
 import ./overlaps {
   find_keepers, find_overlaps, is_reported, is_true_of, keepers_of, loses_floor_to,
 }
@@ -33,6 +33,7 @@ pub fn measure_floors(home: Home, rules: Rules) -> Survey {
   proved require has_distinct_names(home.rooms)
   claim result.floors.size == home.rooms.size
   claim every i, room in home.rooms { is_floor_of(result.floors[i], room, home, rules) }
+  claim names_stray_openings(result.stray_openings, home)
   claim every report in result.overlaps { is_true_of(report, home.rooms) }
   claim every room in home.rooms {
     every other in home.rooms {
@@ -70,8 +71,7 @@ pub fn measure_floors(home: Home, rules: Rules) -> Survey {
     overlaps.append(found)
   }
 
-  strays = openings.filter(opening => footprints.all(room => room.overlap(opening) == 0))
-  Survey { floors, overlaps, stray_openings: strays.map(opening => opening.name) }
+  Survey { floors, overlaps, stray_openings: find_stray_openings(openings, footprints) }
 }
 
 // Each figure is what's left of the room's outline after the cuts so far.

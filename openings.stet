@@ -16,6 +16,23 @@ pub fn find_holes(room: Footprint, openings: [Footprint], rules: Rules) -> List<
   holes.map(opening => opening.outline)
 }
 
+// Returns the names of the openings that lie in no room, however small they are.
+pub fn find_stray_openings(openings: [Footprint], rooms: [Footprint]) -> List<Text> {
+  claim every opening in openings { is_in_a_room(opening, rooms) or result.has(opening.name) }
+  claim every name in result {
+    any opening in openings { opening.name == name and not is_in_a_room(opening, rooms) }
+  }
+
+  strays = openings.filter(opening => not rooms.any(room => room.overlap(opening) > 0))
+  strays.map(opening => opening.name)
+}
+
+spec fn is_in_a_room(opening: Footprint, rooms: [Footprint]) -> Bool {
+  any room in rooms {
+    opening.story == room.story and intersect(room.outline, opening.outline)
+  }
+}
+
 spec fn is_hole(opening: Footprint, room: Footprint, rules: Rules) -> Bool {
   twice_the_area(opening.outline) >= 2 * rules.min_opening_area
     and opening.story == room.story
@@ -26,7 +43,9 @@ spec fn is_hole(opening: Footprint, room: Footprint, rules: Rules) -> Bool {
 pub spec fn holes_in(room: Room, home: Home, rules: Rules) -> [List<Point>] {
   opaque
 
+  // These let a claim pass the list to `area_left`.
   claim result.size <= home.openings.size
+  claim every outline in result { outline.size <= Size.max_items() }
 
   home.openings.filter(opening => is_cut_from(opening, room, rules)).map(opening => opening.outline)
 }
@@ -35,7 +54,19 @@ spec fn is_cut_from(opening: Opening, room: Room, rules: Rules) -> Bool {
   twice_the_area(opening.outline) >= 2 * rules.min_opening_area and lies_in(opening, room)
 }
 
-pub spec fn lies_in(opening: Opening, room: Room) -> Bool {
+// Every opening that lies in no room is named, and nothing else is.
+pub spec fn names_stray_openings(names: [Text], home: Home) -> Bool {
+  (every opening in home.openings { not is_stray(opening, home) or names.has(opening.name) })
+    and every name in names {
+      any opening in home.openings { opening.name == name and is_stray(opening, home) }
+    }
+}
+
+spec fn is_stray(opening: Opening, home: Home) -> Bool {
+  every room in home.rooms { not lies_in(opening, room) }
+}
+
+spec fn lies_in(opening: Opening, room: Room) -> Bool {
   opening.story == room.story and intersect(room.outline, opening.outline)
 }
 

@@ -64,7 +64,9 @@ spec fn is_about(report: Overlap, room: Footprint, keeper: Footprint) -> Bool {
 pub spec fn keepers_of(room: Room, home: Home) -> [List<Point>] {
   opaque
 
+  // These let a claim pass the list to `area_left`.
   claim result.size <= home.rooms.size
+  claim every outline in result { outline.size <= Size.max_items() }
 
   home.rooms.filter(other => loses_floor_to(room, other)).map(other => other.outline)
 }
