@@ -5,6 +5,10 @@ import ./geometry/plane { max_height, spread }
 import ./geometry/region { Shape, shared_area }
 import ./home { Home, Room, Slope, Window }
 import ./rules { Rules }
+import ./valid_input {
+  are_valid_rules, has_distinct_names, has_room, is_valid_home, is_valid_outline, is_valid_room,
+  is_valid_slope,
+}
 
 pub table Fault   | reason: Str {
   no_rooms        | "has no rooms"
@@ -32,12 +36,21 @@ pub data Problem { subject: Text, fault: Fault }
 export fn explain(fault: Fault) -> Text { fault.reason }
 
 pub fn check_home(home: Home) fails Problem {
-  claim if succeeds { has_distinct_names(home.rooms) }
+  claim succeeds == is_valid_home(home)
 
   if home.rooms.is_empty() { fail Problem { subject: "the home", fault: :no_rooms } }
 
   var names = Set<Text>()
   for index, room in home.rooms {
+    invariant has_distinct_names(home.rooms[..index])
+    invariant every k in 0..index { names.has(home.rooms[k].name) }
+    invariant every name in names { has_room(home, name) }
+    invariant every name in names {
+      any k in 0..index { home.rooms[k].name == name }
+    }
+
+    invariant every done in home.rooms[..index] { not done.name.is_blank() and is_valid_room(done) }
+
     if room.name.is_blank() {
       fail Problem { subject: "room {index + 1}", fault: :no_name }
     }
@@ -49,6 +62,10 @@ pub fn check_home(home: Home) fails Problem {
   }
 
   for index, opening in home.openings {
+    invariant every done in home.openings[..index] {
+      not done.name.is_blank() and is_valid_outline(done.outline)
+    }
+
     if opening.name.is_blank() {
       fail Problem { subject: "opening {index + 1}", fault: :no_name }
     }
@@ -68,13 +85,9 @@ pub fn check_home(home: Home) fails Problem {
   }
 }
 
-pub spec fn has_distinct_names(rooms: [Room]) -> Bool {
-  every i, room in rooms {
-    every j in 0..i { rooms[j].name != room.name }
-  }
-}
-
 pub fn check_rules(rules: Rules) fails Problem {
+  claim succeeds == are_valid_rules(rules)
+
   if not is_height(rules.min_height) {
     fail Problem { subject: "the headroom rule", fault: :bad_height }
   }
@@ -107,6 +120,8 @@ fn check_limit(subject: Str, limit: Int) fails Problem {
 }
 
 fn room_fault(room: Room) -> Fault? {
+  claim (result is none) == is_valid_room(room)
+
   if outline_fault(room.outline) is some(fault) { return fault }
   if room.ceiling_height is none and room.use != :balcony { return :no_ceiling }
   if room.ceiling_height is some(height) and not is_height(height) { return :bad_height }
@@ -119,6 +134,8 @@ fn room_fault(room: Room) -> Fault? {
 }
 
 fn slope_fault(slope: Slope, room: Room) -> Fault? {
+  claim (result is none) == is_valid_slope(slope, room)
+
   if not slope.spots.all(spot => spot.at.is_in_range()) { return :too_far }
   if not slope.spots.all(spot => is_height(spot.height)) { return :bad_height }
   if spread(slope.spots) == 0 { return :spots_in_line }
@@ -137,6 +154,8 @@ fn is_window(window: Window) -> Bool {
 fn is_height(height: Int) -> Bool { 0 <= height <= max_height }
 
 fn outline_fault(outline: [Point]) -> Fault? {
+  claim (result is none) == is_valid_outline(outline)
+
   if not outline.all(corner => corner.is_in_range()) { return :too_far }
   if Shape.polygon(outline).is_tangled() { return :tangled_outline }
   if signed_double_area(outline) == 0 { return :empty_outline }

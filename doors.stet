@@ -1,9 +1,9 @@
 // Checks that a door could join the rooms that it names.
 
-import ./checks { has_distinct_names }
 import ./geometry/outline { Point, comes_within }
 import ./geometry/region { Shape, shared_area }
 import ./home { Door, Home, Room }
+import ./valid_input { has_distinct_names }
 
 // Returns the doors whose rooms are on one story, and further apart than a wall is thick. A door
 // between stories stands for stairs, which may lead anywhere.

@@ -13,9 +13,12 @@ import ./openings { holes_in, names_stray_openings }
 import ./overlaps { is_reported, is_true_of, keepers_of, loses_floor_to, shares_floor }
 import ./rules { Rules }
 import ./statement { Exclusions, Overlap, RoomStatement, Statement, totals_of }
+import ./valid_input { are_valid_rules, is_valid_home }
 
 // Returns a room-by-room statement, or fails if the home can't be measured.
 export fn measure(home: Home, rules: Rules) -> Statement fails Problem {
+  claim succeeds == (is_valid_home(home) and are_valid_rules(rules))
+
   claim if succeeds {
     result.rooms.size == home.rooms.size
       and every i, room in home.rooms { accounts_for(result.rooms[i], room, rules) }

@@ -1,7 +1,6 @@
 // Cuts away the parts of a room's floor that don't count.
 
 import ./areas { area_left }
-import ./checks { has_distinct_names }
 import ./footprints { Footprint }
 import ./geometry/outline { Point, signed_double_area, twice_the_area }
 import ./home { Home, Room }
@@ -11,6 +10,7 @@ import ./overlaps {
 }
 import ./rules { Rules }
 import ./statement { Overlap }
+import ./valid_input { has_distinct_names }
 
 // What's left of a room after each cut. Each figure is the exact area rounded down, so what's left
 // is never overstated, and the differences between the figures add up to the whole.

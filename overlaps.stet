@@ -1,11 +1,11 @@
 // Finds and reports the rooms that claim the same floor.
 
 import ./areas { common_area }
-import ./checks { has_distinct_names }
 import ./footprints { Footprint, intersect }
 import ./geometry/outline { Point, twice_the_area }
 import ./home { Home, Room }
 import ./statement { Overlap }
+import ./valid_input { has_distinct_names }
 
 // Reports each room that keeps some of this one's floor.
 pub fn find_overlaps(room: Footprint, rooms: [Footprint]) -> List<Overlap> {

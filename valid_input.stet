@@ -1,0 +1,81 @@
+// Which input can be measured, for claims to use. The limits are written out, so that a slip in one
+// of the code's constants doesn't change them too.
+
+import ./geometry/outline { Point, twice_the_area }
+import ./geometry/region { Shape, shared_area }
+import ./home { Home, Room, Slope }
+import ./rules { Rules }
+
+pub spec fn is_valid_home(home: Home) -> Bool {
+  home.rooms.size > 0
+    and has_distinct_names(home.rooms)
+    and (every room in home.rooms { not room.name.is_blank() and is_valid_room(room) })
+    and (every opening in home.openings {
+      not opening.name.is_blank() and is_valid_outline(opening.outline)
+    })
+    and every door in home.doors {
+      door.from != door.to and has_room(home, door.from) and has_room(home, door.to)
+    }
+}
+
+pub spec fn has_distinct_names(rooms: [Room]) -> Bool {
+  every i, room in rooms {
+    every j in 0..i { rooms[j].name != room.name }
+  }
+}
+
+pub spec fn has_room(home: Home, name: Str) -> Bool {
+  any room in home.rooms { room.name == name }
+}
+
+pub spec fn is_valid_room(room: Room) -> Bool {
+  opaque
+
+  is_valid_outline(room.outline)
+    and (if room.ceiling_height is some(height) { is_length(height) } else { room.use == :balcony })
+    and (every window in room.windows {
+      1 <= window.width <= 100_000 and 1 <= window.height <= 100_000
+    })
+    and every slope in room.slopes { is_valid_slope(slope, room) }
+}
+
+pub spec fn is_valid_slope(slope: Slope, room: Room) -> Bool {
+  (p, q, r) = (slope.spots[0].at, slope.spots[1].at, slope.spots[2].at)
+
+  (every spot in slope.spots { is_on_plan(spot.at) and is_length(spot.height) })
+    and (q.x - p.x) * (r.y - p.y) != (q.y - p.y) * (r.x - p.x)
+    and (slope.over.is_empty()
+      or (is_valid_outline(slope.over)
+        and not shared_area(Shape.polygon(slope.over), Shape.polygon(room.outline)).is_zero()))
+}
+
+pub spec fn is_valid_outline(outline: [Point]) -> Bool {
+  opaque
+
+  (every corner in outline { is_on_plan(corner) })
+    and not Shape.polygon(outline).is_tangled()
+    and twice_the_area(outline) > 0
+}
+
+pub spec fn are_valid_rules(rules: Rules) -> Bool {
+  is_length(rules.min_height)
+    and is_length(rules.max_wall_thickness else 0)
+    and rules.min_opening_area >= 0
+    and rules.bedroom.min_area >= 0
+    and (if rules.bedroom.height is some(rule) {
+      is_length(rule.height) and 1 <= rule.min_percent <= 100
+    } else {
+      true
+    })
+    and (if rules.bedroom.window is some(rule) {
+      rule.min_area >= 0 and 0 <= rule.min_percent <= 100
+    } else {
+      true
+    })
+}
+
+spec fn is_on_plan(point: Point) -> Bool {
+  -1_000_000 <= point.x <= 1_000_000 and -1_000_000 <= point.y <= 1_000_000
+}
+
+spec fn is_length(length: Int) -> Bool { 0 <= length <= 100_000 }
