@@ -12,6 +12,9 @@ pub fn shortfalls(room: Room, evidence: Evidence, rules: BedroomRules) -> List<S
   claim result.is_empty()
     == (meets_conditions(room, evidence.area, evidence.tall_area, rules)
       and (rules.access is none or evidence.is_reachable))
+  claim names_what_is_missed(
+    result, room, evidence.area, evidence.tall_area, evidence.is_reachable, rules,
+  )
 
   var missed = List<Shortfall>()
   if evidence.area < max(rules.min_area, 1) { missed.push(:size) }
@@ -38,17 +41,39 @@ fn has_enough_windows(windows: [Window], floor_area: Int, rule: WindowRule) -> B
 
 // The conditions for size, height and windows, as the agency reads them.
 pub spec fn meets_conditions(room: Room, area: Int, tall_area: Int, rules: BedroomRules) -> Bool {
+  meets_size(area, rules)
+    and meets_height(area, tall_area, rules)
+    and meets_windows(room, area, rules)
+}
+
+// Each condition is listed exactly when it's missed.
+pub spec fn names_what_is_missed(
+  missed: [Shortfall],
+  room: Room,
+  area: Int,
+  tall_area: Int,
+  is_reachable: Bool,
+  rules: BedroomRules,
+) -> Bool {
+  missed.has(:size) != meets_size(area, rules)
+    and missed.has(:height) != meets_height(area, tall_area, rules)
+    and missed.has(:window) != meets_windows(room, area, rules)
+    and missed.has(:access) != (rules.access is none or is_reachable)
+}
+
+spec fn meets_size(area: Int, rules: BedroomRules) -> Bool { area > 0 and area >= rules.min_area }
+
+spec fn meets_height(area: Int, tall_area: Int, rules: BedroomRules) -> Bool {
+  rule = rules.height else return true
+  100 * tall_area >= rule.min_percent * area
+}
+
+spec fn meets_windows(room: Room, area: Int, rules: BedroomRules) -> Bool {
+  rule = rules.window else return true
   glass = room.windows.sum(window => window.width * window.height)
 
-  area > 0
-    and area >= rules.min_area
-    and (if rules.height is some(rule) { 100 * tall_area >= rule.min_percent * area } else { true })
-    and (if rules.window is some(rule) {
-      room.windows.size > 0
-        and glass >= rule.min_area
-        and 100 * glass >= rule.min_percent * area
-        and (not rule.must_open or any window in room.windows { window.opens })
-    } else {
-      true
-    })
+  room.windows.size > 0
+    and glass >= rule.min_area
+    and 100 * glass >= rule.min_percent * area
+    and (not rule.must_open or any window in room.windows { window.opens })
 }

@@ -2,7 +2,7 @@
 
 import ./access { Routes, find_routes, is_route_to }
 import ./areas { area_left }
-import ./bedrooms { Evidence, meets_conditions, shortfalls }
+import ./bedrooms { Evidence, meets_conditions, names_what_is_missed, shortfalls }
 import ./checks { Problem, check_home, check_rules }
 import ./doors { find_stray_doors, joins_distant_rooms }
 import ./floors { Floor, area_reaching, has_ceiling_below, measure_floors, tall_height }
@@ -85,6 +85,10 @@ export fn measure(home: Home, rules: Rules) -> Statement fails Problem {
     }
   }
 
+  claim if succeeds {
+    every i, room in home.rooms { has_right_shortfalls(result.rooms[i], room, rules) }
+  }
+
   // A route that's given is one that the access rule allows, and none is missed.
   claim if succeeds and rules.bedroom.access is some(rule) {
     every line in result.rooms {
@@ -154,6 +158,7 @@ fn doors_except(home: Home, strays: [Door]) -> List<Door> {
 fn room_statement(room: Room, floor: Floor, route: [Text], rules: Rules) -> RoomStatement {
   claim accounts_for(result, room, rules)
   claim result.is_bedroom == qualifies(result, room, rules)
+  claim has_right_shortfalls(result, room, rules)
   claim result.route == route and shows(result, floor)
   claim result.included <= floor.usable and result.tall_area <= floor.tall
 
@@ -226,6 +231,14 @@ spec fn qualifies(line: RoomStatement, room: Room, rules: Rules) -> Bool {
   room.use == :bedroom
     and meets_conditions(room, line.included, line.tall_area, rules.bedroom)
     and (rules.bedroom.access is none or not line.route.is_empty())
+}
+
+spec fn has_right_shortfalls(line: RoomStatement, room: Room, rules: Rules) -> Bool {
+  opaque
+
+  if room.use != :bedroom { return line.shortfalls.is_empty() }
+  (area, has_route) = (line.included, not line.route.is_empty())
+  names_what_is_missed(line.shortfalls, room, area, line.tall_area, has_route, rules.bedroom)
 }
 
 // What a buyer would complain of, on walking into the room.
