@@ -6,7 +6,7 @@ import ./geometry/region { Shape, shared_area }
 import ./home { Home, Room, Slope, Window }
 import ./rules { Rules }
 import ./valid_input {
-  are_valid_rules, has_distinct_names, has_room, is_valid_home, is_valid_outline, is_valid_room,
+  are_valid_rules, has_distinct_names, is_valid_home, is_valid_outline, is_valid_room,
   is_valid_slope,
 }
 
@@ -44,7 +44,6 @@ pub fn check_home(home: Home) fails Problem {
   for index, room in home.rooms {
     invariant has_distinct_names(home.rooms[..index])
     invariant every k in 0..index { names.has(home.rooms[k].name) }
-    invariant every name in names { has_room(home, name) }
     invariant every name in names {
       any k in 0..index { home.rooms[k].name == name }
     }

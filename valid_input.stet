@@ -24,7 +24,7 @@ pub spec fn has_distinct_names(rooms: [Room]) -> Bool {
   }
 }
 
-pub spec fn has_room(home: Home, name: Str) -> Bool {
+spec fn has_room(home: Home, name: Str) -> Bool {
   any room in home.rooms { room.name == name }
 }
 
