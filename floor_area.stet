@@ -6,7 +6,6 @@ import ./bedrooms { Evidence, meets_conditions, names_what_is_missed, shortfalls
 import ./checks { Problem, check_home, check_rules }
 import ./doors { find_stray_doors, joins_distant_rooms }
 import ./floors { Floor, area_reaching, has_ceiling_below, measure_floors, tall_height }
-import ./footprints { Footprint }
 import ./geometry/outline { twice_the_area }
 import ./home { Door, Home, Room }
 import ./openings { holes_in, names_stray_openings }
