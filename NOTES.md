@@ -20,6 +20,7 @@
 - Where a slope runs below the floor, that floor is excluded as too low, whatever the rules say.
 - A bedroom's size is its included area. Its width isn't judged. The shares for height and windows are of that area too, in whole square centimeters.
 - Access goes by a room's use, so barring bedrooms also bars a would-be bedroom that doesn't qualify. The room with the entrance is passed through like any other.
+- A route goes through as few rooms as it can. Which of two equally short ones is given can depend on the order of the rooms and doors.
 - A door between stories stands for stairs, and is taken on trust. So are windows and entrances.
 - An outline may repeat a corner or touch itself, as it has to around a chimney.
 - Names are compared exactly, and mustn't be blank. A door that names no room is refused, and so is a slope that's over none of its room.

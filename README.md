@@ -66,20 +66,29 @@ fmt.Println(room.Included, room.Excluded.LowCeiling, room.IsBedroom, room.Shortf
 - **A slope** is three measured heights. It covers the whole room unless you outline the part that it's over, which is how to describe a dormer or a beam.
 - **A rule that you leave out isn't applied.** With `Rules{}`, there's no minimum height, every opening is cut, and only living space is advertised.
 - **Check `Fits()` before you publish.** Overlapping rooms, an opening that's in no room and a door between distant rooms are reported beside the figures. Input that can't be measured, such as an outline that crosses itself, gives an `*InputError`.
-- **Limits.** Points are within 10 km of the origin along each axis, and heights are at most 1 km, which keeps the arithmetic exact. Ten rooms take about 0.2 ms, and a thousand about 0.1 s. Time grows faster than size (one outline of 20,000 corners takes 20 s) and a call can't be canceled, so limit the size of a listing that comes from outside.
+- **Limits.** Points are within 10 km of the origin along each axis, and heights are at most 1 km, which keeps the arithmetic exact. Ten rooms take about 0.1 ms, and a thousand about 0.1 s. Time grows faster than size (one outline of 20,000 corners takes 4 s, and several times that if anything is cut from it) and a call can't be canceled, so limit the size of a listing that comes from outside.
 
 [NOTES.md](NOTES.md) has the decisions that the spec left open.
 
 ## What's proved
-These hold for every statement that the Stet library returns.
-- Each room's included and excluded areas add up to its area, and none is negative. The totals are the sums of the rooms' figures. (That no cut makes a room larger, which the signs rely on, is checked on every call.)
-- Storage and balconies are only advertised if the rules say so. Nothing is advertised in a room whose `CeilingHeight` is under the minimum height.
-- A room is called a bedroom exactly when that's its use, it has some included floor, and it meets every supplied condition for size, height, window and access. That's judged on the areas in its line, and working those out is only tested.
-- A room's route starts at an entrance, uses the home's doors, and passes through no room that the access rule bars. It uses no door that was reported. If such a route exists, one is found.
-- Of two rooms with different names, exactly one has the first right to any floor that they share. Finding that floor and cutting it from the other is only tested.
+These hold for every call of the Stet library that returns. They stop at the geometry and at the Go package, which are only tested. So "share floor", "lies in", "what's left" and "too far apart" mean what the geometry says, and it's given only outlines and heights.
+- **Areas add up.** A room's area is its outline's, by the shoelace formula, rounded down. Its included and excluded areas add up to that, and none is negative. The totals are the sums of the rooms' figures.
+- **Overlaps are reported and cut.** If two rooms on one story share floor, exactly one is reported as yielding, and the other's whole outline is cut from it. That holds for every use and story. Nothing else is reported as an overlap, and no floor is excluded as one without a report.
+- **No cut is skipped.** A room's figures are what's left of its outline after cutting, in turn, the rooms that it yields to, each opening that lies in it and isn't under the minimum, and the low floor under all of its slopes. Its tall area is cut in the same way.
+- **Uses and flat ceilings.** Storage and balconies are only advertised if the rules say so. Nothing is advertised in a room whose `CeilingHeight` is under the minimum height.
+- **Bedrooms.** A room is called a bedroom exactly when that's its use, it has some included floor, and it meets every supplied condition for size, height, window and access. If it misses some, its shortfalls name just those.
+- **Routes.** Under an access rule, a room's route starts at an entrance, uses the home's doors, and passes through no room that the rule bars. It uses no door that was reported. If such a route exists, one is found.
+- **Openings and doors.** An opening's name is reported exactly when an opening of that name lies in no room. A door is reported exactly when the rules give a wall thickness, and its rooms are on one story and too far apart. So stairs never are, up or down.
+- **Refusals.** Input is refused exactly when it breaks a condition in [valid_input.stet](valid_input.stet).
+
+## What's checked on every call
+- That no cut makes a room larger or leaves it less than nothing, which "none is negative" relies on.
+- That no arithmetic overflows.
+
+If either check fails, the call stops and gives no statement. It isn't proved that they never fail. The Go package is written to return that as an error, but no known input causes it, so no test does.
 
 ## What's only tested
-- **The areas themselves,** including that every overlap is reported, that no floor is counted twice, and that openings and low floor are cut. They're worked out in exact fractions, and compared with a separate clipping model on 1,800 random homes, and with cases that were worked by hand.
+- **The geometry.** That's the area that two outlines share and the area that's left after cuts ([areas.stet](areas.stet)), whether two rooms are within a wall's thickness, whether an outline crosses itself, and whether a slope is over its room. "No floor is counted twice" and "low or open floor is never advertised" rest on these, and on two outlines sharing floor whichever is given first. The areas are worked out in exact fractions, and compared with cases that were worked by hand, and with a separate clipping model on 1,800 random homes. Those have every use, basements and open balconies. Doors, routes and bedrooms are compared with a plain model on 2,700 more.
 - That the order of the rooms, and the way that an outline is drawn, don't change the figures.
-- Which input is refused, which openings and doors are reported, and which shortfalls are named.
-- The Go package and the caller, including calls at the same time, large homes and extreme numbers. test/hosts.sh runs those tests. A panic in the library becomes an error in Go.
+- That an overlap is reported only once, that a route is as short as it can be, and which fault a refusal names.
+- **The Go package and the caller.** Every field of a statement, `Fits` and `Exclusions.Total` are compared with a model in Go that counts floor tiles, on 5,000 random homes of rectangular rooms. Other tests cover refusals, the printed table, calls at the same time, large homes and extreme numbers. test/hosts.sh runs them.
