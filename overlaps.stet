@@ -103,4 +103,10 @@ pub proof fn no_floor_is_left_to_both(home: Home, a: Room, b: Room) {
   require home.rooms.has(a) and home.rooms.has(b) and a.name != b.name
   require shares_floor(a, b) and shares_floor(b, a)
   claim keepers_of(a, home).has(b.outline) or keepers_of(b, home).has(a.outline)
+
+  // The prover finds these steps by itself, but only after a long search.
+  prove loses_floor_to(a, b) or loses_floor_to(b, a)
+
+  unfold keepers_of(a, home)
+  unfold keepers_of(b, home)
 }
