@@ -144,6 +144,15 @@ test "only an opening that's under the rules' minimum counts as floor" {
   expect measure(home, Rules { min_opening_area: 20_001 }).totals.advertisable == 200_000
 }
 
+test "an L-shaped stairwell is cut, though each of its flights is under the minimum" {
+  openings: List<Opening> = [
+    Opening { name: "Lower flight", outline: rectangle(0, 0, 200, 90) },
+    Opening { name: "Upper flight", outline: rectangle(0, 90, 90, 110) },
+  ]
+  statement = measure(Home { ..flat(), openings }, Rules { min_opening_area: 20_000 })
+  expect statement.rooms[0].excluded.opening == 27_900
+}
+
 test "an opening on the wrong story is reported" {
   statement = measure(Home { ..flat(), openings: [stairs(0, story: 1)] }, Rules {})
   expect statement.stray_openings == ["Stairs"] and statement.totals.advertisable == 200_000
