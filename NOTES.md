@@ -10,13 +10,13 @@
 2. Rooms that overlap are always reported, and no floor is counted twice.
 3. Floor that's too low or open is never advertised, and nor is storage or a balcony unless the agency's rules say so. Rounding never makes a home larger.
 4. A room is called a bedroom only if it meets every condition that the agency supplied, for size, height, window and access.
-5. The same home gets the same figures, whatever order its rooms are listed in, and wherever its outlines start.
+5. The same home gets the same figures, whatever order its rooms are listed in, wherever its outlines start, and however a hole in its floor is divided into openings.
 
 ## Other rules
 - Areas are exact until they're rounded down, once after each cut. An exclusion is the difference between two such figures, so it's within 1 cm² of exact. A reported overlap is rounded up, so that a sliver shows.
 - Floor with several reasons for exclusion is listed under the first of: overlap, opening, low ceiling, use.
 - A figure that equals a rule's minimum meets it. So floor at exactly the minimum height counts, and an opening of exactly the minimum area is cut.
-- Each opening is compared with the minimum area by itself, even if it touches another.
+- Openings on one story that overlap or touch, even at a corner, are one hole. It's the hole's whole area that's compared with the minimum, including any part that's outside the rooms.
 - Where a slope runs below the floor, that floor is excluded as too low, whatever the rules say.
 - A bedroom's size is its included area. Its width isn't judged. The shares for height and windows are of that area too, in whole square centimeters.
 - Access goes by a room's use, so barring bedrooms also bars a would-be bedroom that doesn't qualify. The room with the entrance is passed through like any other.

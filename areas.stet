@@ -1,6 +1,6 @@
 // Measures outlines in whole square centimeters.
 //
-// The proofs stop at these two functions, so they're only given geometry. They can't treat a room
+// The proofs stop at these functions, so they're only given geometry. They can't treat a room
 // differently for its name, use or story.
 
 import ./geometry/outline { Point, signed_double_area, twice_the_area }
@@ -12,6 +12,12 @@ import ./home { Slope }
 // nothing.
 pub fn common_area(a: [Point], b: [Point]) -> Int {
   shared_area(Shape.polygon(a), Shape.polygon(b)).rounded(:ceiling)
+}
+
+// The area that's inside any of the outlines. It's rounded down.
+pub fn covered_area(outlines: [List<Point>]) -> Int {
+  shapes = outlines.map(outline => Shape.polygon(outline))
+  area_where(shapes, windings => windings.any(winding => winding > 0)).rounded(:floor)
 }
 
 // The area inside `outline` that's in none of the `keepers` or `holes`, and that has at least

@@ -1,7 +1,6 @@
 // Checks that a door could join the rooms that it names.
 
-import ./geometry/outline { Point, comes_within }
-import ./geometry/region { Shape, shared_area }
+import ./geometry/nearness { are_neighbors }
 import ./home { Door, Home, Room }
 import ./valid_input { has_distinct_names }
 
@@ -34,11 +33,4 @@ pub spec fn joins_distant_rooms(door: Door, home: Home, limit: Int) -> Bool {
 
 fn room_named(home: Home, name: Str) -> read Room {
   home.rooms.first_where(room => room.name == name) else panic("a door's rooms have been checked")
-}
-
-// Outlines that don't overlap are closest at a corner of one of them.
-fn are_neighbors(a: [Point], b: [Point], distance: Int) -> Bool {
-  a.any(corner => comes_within(b, corner, distance))
-    or b.any(corner => comes_within(a, corner, distance))
-    or not shared_area(Shape.polygon(a), Shape.polygon(b)).is_zero()
 }

@@ -3,6 +3,7 @@
 import ./areas { area_left }
 import ./footprints { Footprint }
 import ./geometry/outline { Point, signed_double_area, twice_the_area }
+import ./holes { large_openings }
 import ./home { Home, Room }
 import ./openings { find_holes, find_stray_openings, holes_in, names_stray_openings, same_holes }
 import ./overlaps {
@@ -43,6 +44,8 @@ pub fn measure_floors(home: Home, rules: Rules) -> Survey {
 
   footprints = home.rooms.map(room => Footprint(room.name, room.story, room.outline))
   openings = home.openings.map(opening => Footprint(opening.name, opening.story, opening.outline))
+  large = large_openings(home.openings, rules.min_opening_area)
+  holes = large.map(opening => Footprint(opening.name, opening.story, opening.outline))
 
   var floors = List<Floor>(), overlaps = List<Overlap>()
   for i, room in home.rooms {
@@ -62,8 +65,8 @@ pub fn measure_floors(home: Home, rules: Rules) -> Survey {
     }
 
     kept = find_keepers(room, home, found)
-    open = find_holes(footprints[i], openings, rules)
-    proof same_holes(room, footprints[i], home.openings, openings, rules)
+    open = find_holes(footprints[i], holes)
+    proof same_holes(room, footprints[i], large, holes)
     prove open == holes_in(room, home, rules)
     floor = measure_floor(room, kept, open, rules)
     prove is_floor_of(floor, room, home, rules)

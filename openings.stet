@@ -1,19 +1,16 @@
 // Finds the openings that lie in each room.
 
 import ./footprints { Footprint, intersect }
-import ./geometry/outline { Point, twice_the_area }
+import ./geometry/outline { Point }
+import ./holes { large_openings }
 import ./home { Home, Opening, Room }
 import ./rules { Rules }
 
-// Returns the outlines of the openings to cut from a room.
-pub fn find_holes(room: Footprint, openings: [Footprint], rules: Rules) -> List<List<Point>> {
-  claim result
-    == openings.filter(opening => is_hole(opening, room, rules)).map(opening => opening.outline)
+// Returns the outlines of the openings that lie in a room.
+pub fn find_holes(room: Footprint, openings: [Footprint]) -> List<List<Point>> {
+  claim result == openings.filter(opening => is_hole(opening, room)).map(opening => opening.outline)
 
-  holes = openings.filter(
-    opening => opening.double_area / 2 >= rules.min_opening_area and room.overlap(opening) > 0
-  )
-  holes.map(opening => opening.outline)
+  openings.filter(opening => room.overlap(opening) > 0).map(opening => opening.outline)
 }
 
 // Returns the names of the openings that lie in no room, however small they are.
@@ -33,10 +30,8 @@ spec fn is_in_a_room(opening: Footprint, rooms: [Footprint]) -> Bool {
   }
 }
 
-spec fn is_hole(opening: Footprint, room: Footprint, rules: Rules) -> Bool {
-  twice_the_area(opening.outline) >= 2 * rules.min_opening_area
-    and opening.story == room.story
-    and intersect(room.outline, opening.outline)
+spec fn is_hole(opening: Footprint, room: Footprint) -> Bool {
+  opening.story == room.story and intersect(room.outline, opening.outline)
 }
 
 // The outlines of the openings that are cut from this room.
@@ -47,11 +42,8 @@ pub spec fn holes_in(room: Room, home: Home, rules: Rules) -> [List<Point>] {
   claim result.size <= home.openings.size
   claim every outline in result { outline.size <= Size.max_items() }
 
-  home.openings.filter(opening => is_cut_from(opening, room, rules)).map(opening => opening.outline)
-}
-
-spec fn is_cut_from(opening: Opening, room: Room, rules: Rules) -> Bool {
-  twice_the_area(opening.outline) >= 2 * rules.min_opening_area and lies_in(opening, room)
+  large = large_openings(home.openings, rules.min_opening_area)
+  large.filter(opening => lies_in(opening, room)).map(opening => opening.outline)
 }
 
 // Every opening that lies in no room is named, and nothing else is.
@@ -76,7 +68,6 @@ pub proof fn same_holes(
   footprint: Footprint,
   openings: [Opening],
   footprints: [Footprint],
-  rules: Rules,
 ) {
   require footprint.story == room.story and footprint.outline == room.outline
   require footprints.size == openings.size
@@ -84,13 +75,11 @@ pub proof fn same_holes(
     footprints[i].story == opening.story and footprints[i].outline == opening.outline
   }
 
-  claim footprints
-      .filter(opening => is_hole(opening, footprint, rules))
-      .map(opening => opening.outline)
-    == openings.filter(opening => is_cut_from(opening, room, rules)).map(opening => opening.outline)
+  claim footprints.filter(opening => is_hole(opening, footprint)).map(opening => opening.outline)
+    == openings.filter(opening => lies_in(opening, room)).map(opening => opening.outline)
 
   last = openings.size - 1
   if last >= 0 {
-    same_holes(room, footprint, openings[..last], footprints[..last], rules)
+    same_holes(room, footprint, openings[..last], footprints[..last])
   }
 }

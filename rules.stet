@@ -5,7 +5,7 @@ import ./home { Space, Use }
 pub data Rules {
   // Floor with less headroom than this is excluded.
   min_height: Int = 0,
-  // An opening that's smaller than this counts as floor.
+  // A hole that's smaller than this counts as floor. Openings that touch or overlap are one hole.
   min_opening_area: Int = 0,
   include_storage: Bool = false,
   include_balconies: Bool = false,

@@ -77,6 +77,13 @@ pub spec fn are_apart(a: [Point], b: [Point]) -> Bool {
     })
 }
 
+pub fn Bounds.widened(self, margin: Int) -> Bounds {
+  Bounds {
+    low: Point { x: @low.x - margin, y: @low.y - margin },
+    high: Point { x: @high.x + margin, y: @high.y + margin },
+  }
+}
+
 // Rectangles that only touch don't overlap.
 pub fn Bounds.overlaps(self, other: Bounds) -> Bool {
   @low.x < other.high.x

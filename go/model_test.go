@@ -58,6 +58,32 @@ func yields(room, to Room) bool {
 	return room.Story == to.Story && (larger > 0 || larger == 0 && room.Name > to.Name)
 }
 
+// holeArea floods outward from an opening, through the open tiles that meet at a side or a corner.
+func holeArea(opening Opening, home Home) int {
+	unreached := map[Point]bool{}
+	for _, other := range home.Openings {
+		if other.Story == opening.Story {
+			for _, p := range tilesIn(other.Outline) {
+				unreached[p] = true
+			}
+		}
+	}
+
+	var flood func(p Point) int
+	flood = func(p Point) int {
+		if !unreached[p] {
+			return 0
+		}
+		delete(unreached, p)
+		area := tileArea
+		for i := range 9 {
+			area += flood(Point{p.X + (i%3-1)*tile, p.Y + (i/3-1)*tile})
+		}
+		return area
+	}
+	return flood(tilesIn(opening.Outline)[0])
+}
+
 func modelAreas(room Room, home Home, rules Rules) RoomStatement {
 	var kept, open []Point
 	for _, other := range home.Rooms {
@@ -66,7 +92,7 @@ func modelAreas(room Room, home Home, rules Rules) RoomStatement {
 		}
 	}
 	for _, opening := range home.Openings {
-		if opening.Story == room.Story && areaIn(opening.Outline) >= rules.MinOpeningArea {
+		if opening.Story == room.Story && holeArea(opening, home) >= rules.MinOpeningArea {
 			open = append(open, tilesIn(opening.Outline)...)
 		}
 	}

@@ -3,7 +3,7 @@ package floorarea
 // Rules are an agency's measuring rules.
 type Rules struct {
 	MinHeight        int // Floor with less headroom than this is excluded.
-	MinOpeningArea   int // An opening that's smaller than this counts as floor.
+	MinOpeningArea   int // A smaller hole counts as floor. Openings that touch or overlap are one hole.
 	IncludeStorage   bool
 	IncludeBalconies bool
 

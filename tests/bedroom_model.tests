@@ -2,41 +2,17 @@
 // homes. It takes each room's areas from the statement, since model.tests checks those.
 
 import random
-import ./clipping { Vertex, area, divide }
-import ./random_homes {
-  grid_steps, homes_per_grid, noise, random_home, random_rules, trapezoids, vertex,
-}
+import ./distances { are_within }
+import ./random_homes { grid_steps, homes_per_grid, random_home, random_rules }
 import /floor_area { measure }
 import /home { Door, Home, Room }
 import /rules { AccessRule, BedroomRules, Rules }
 import /statement { RoomStatement, Shortfall }
 
-fn distance_to_wall(p: Vertex, a: Vertex, b: Vertex) -> F64 {
-  (run, rise) = (b.x - a.x, b.y - a.y)
-  along = (((p.x - a.x) * run + (p.y - a.y) * rise) / (run * run + rise * rise)).clamp(0.0, 1.0)
-  ((a.x + along * run - p.x).powi(2) + (a.y + along * rise - p.y).powi(2)).sqrt()
-}
-
-fn has_corner_near(room: Room, other: Room, limit: Int) -> Bool {
-  for i, from in other.outline {
-    to = other.outline[(i + 1) % other.outline.size]
-    for corner in room.outline {
-      if distance_to_wall(vertex(corner), vertex(from), vertex(to)) <= F64(limit) + 1e-7 {
-        return true
-      }
-    }
-  }
-
-  false
-}
-
 fn is_stray(door: Door, home: Home, rules: Rules, step: Int) -> Bool {
   limit = rules.max_wall_thickness else return false
   (a, b) = (named(home, door.from), named(home, door.to))
-  a.story == b.story
-    and not has_corner_near(a, b, limit)
-    and not has_corner_near(b, a, limit)
-    and area(divide(trapezoids(a.outline), trapezoids(b.outline)).inside) <= noise(step)
+  a.story == b.story and not are_within(a.outline, b.outline, limit, step)
 }
 
 fn named(home: Home, name: Str) -> Room {

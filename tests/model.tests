@@ -2,12 +2,13 @@
 
 import random
 import ./clipping { Piece, Vertex, area, clip, divide, turn }
+import ./distances { are_within }
 import ./random_homes {
   grid_steps, homes_per_grid, noise, random_home, random_rules, trapezoids, vertex,
 }
 import /floor_area { measure }
 import /geometry/outline { Point }
-import /home { Door, Home, Room, Slope }
+import /home { Door, Home, Opening, Room, Slope }
 import /rules { Rules }
 import /statement { RoomStatement }
 
@@ -42,6 +43,23 @@ fn with_headroom(region: [Piece], room: Room, height: Int) -> List<Piece> {
   rest
 }
 
+// The area of an opening and of all that are joined to it, directly or through others.
+fn hole_area(opening: Opening, home: Home, step: Int) -> F64 {
+  var joined: List<Opening> = [opening], hole = trapezoids(opening.outline)
+  for _ in home.openings {
+    for other in home.openings {
+      is_joined = other.story == opening.story
+        and joined.any(piece => are_within(piece.outline, other.outline, 0, step))
+      if is_joined and not joined.has(other) {
+        joined.push(other)
+        hole.append(divide(trapezoids(other.outline), hole).outside)
+      }
+    }
+  }
+
+  area(hole)
+}
+
 fn expect_same_as_model(home: Home, rules: Rules, step: Int) {
   statement = measure(home, rules)
   var reports = 0
@@ -69,9 +87,9 @@ fn expect_same_as_model(home: Home, rules: Rules, step: Int) {
     expect is_rounded_down(line.area - line.excluded.overlap, rest, step)
 
     for opening in home.openings {
-      hole = trapezoids(opening.outline)
-      if opening.story == room.story and area(hole) >= F64(rules.min_opening_area) {
-        rest = divide(rest, hole).outside
+      is_large = hole_area(opening, home, step) + noise(step) >= F64(rules.min_opening_area)
+      if opening.story == room.story and is_large {
+        rest = divide(rest, trapezoids(opening.outline)).outside
       }
     }
 

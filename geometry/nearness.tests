@@ -1,4 +1,4 @@
-import ./geometry/drawing { corners, rectangle }
+import ./drawing { corners, rectangle }
 
 test "rooms are neighbors across a wall that's just thin enough" {
   (other, distance) = each(
