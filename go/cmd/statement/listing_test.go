@@ -1,6 +1,8 @@
 package main
 
 import (
+	"fmt"
+	"regexp"
 	"strings"
 	"testing"
 )
@@ -15,4 +17,20 @@ func expectUnreadable(t *testing.T, input, reason string) {
 func TestARoomWithTwoListsOfSlopes(t *testing.T) {
 	input := strings.Replace(attic, `"Height": 250}]},`, `"Height": 250}]}], "Slopes": [`, 1)
 	expectUnreadable(t, input, `"Slopes" is given twice`)
+}
+
+// Go takes all of these spellings for the same field, even the one with a long s.
+func TestNoFieldMayBeGivenTwice(t *testing.T) {
+	for _, at := range regexp.MustCompile(`"(\w+)":`).FindAllStringSubmatchIndex(attic, -1) {
+		field := attic[at[2]:at[3]]
+		for _, spelling := range []string{
+			field,
+			strings.ToLower(field),
+			strings.ReplaceAll(field, "s", "ſ"),
+			fmt.Sprintf(`\u%04x%s`, field[0], field[1:]),
+		} {
+			input := attic[:at[0]] + `"` + spelling + `": null, ` + attic[at[0]:]
+			expectUnreadable(t, input, fmt.Sprintf("%q is given twice", field))
+		}
+	}
 }
