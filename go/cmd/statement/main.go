@@ -5,8 +5,6 @@
 package main
 
 import (
-	"encoding/json"
-	"errors"
 	"fmt"
 	"io"
 	"os"
@@ -15,11 +13,6 @@ import (
 
 	"floorarea"
 )
-
-type listing struct {
-	Home  floorarea.Home
-	Rules floorarea.Rules
-}
 
 func main() { os.Exit(run(os.Stdin, os.Stdout, os.Stderr)) }
 
@@ -39,16 +32,9 @@ func run(in io.Reader, out, log io.Writer) int {
 }
 
 func measure(in io.Reader) (floorarea.Statement, error) {
-	// A misspelled rule would otherwise be ignored, and make the home larger.
-	decoder := json.NewDecoder(in)
-	decoder.DisallowUnknownFields()
-
-	var input listing
-	if err := decoder.Decode(&input); err != nil {
-		return floorarea.Statement{}, fmt.Errorf("can't read the listing: %w", err)
-	}
-	if _, err := decoder.Token(); err != io.EOF {
-		return floorarea.Statement{}, errors.New("there's more input after the listing")
+	input, err := readListing(in)
+	if err != nil {
+		return floorarea.Statement{}, err
 	}
 	return floorarea.Measure(input.Home, input.Rules)
 }
