@@ -34,3 +34,9 @@ func TestNoFieldMayBeGivenTwice(t *testing.T) {
 		}
 	}
 }
+
+// JavaScript writes null for a number that it couldn't parse.
+func TestACornerWithANullCoordinate(t *testing.T) {
+	input := strings.Replace(attic, `{"X": 250, "Y": 820}`, `{"X": null, "Y": 820}`, 1)
+	expectUnreadable(t, input, "a corner doesn't give both X and Y")
+}
