@@ -1,8 +1,10 @@
 package main
 
 import (
+	"encoding/json"
 	"fmt"
 	"regexp"
+	"slices"
 	"strings"
 	"testing"
 )
@@ -39,4 +41,38 @@ func TestNoFieldMayBeGivenTwice(t *testing.T) {
 func TestACornerWithANullCoordinate(t *testing.T) {
 	input := strings.Replace(attic, `{"X": 250, "Y": 820}`, `{"X": null, "Y": 820}`, 1)
 	expectUnreadable(t, input, "a corner doesn't give both X and Y")
+}
+
+func TestNoNumberOfAPlaceMayBeMissing(t *testing.T) {
+	over := `"Over": [{"X": 0, "Y": 0}, {"X": 800, "Y": 0}, {"X": 0, "Y": 400}], `
+	whole := strings.Replace(attic, `"Spots"`, over+`"Spots"`, 1)
+	for _, at := range regexp.MustCompile(`\{"X".*?\}`).FindAllStringIndex(whole, -1) {
+		fields := strings.Split(whole[at[0]+1:at[1]-1], ", ")
+		damaged := []string{"null"}
+		for i, field := range fields {
+			name, _, _ := strings.Cut(field, ":")
+			others := strings.Join(slices.Concat(fields[:i], fields[i+1:]), ", ")
+			damaged = append(damaged, "{"+others+"}", "{"+others+", "+name+": null}")
+		}
+
+		reason := "a corner doesn't give both X and Y"
+		if len(fields) == 3 {
+			reason = "a spot doesn't give all of X, Y and Height"
+		}
+		for _, place := range damaged {
+			expectUnreadable(t, whole[:at[0]]+place+whole[at[1]:], reason)
+		}
+	}
+}
+
+// Go writes null for each list that's empty, which is no loss.
+func TestAListingThatGoWroteIsRead(t *testing.T) {
+	input, err := readListing(strings.NewReader(attic))
+	if err != nil {
+		t.Fatal(err)
+	}
+	text, _ := json.Marshal(input)
+	if code, out, log := call(string(text)); code != 0 || out != atticStatement {
+		t.Errorf("exit %d\n%s%s", code, out, log)
+	}
 }
