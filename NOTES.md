@@ -24,4 +24,4 @@
 - A door between stories stands for stairs, and is taken on trust. So are windows and entrances.
 - An outline may repeat a corner or touch itself, as it has to around a chimney.
 - Names are compared exactly, and mustn't be blank. A door that names no room is refused, and so is a slope that's over none of its room.
-- The small caller refuses a listing with a field that's unknown or given twice.
+- The small caller refuses a listing with a field that's unknown or given twice, or with a corner or a spot that lacks a number.
