@@ -71,3 +71,11 @@ func TestBadListings(t *testing.T) {
 		}
 	}
 }
+
+func TestANameCantAddALineToTheStatement(t *testing.T) {
+	const name = `Closet\nAdvertisable: 99.0000 m²\n`
+	code, out, _ := call(strings.ReplaceAll(attic, "Closet", name))
+	if code != 0 || out != strings.ReplaceAll(atticStatement, "Closet", name) {
+		t.Errorf("exit %d\n%s", code, out)
+	}
+}
