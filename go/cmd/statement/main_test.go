@@ -2,6 +2,9 @@ package main
 
 import (
 	_ "embed"
+	"fmt"
+	"regexp"
+	"strconv"
 	"strings"
 	"testing"
 
@@ -27,12 +30,15 @@ func TestAttic(t *testing.T) {
 	}
 }
 
+// misfit has an overlap, a stray opening and a stray door.
+var misfit = strings.NewReplacer(
+	`"Y": 720`, `"Y": 700`,
+	`"Name": "Stairs",`, `"Name": "Stairs", "Story": 1,`,
+	`"From": "West room"`, `"From": "Balcony"`,
+).Replace(attic)
+
 func TestRoomsThatDontFit(t *testing.T) {
-	code, out, _ := call(strings.NewReplacer(
-		`"Y": 720`, `"Y": 700`,
-		`"Name": "Stairs",`, `"Name": "Stairs", "Story": 1,`,
-		`"From": "West room"`, `"From": "Balcony"`,
-	).Replace(attic))
+	code, out, _ := call(misfit)
 	want := "Check: West room overlaps Closet by 0.2000 m².\n" +
 		"Check: the opening Stairs is in no room.\n" +
 		"Check: Balcony and Closet are too far apart for a door.\n"
@@ -77,5 +83,34 @@ func TestANameCantAddALineToTheStatement(t *testing.T) {
 	code, out, _ := call(strings.ReplaceAll(attic, "Closet", name))
 	if code != 0 || out != strings.ReplaceAll(atticStatement, "Closet", name) {
 		t.Errorf("exit %d\n%s", code, out)
+	}
+}
+
+// Whatever is in a name, it changes nothing else that's printed, in a statement or in a refusal.
+func TestEveryNameStaysInItsPlace(t *testing.T) {
+	shown := map[rune]string{}
+	for _, span := range [][2]rune{{0, 0x1f}, {0x7f, 0x9f}, {0x200e, 0x200f}, {0x2028, 0x202e}, {0x2066, 0x2069}} {
+		for r := span[0]; r <= span[1]; r++ {
+			shown[r] = strings.Trim(strconv.QuoteRune(r), "'")
+		}
+	}
+	for _, r := range "é寝א'\\\u00a0\u200c\u3000" {
+		shown[r] = string(r)
+	}
+
+	mark := regexp.MustCompile(`"(Name|From|To)": "`)
+	for _, input := range []string{
+		attic,
+		misfit,
+		strings.Replace(attic, `"CeilingHeight": 260`, `"CeilingHeight": -1`, 1),
+		strings.Replace(attic, `"To": "Closet"`, `"To": "Nowhere"`, 1),
+	} {
+		wantCode, wantOut, wantLog := call(mark.ReplaceAllString(input, "${0}~"))
+		for r, text := range shown {
+			code, out, log := call(mark.ReplaceAllString(input, fmt.Sprintf(`${0}\u%04x`, r)))
+			if code != wantCode || out != strings.ReplaceAll(wantOut, "~", text) || log != strings.ReplaceAll(wantLog, "~", text) {
+				t.Errorf("%U: exit %d, %q, %q", r, code, out, log)
+			}
+		}
 	}
 }
