@@ -25,3 +25,4 @@
 - An outline may repeat a corner or touch itself, as it has to around a chimney.
 - Names are compared exactly, and mustn't be blank. A door that names no room is refused, and so is a slope that's over none of its room.
 - The small caller refuses a listing with a field that's unknown or given twice, or with a corner or a spot that lacks a number.
+- A name may hold any character, and the library returns it as it came, in an error too. The small caller prints control characters and direction marks as escapes, such as `\n`.

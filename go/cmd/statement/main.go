@@ -8,8 +8,10 @@ import (
 	"fmt"
 	"io"
 	"os"
+	"strconv"
 	"strings"
 	"text/tabwriter"
+	"unicode"
 
 	"floorarea"
 )
@@ -22,7 +24,7 @@ func run(in io.Reader, out, log io.Writer) int {
 		_, err = io.WriteString(out, format(statement))
 	}
 	if err != nil {
-		fmt.Fprintln(log, "statement:", err)
+		fmt.Fprintln(log, "statement:", printable(err.Error()))
 		return 2
 	}
 	if !statement.Fits() {
@@ -37,6 +39,19 @@ func measure(in io.Reader) (floorarea.Statement, error) {
 		return floorarea.Statement{}, err
 	}
 	return floorarea.Measure(input.Home, input.Rules)
+}
+
+// printable escapes the characters that would let a name start a line, or move the text around it.
+func printable(text string) string {
+	var out strings.Builder
+	for _, r := range text {
+		if unicode.In(r, unicode.Cc, unicode.Zl, unicode.Zp, unicode.Bidi_Control) {
+			out.WriteString(strings.Trim(strconv.QuoteRune(r), "'"))
+		} else {
+			out.WriteRune(r)
+		}
+	}
+	return out.String()
 }
 
 // squareMeters shows every square centimeter, so that the printed figures add up too.
@@ -55,7 +70,7 @@ func format(statement floorarea.Statement) string {
 				fmt.Fprint(table, squareMeters(area), "\t")
 			}
 		}
-		fmt.Fprintf(table, "  %s (%s)\n", room.Name, describe(room))
+		fmt.Fprintf(table, "  %s (%s)\n", printable(room.Name), describe(room))
 	}
 	table.Flush()
 
@@ -68,13 +83,14 @@ func format(statement floorarea.Statement) string {
 
 	for _, overlap := range statement.Overlaps {
 		fmt.Fprintf(&text, "Check: %s overlaps %s by %s m².\n",
-			overlap.Room, overlap.YieldsTo, squareMeters(overlap.Area))
+			printable(overlap.Room), printable(overlap.YieldsTo), squareMeters(overlap.Area))
 	}
 	for _, name := range statement.StrayOpenings {
-		fmt.Fprintf(&text, "Check: the opening %s is in no room.\n", name)
+		fmt.Fprintf(&text, "Check: the opening %s is in no room.\n", printable(name))
 	}
 	for _, door := range statement.StrayDoors {
-		fmt.Fprintf(&text, "Check: %s and %s are too far apart for a door.\n", door.From, door.To)
+		fmt.Fprintf(&text, "Check: %s and %s are too far apart for a door.\n",
+			printable(door.From), printable(door.To))
 	}
 	return text.String()
 }
