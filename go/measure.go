@@ -13,7 +13,7 @@ package floorarea
 import "C"
 
 import (
-	_ "embed"
+	"embed"
 	"fmt"
 	"runtime"
 	"slices"
@@ -21,10 +21,11 @@ import (
 	"unsafe"
 )
 
-// Go's build cache doesn't look at an archive in LDFLAGS, so this makes it notice a new one.
+// Go only knows of the files in lib if they're embedded. This makes its build cache notice a new
+// archive, and `go mod vendor` copy the folder. The linker leaves the unused copy out of a program.
 //
-//go:embed lib/libfloor_area.a
-var _ string
+//go:embed lib
+var _ embed.FS
 
 // Measure returns a room-by-room statement, or an *InputError if the home or the rules can't be
 // used. It keeps nothing, and any number of goroutines may call it at once.
