@@ -225,6 +225,28 @@ test "low floor in an opening is listed once, as the opening" {
     == Exclusions { overlap: 0, opening: 20_000, low_ceiling: 70_000, by_use: 0 }
 }
 
+test "every cut is made, however many a room has" {
+  count = each(1, 4, 5, 40)
+  var hall = Room { name: "Hall", outline: rectangle(0, 0, 1000, 300), ceiling_height: 250 }
+  var closets = List<Room>(), openings = List<Opening>()
+  for i in 0..count {
+    closets.push(Room { name: "{i}", outline: rectangle(20 * i, 0, 10, 10), ceiling_height: 250 })
+    openings.push(Opening { name: "Hatch", outline: rectangle(20 * i, 100, 10, 20) })
+    hall.slopes.push(Slope {
+      spots: [spot(0, 0, 100), spot(1, 0, 100), spot(0, 1, 100)],
+      over: rectangle(20 * i, 200, 10, 30),
+    })
+  }
+
+  statement = measure(Home { rooms: closets + [hall], openings }, Rules { min_height: 150 })
+  expect statement.rooms[count].excluded == Exclusions {
+    overlap: 100 * count,
+    opening: 200 * count,
+    low_ceiling: 300 * count,
+    by_use: 0,
+  }
+}
+
 test "a bedroom is judged on the floor that's left after the cuts" {
   home = Home { rooms: [Room { ..attic(), use: :bedroom }] }
   bedroom = BedroomRules { min_area: 160_000, height: HeightRule { height: 230, min_percent: 60 } }
