@@ -63,22 +63,22 @@ fmt.Println(room.Included, room.Excluded.LowCeiling, room.IsBedroom, room.Shortf
 [go/home.go](go/home.go), [go/rules.go](go/rules.go) and [go/statement.go](go/statement.go) describe each field.
 
 - **Outlines** may have any angles. Rooms on one story share a floor plan, so give them the same origin.
-- **A slope** is three measured heights. It covers the whole room unless you outline the part that it's over, which is how to describe a dormer or a beam.
+- **A slope** is three measured heights, at places on that same plan. It covers the whole room unless you outline the part that it's over, which is how to describe a dormer or a beam.
 - **An opening** may be drawn in pieces, such as the two flights of a staircase. Pieces that touch are one hole.
 - **A rule that you leave out isn't applied.** With `Rules{}`, there's no minimum height, every opening is cut, and only living space is advertised.
-- **Check `Fits()` before you publish.** Overlapping rooms, an opening that's in no room and a door between distant rooms are reported beside the figures. Input that can't be measured, such as an outline that crosses itself, gives an `*InputError`.
-- **Limits.** Points are within 10 km of the origin along each axis, and heights are at most 1 km, which keeps the arithmetic exact. Ten rooms take about 0.1 ms, and a thousand about 0.1 s. Time grows faster than size (one outline of 20,000 corners takes 4 s, and several times that if anything is cut from it) and a call can't be canceled, so limit the size of a listing that comes from outside.
+- **Check `Fits()` before you publish.** Overlapping rooms, an opening that's in no room and a door between distant rooms are reported beside the figures. Doors are only checked if you set `MaxWallThickness`. `Fits()` doesn't notice a room on the wrong story, or an opening or a slope that's only partly in its room. Input that can't be measured, such as an outline that crosses itself, gives an `*InputError`.
+- **Limits.** Points are within 10 km of the origin along each axis, and heights are at most 1 km, which keeps the arithmetic exact. Ten rooms take about 0.1 ms, and a thousand about 0.1 s. Time grows faster than size, above all if rooms overlap: 100 rooms that are drawn on top of each other take 0.5 s, and 400 take 30 s. A ceiling of 1,800 slopes takes 12 s. One outline of 20,000 corners takes 4 s, and several times that if anything is cut from it. A call can't be canceled, so limit the rooms, slopes and corners of a listing that comes from outside.
 
 [NOTES.md](NOTES.md) has the decisions that the spec left open.
 
 ## What's proved
-These hold for every call of the Stet library that returns. They stop at the geometry and at the Go package, which are only tested. So "share floor", "lies in", "what's left" and "too far apart" mean what the geometry says, and it's given only outlines and heights.
+These hold for every call of the Stet library that returns. They stop at the geometry and at the Go package, which are only tested. So "share floor", "lies in", "touches", "cut" and "too far apart" mean what the geometry says, and it's given only outlines and heights.
 - **Areas add up.** A room's area is its outline's, by the shoelace formula, rounded down. Its included and excluded areas add up to that, and none is negative. The totals are the sums of the rooms' figures.
-- **Overlaps are reported and cut.** If two rooms on one story share floor, exactly one is reported as yielding, and the other's whole outline is cut from it. That holds for every use and story. Nothing else is reported as an overlap, and no floor is excluded as one without a report.
-- **No cut is skipped.** A room's figures are what's left of its outline after cutting, in turn, the rooms that it yields to, each opening that lies in it and is part of a large enough hole, and the low floor under all of its slopes. Its tall area is cut in the same way.
+- **Overlaps are reported and cut.** If two rooms on one story share floor, exactly one is reported as yielding, and the whole outline of the room that keeps the floor is cut from it. That holds for every use and story. Nothing else is reported as an overlap, and no floor is excluded as one without a report.
+- **The right cuts are chosen.** To measure a room, the geometry is given the rooms that it yields to, the large enough holes that lie in it, and all of its slopes, with the right height. The room's figures are the geometry's answers. That the geometry makes each cut, and rounds down, is only tested.
 - **Holes.** An opening that isn't under the minimum is cut, and so is any opening that touches one that's cut. A smaller one that touches no other counts as floor. Adding up several small pieces is only tested.
 - **Uses and flat ceilings.** Storage and balconies are only advertised if the rules say so. Nothing is advertised in a room whose `CeilingHeight` is under the minimum height.
-- **Bedrooms.** A room is called a bedroom exactly when that's its use, it has some included floor, and it meets every supplied condition for size, height, window and access. If it misses some, its shortfalls name just those.
+- **Bedrooms.** A room is called a bedroom exactly when that's its use, it has some included floor, and it meets every supplied condition for size, height, window and access. If it misses some, its shortfalls name just those. Size and height are judged on the geometry's figures.
 - **Routes.** Under an access rule, a room's route starts at an entrance, uses the home's doors, and passes through no room that the rule bars. It uses no door that was reported. If such a route exists, one is found.
 - **Openings and doors.** An opening's name is reported exactly when an opening of that name lies in no room. A door is reported exactly when the rules give a wall thickness, and its rooms are on one story and too far apart. So stairs never are, up or down.
 - **Refusals.** Input is refused exactly when it breaks a condition in [valid_input.stet](valid_input.stet).
@@ -90,7 +90,7 @@ These hold for every call of the Stet library that returns. They stop at the geo
 If either check fails, the call stops and gives no statement. It isn't proved that they never fail. The Go package is written to return that as an error, but no known input causes it, so no test does.
 
 ## What's only tested
-- **The geometry.** That's the area that two outlines share and the area that's left after cuts ([areas.stet](areas.stet)), whether two rooms are within a wall's thickness, whether an outline crosses itself, and whether a slope is over its room. "No floor is counted twice" and "low or open floor is never advertised" rest on these, and on two outlines sharing floor whichever is given first. The areas are worked out in exact fractions, and compared with cases that were worked by hand, and with a separate clipping model on 1,800 random homes. Those have every use, basements and open balconies. Doors, routes and bedrooms are compared with a plain model on 2,700 more.
+- **The geometry.** That's the area that outlines share or cover and the area that's left after cuts ([areas.stet](areas.stet)), whether two rooms are within a wall's thickness, whether two openings touch, whether an outline crosses itself, and whether a slope is over its room. "No floor is counted twice" and "low or open floor is never advertised" rest on these, and on two outlines sharing floor whichever is given first. The areas are worked out in exact fractions, and compared with cases that were worked by hand, and with a separate clipping model on 1,800 random homes. Those have every use, basements and open balconies. Doors, routes and bedrooms are compared with a plain model on 2,700 more.
 - That the order of the rooms, the way that an outline is drawn and the way that a hole is divided don't change the figures.
 - That an overlap is reported only once, that a route is as short as it can be, and which fault a refusal names.
-- **The Go package and the caller.** Every field of a statement, `Fits` and `Exclusions.Total` are compared with a model in Go that counts floor tiles, on 5,000 random homes of rectangular rooms. Other tests cover refusals, the printed table, calls at the same time, large homes and extreme numbers. test/hosts.sh runs them.
+- **The Go package and the caller.** Every field of a statement, `Fits` and `Exclusions.Total` are compared with a model in Go that counts floor tiles, on 5,000 random homes of rectangular rooms. Other tests cover refusals, reading a listing, the printed table, a service that vendors the package, calls at the same time, large homes and extreme numbers. test/hosts.sh runs them.
