@@ -66,7 +66,8 @@ fmt.Println(room.Included, room.Excluded.LowCeiling, room.IsBedroom, room.Shortf
 - **A slope** is three measured heights, at places on that same plan. It covers the whole room unless you outline the part that it's over, which is how to describe a dormer or a beam.
 - **An opening** may be drawn in pieces, such as the two flights of a staircase. Pieces that touch are one hole.
 - **A rule that you leave out isn't applied.** With `Rules{}`, there's no minimum height, every opening is cut, and only living space is advertised.
-- **Check `Fits()` before you publish.** Overlapping rooms, an opening that's in no room and a door between distant rooms are reported beside the figures. Doors are only checked if you set `MaxWallThickness`. `Fits()` doesn't notice a room on the wrong story, or an opening or a slope that's only partly in its room. Input that can't be measured, such as an outline that crosses itself, gives an `*InputError`.
+- **Check `Fits()` before you publish.** Overlapping rooms, an opening that's in no room and a door between distant rooms are reported beside the figures. Doors are only checked if you set `MaxWallThickness`. `Fits()` doesn't notice a room that's on the wrong story or far from the others, or an opening or a slope that's only partly in its room. Input that can't be measured, such as an outline that crosses itself, gives an `*InputError`.
+- **A bedroom is held only to the conditions in the rules.** None of them judges a room's width, the size of the window that opens, the headroom along a route, or the width of a door. So a strip of 0.6 by 12 m meets a minimum of 7 m², a fixed pane and a tiny vent meet `MustOpen`, and a route may lead through a crawl space, or by a door between rooms that only meet at a corner.
 - **Limits.** Points are within 10 km of the origin along each axis, and heights are at most 1 km, which keeps the arithmetic exact. Ten rooms take about 0.1 ms, and a thousand about 0.1 s. Time grows faster than size, above all if rooms overlap: 100 rooms that are drawn on top of each other take 0.5 s, and 400 take 30 s. A ceiling of 1,800 slopes takes 12 s. One outline of 20,000 corners takes 4 s, and several times that if anything is cut from it. A call can't be canceled, so limit the rooms, slopes and corners of a listing that comes from outside.
 
 [NOTES.md](NOTES.md) has the decisions that the spec left open.
