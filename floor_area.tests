@@ -158,6 +158,38 @@ test "an opening on the wrong story is reported" {
   expect statement.stray_openings == ["Stairs"] and statement.totals.advertisable == 200_000
 }
 
+fn den(name: Str = "Den", x: Int = 0) -> Room {
+  Room { name, outline: rectangle(x, 0, 400, 300), ceiling_height: 250 }
+}
+
+fn well(x: Int) -> Opening { Opening { name: "Well", outline: rectangle(x, 0, 100, 200) } }
+
+test "an opening is stray if less than half of it is in the room, whether or not it's cut" {
+  (x, min_opening_area, is_stray, area) =
+    each((350, 0, false, 110_000), (351, 0, true, 110_200), (351, 30_000, true, 120_000))
+  statement = measure(Home { rooms: [den()], openings: [well(x)] }, Rules { min_opening_area })
+  expect statement.stray_openings.has("Well") == is_stray and statement.rooms[0].included == area
+}
+
+test "the rooms of an opening's story hold it together" {
+  var home = Home { rooms: [den(), den("Study", 420)], openings: [well(360)] }
+  together = measure(home, Rules {})
+  expect together.stray_openings.is_empty() and together.overlaps.is_empty()
+  expect together.rooms.map(room => room.included) == [112_000, 112_000]
+
+  home.rooms[1].story = 1
+  apart = measure(home, Rules {})
+  expect apart.stray_openings == ["Well"]
+  expect apart.rooms.map(room => room.included) == [112_000, 120_000]
+}
+
+test "floor that two rooms claim holds an opening once" {
+  store = Room { ..den("Store"), use: :storage, outline: rectangle(300, 0, 100, 300) }
+  statement = measure(Home { rooms: [den(), store], openings: [well(370)] }, Rules {})
+  expect statement.stray_openings == ["Well"] and statement.totals.advertisable == 90_000
+  expect statement.overlaps == [Overlap { room: "Den", yields_to: "Store", area: 30_000 }]
+}
+
 // Its roof rises from 50 cm at the west and east walls to 350 cm at the ridge.
 fn attic() -> Room {
   west = Slope { spots: [spot(0, 0, 50), spot(0, 400, 50), spot(300, 0, 350)] }

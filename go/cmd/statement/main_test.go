@@ -47,6 +47,16 @@ func TestRoomsThatDontFit(t *testing.T) {
 	}
 }
 
+func TestStairsThatAlmostMissTheLounge(t *testing.T) {
+	code, out, _ := call(strings.NewReplacer(`"X": 300,`, `"X": 799,`, `"X": 390,`, `"X": 889,`).Replace(attic))
+	if code != 1 ||
+		!strings.Contains(out, "  32.0000   24.0000        -   0.0250   7.9750       -  Lounge") ||
+		!strings.Contains(out, "\nAdvertisable: 40.8000 m²") ||
+		!strings.HasSuffix(out, "Bedrooms: 1\nCheck: less than half of the opening Stairs lies in the rooms.\n") {
+		t.Errorf("exit %d\n%s", code, out)
+	}
+}
+
 func TestEachFigureIsPrintedInItsOwnPlace(t *testing.T) {
 	got := format(floorarea.Statement{
 		Rooms: []floorarea.RoomStatement{{
