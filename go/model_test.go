@@ -84,6 +84,20 @@ func holeArea(opening Opening, home Home) int {
 	return flood(tilesIn(opening.Outline)[0])
 }
 
+func isMostlyOutside(opening Opening, home Home) bool {
+	inside, outside := 0, 0
+	for _, p := range tilesIn(opening.Outline) {
+		if slices.ContainsFunc(home.Rooms, func(room Room) bool {
+			return room.Story == opening.Story && encloses(room.Outline, p)
+		}) {
+			inside++
+		} else {
+			outside++
+		}
+	}
+	return outside > inside
+}
+
 func modelAreas(room Room, home Home, rules Rules) RoomStatement {
 	var kept, open []Point
 	for _, other := range home.Rooms {
@@ -206,9 +220,7 @@ func modelStatement(home Home, rules Rules, answer Statement) (statement Stateme
 		}
 	}
 	for _, opening := range home.Openings {
-		if !slices.ContainsFunc(home.Rooms, func(room Room) bool {
-			return room.Story == opening.Story && areaIn(room.Outline, opening.Outline) > 0
-		}) {
+		if isMostlyOutside(opening, home) {
 			statement.StrayOpenings = append(statement.StrayOpenings, opening.Name)
 		}
 	}

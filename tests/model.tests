@@ -60,6 +60,16 @@ fn hole_area(opening: Opening, home: Home, step: Int) -> F64 {
   area(hole)
 }
 
+fn is_mostly_outside(opening: Opening, home: Home, step: Int) -> Bool {
+  whole = trapezoids(opening.outline)
+  var outside = copy whole
+  for room in home.rooms {
+    if room.story == opening.story { outside = divide(outside, trapezoids(room.outline)).outside }
+  }
+
+  area(outside) > area(whole) / 2.0 + noise(step)
+}
+
 fn expect_same_as_model(home: Home, rules: Rules, step: Int) {
   statement = measure(home, rules)
   var reports = 0
@@ -108,11 +118,7 @@ fn expect_same_as_model(home: Home, rules: Rules, step: Int) {
 
   expect statement.overlaps.size == reports
 
-  strays = home.openings.filter(opening => home.rooms.all(room => {
-    shared = area(divide(trapezoids(room.outline), trapezoids(opening.outline)).inside)
-    room.story != opening.story or shared <= noise(step)
-  }))
-
+  strays = home.openings.filter(opening => is_mostly_outside(opening, home, step))
   expect statement.stray_openings == strays.map(opening => opening.name)
 }
 
