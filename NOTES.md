@@ -9,6 +9,7 @@
 3. Floor that's too low or open is never advertised, and nor is storage or a balcony unless the agency's rules say so. Rounding never makes a home larger.
 4. A room is called a bedroom only if it meets every condition that the agency supplied, for size, height, window and access.
 5. The same home gets the same figures, whatever order its rooms are listed in, wherever its outlines start, and however a hole in its floor is divided into openings.
+6. A home never fits if one of its openings lies mostly outside the rooms.
 
 ## Other rules
 - Areas are exact until they're rounded down, once after each cut. An exclusion is the difference between two such figures, so it's within 1 cm² of exact. A reported overlap is rounded up, so that a sliver shows.
@@ -17,6 +18,8 @@
 - Floor with several reasons for exclusion is listed under the first of: overlap, opening, low ceiling, use.
 - A figure that equals a rule's minimum meets it. So floor at exactly the minimum height counts, and an opening of exactly the minimum area is cut.
 - Openings on one story that overlap or touch, even at a corner, are one hole. Pieces with even 1 cm between them are judged apart. It's the hole's whole area that's compared with the minimum, including any part that's outside the rooms.
+- An opening is stray when less than half of its area lies in the rooms of its story. Exactly half is enough, judged before any rounding. Rooms of every use count, and floor that several claim counts once.
+- Each opening is judged stray by itself, however small it is and whatever it touches. So dividing a hole can change whether a home fits, though not its figures. Stray openings are named in the listing's order, and being stray doesn't change what's cut.
 - Where a slope runs below the floor, that floor is excluded as too low, whatever the rules say.
 - A slope may be outlined far beyond its room, since one roof covers many rooms.
 - A room's story and its distance from the others are taken on trust.

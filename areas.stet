@@ -3,6 +3,7 @@
 // The proofs stop at these functions, so they're only given geometry. They can't treat a room
 // differently for its name, use or story.
 
+import ./geometry/fraction { Fraction }
 import ./geometry/outline { Point, signed_double_area, twice_the_area }
 import ./geometry/plane { lower_than }
 import ./geometry/region { Shape, area_where, shared_area }
@@ -18,6 +19,33 @@ pub fn common_area(a: [Point], b: [Point]) -> Int {
 pub fn covered_area(outlines: [List<Point>]) -> Int {
   shapes = outlines.map(outline => Shape.polygon(outline))
   area_where(shapes, windings => windings.any(winding => winding > 0)).rounded(:floor)
+}
+
+// True if at least half of the area inside `outline` is inside any of the `covers`. It's exact.
+pub fn is_half_covered(outline: [Point], covers: [List<Point>]) -> Bool {
+  claim if result {
+    any cover in covers { common_area(cover, outline) > 0 }
+  }
+
+  // One cover is usually enough, and measuring them together takes far longer.
+  double_area = signed_double_area(outline).abs()
+  var shapes: List<Shape> = [Shape.polygon(outline)]
+  for cover in covers {
+    shared = shared_area(Shape.polygon(cover), Shape.polygon(outline))
+    if shared.rounded(:ceiling) <= 0 { continue }
+    if reaches_half(shared, double_area) { return true }
+    shapes.push(Shape.polygon(cover))
+  }
+
+  if shapes.size <= 2 { return false }
+  covered =
+    area_where(shapes, windings => windings[0] > 0 and windings[1..].any(winding => winding > 0))
+  reaches_half(covered, double_area)
+}
+
+// Rounding down can't change whether a number reaches a whole one.
+fn reaches_half(part: Fraction, double_area: Int) -> Bool {
+  part.times(Fraction(4)).rounded(:floor) >= double_area
 }
 
 // The area inside `outline` that's in none of the `keepers` or `holes`, and that has at least

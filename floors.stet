@@ -43,7 +43,6 @@ pub fn measure_floors(home: Home, rules: Rules) -> Survey {
   }
 
   footprints = home.rooms.map(room => Footprint(room.name, room.story, room.outline))
-  openings = home.openings.map(opening => Footprint(opening.name, opening.story, opening.outline))
   large = large_openings(home.openings, rules.min_opening_area)
   holes = large.map(opening => Footprint(opening.name, opening.story, opening.outline))
 
@@ -74,7 +73,7 @@ pub fn measure_floors(home: Home, rules: Rules) -> Survey {
     overlaps.append(found)
   }
 
-  Survey { floors, overlaps, stray_openings: find_stray_openings(openings, footprints) }
+  Survey { floors, overlaps, stray_openings: find_stray_openings(home, footprints) }
 }
 
 // Each figure is what's left of the room's outline after the cuts so far.

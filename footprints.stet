@@ -27,8 +27,15 @@ pub fn Footprint.overlap(self, other: Footprint) -> Int {
   claim (result > 0) == (@story == other.story and intersect(@outline, other.outline))
   claim if result != 0 { result == common_area(@outline, other.outline) }
 
-  if @story != other.story or not @bounds.overlaps(other.bounds) { return 0 }
+  if not @may_overlap(other) { return 0 }
   common_area(@outline, other.outline)
+}
+
+// True if the two are on one story, and the upright rectangles around them overlap.
+pub fn Footprint.may_overlap(self, other: Footprint) -> Bool {
+  claim result == (@story == other.story and not are_apart(@outline, other.outline))
+
+  @story == other.story and @bounds.overlaps(other.bounds)
 }
 
 pub spec fn intersect(a: [Point], b: [Point]) -> Bool {

@@ -1,7 +1,8 @@
 // Finds the openings that lie in each room.
 
+import ./areas { is_half_covered }
 import ./footprints { Footprint, intersect }
-import ./geometry/outline { Point }
+import ./geometry/outline { Point, are_apart }
 import ./holes { large_openings }
 import ./home { Home, Opening, Room }
 import ./rules { Rules }
@@ -13,21 +14,24 @@ pub fn find_holes(room: Footprint, openings: [Footprint]) -> List<List<Point>> {
   openings.filter(opening => room.overlap(opening) > 0).map(opening => opening.outline)
 }
 
-// Returns the names of the openings that lie in no room, however small they are.
-pub fn find_stray_openings(openings: [Footprint], rooms: [Footprint]) -> List<Text> {
-  claim every opening in openings { is_in_a_room(opening, rooms) or result.has(opening.name) }
-  claim every name in result {
-    any opening in openings { opening.name == name and not is_in_a_room(opening, rooms) }
+// Returns the names of the openings that lie mostly outside the rooms, however small they are.
+// `rooms` are the footprints of the home's rooms.
+pub fn find_stray_openings(home: Home, rooms: [Footprint]) -> List<Text> {
+  proved require are_footprints_of(rooms, home.rooms)
+  claim names_stray_openings(result, home)
+
+  var names = List<Text>()
+  for i, opening in home.openings {
+    invariant names == stray_names(home.openings[..i], home)
+
+    footprint = Footprint(opening.name, opening.story, opening.outline)
+    nearby = rooms.filter(room => room.may_overlap(footprint)).map(room => room.outline)
+    proof same_rooms(opening, footprint, home.rooms, rooms)
+    prove nearby == rooms_near(opening, home)
+    if not is_half_covered(opening.outline, nearby) { names.push(opening.name) }
   }
 
-  strays = openings.filter(opening => not rooms.any(room => room.overlap(opening) > 0))
-  strays.map(opening => opening.name)
-}
-
-spec fn is_in_a_room(opening: Footprint, rooms: [Footprint]) -> Bool {
-  any room in rooms {
-    opening.story == room.story and intersect(room.outline, opening.outline)
-  }
+  names
 }
 
 spec fn is_hole(opening: Footprint, room: Footprint) -> Bool {
@@ -46,16 +50,38 @@ pub spec fn holes_in(room: Room, home: Home, rules: Rules) -> [List<Point>] {
   large.filter(opening => lies_in(opening, room)).map(opening => opening.outline)
 }
 
-// Every opening that lies in no room is named, and nothing else is.
+// The stray openings are named in the home's order, and nothing else is.
 pub spec fn names_stray_openings(names: [Text], home: Home) -> Bool {
-  (every opening in home.openings { not is_stray(opening, home) or names.has(opening.name) })
-    and every name in names {
-      any opening in home.openings { opening.name == name and is_stray(opening, home) }
-    }
+  names == stray_names(home.openings, home)
+}
+
+spec fn stray_names(openings: [Opening], home: Home) -> [Text] {
+  openings.filter(opening => is_stray(opening, home)).map(opening => opening.name)
 }
 
 spec fn is_stray(opening: Opening, home: Home) -> Bool {
-  every room in home.rooms { not lies_in(opening, room) }
+  not is_half_covered(opening.outline, rooms_near(opening, home))
+}
+
+// The outlines of the rooms on an opening's story, less those that are wholly to one side of it.
+spec fn rooms_near(opening: Opening, home: Home) -> [List<Point>] {
+  opaque
+
+  // These let a claim pass the list to `is_half_covered`.
+  claim result.size <= home.rooms.size
+  claim every outline in result { outline.size <= Size.max_items() }
+
+  home.rooms.filter(room => is_near(room, opening)).map(room => room.outline)
+}
+
+spec fn is_near(room: Room, opening: Opening) -> Bool {
+  room.story == opening.story and not are_apart(room.outline, opening.outline)
+}
+
+spec fn are_footprints_of(footprints: [Footprint], rooms: [Room]) -> Bool {
+  footprints.size == rooms.size and every i, room in rooms {
+    footprints[i].story == room.story and footprints[i].outline == room.outline
+  }
 }
 
 spec fn lies_in(opening: Opening, room: Room) -> Bool {
@@ -82,4 +108,31 @@ pub proof fn same_holes(
   if last >= 0 {
     same_holes(room, footprint, openings[..last], footprints[..last])
   }
+}
+
+// Choosing among the rooms' footprints is the same as choosing among the rooms.
+proof fn same_rooms(
+  opening: Opening,
+  footprint: Footprint,
+  rooms: [Room],
+  footprints: [Footprint],
+) {
+  require footprint.story == opening.story and footprint.outline == opening.outline
+  require are_footprints_of(footprints, rooms)
+  claim footprints.filter(room => room.may_overlap(footprint)).map(room => room.outline)
+    == rooms.filter(room => is_near(room, opening)).map(room => room.outline)
+
+  last = rooms.size - 1
+  if last >= 0 {
+    same_rooms(opening, footprint, rooms[..last], footprints[..last])
+  }
+}
+
+// An opening that lies in no room at all is always named.
+pub proof fn no_lost_opening_is_missed(names: [Text], opening: Opening, home: Home) {
+  require names_stray_openings(names, home) and home.openings.has(opening)
+  require every room in home.rooms { not lies_in(opening, room) }
+  claim names.has(opening.name)
+
+  unfold rooms_near(opening, home)
 }

@@ -63,7 +63,8 @@ pub data Statement {
   rooms: List<RoomStatement>,
   totals: Totals,
   overlaps: List<Overlap>,
-  // The openings that lie in no room, perhaps because they're on the wrong story.
+  // The openings that have less than half of their area in the rooms of their story, in the same
+  // order as the home's openings.
   stray_openings: List<Text>,
   // The doors between rooms that are too far apart.
   stray_doors: List<Door>,

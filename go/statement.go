@@ -6,7 +6,7 @@ type Statement struct {
 	Totals Totals
 
 	Overlaps      []Overlap
-	StrayOpenings []string // These lie in no room, perhaps because they're on the wrong story.
+	StrayOpenings []string // Less than half of each lies in the rooms of its story. They're in the home's order.
 	StrayDoors    []Door   // These are between rooms that are too far apart.
 }
 

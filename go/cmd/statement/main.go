@@ -86,7 +86,7 @@ func format(statement floorarea.Statement) string {
 			printable(overlap.Room), printable(overlap.YieldsTo), squareMeters(overlap.Area))
 	}
 	for _, name := range statement.StrayOpenings {
-		fmt.Fprintf(&text, "Check: the opening %s is in no room.\n", printable(name))
+		fmt.Fprintf(&text, "Check: less than half of the opening %s lies in the rooms.\n", printable(name))
 	}
 	for _, door := range statement.StrayDoors {
 		fmt.Fprintf(&text, "Check: %s and %s are too far apart for a door.\n",

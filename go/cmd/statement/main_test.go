@@ -40,7 +40,7 @@ var misfit = strings.NewReplacer(
 func TestRoomsThatDontFit(t *testing.T) {
 	code, out, _ := call(misfit)
 	want := "Check: West room overlaps Closet by 0.2000 m².\n" +
-		"Check: the opening Stairs is in no room.\n" +
+		"Check: less than half of the opening Stairs lies in the rooms.\n" +
 		"Check: Balcony and Closet are too far apart for a door.\n"
 	if code != 1 || !strings.HasSuffix(out, want) {
 		t.Errorf("exit %d\n%s", code, out)
