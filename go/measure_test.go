@@ -128,6 +128,19 @@ func TestBedroomConditions(t *testing.T) {
 	}
 }
 
+func TestAHeightRuleNeedsAHeight(t *testing.T) {
+	home := Home{Rooms: []Room{{Name: "Loft", Use: Bedroom, Outline: Rectangle(0, 0, 400, 300), CeilingHeight: 160}}}
+	rule := &HeightRule{MinPercent: 50}
+	rules := Rules{Bedroom: BedroomRules{Height: rule}}
+	_, err := Measure(home, rules)
+	expectEqual[error](t, err, &InputError{Subject: "the bedroom height rule", Reason: "has no height"})
+
+	rule.Height = 1
+	expectEqual(t, mustMeasure(t, home, rules).Rooms[0].IsBedroom, true)
+	rule.Height = 220
+	expectEqual(t, mustMeasure(t, home, rules).Rooms[0].Shortfalls, []Shortfall{ShortOfHeight})
+}
+
 // The rooms are in a row, with walls that are 10 cm thick.
 func railroadFlat() Home {
 	hall := room("Hall", Hall, Rectangle(0, 0, 100, 300))

@@ -88,6 +88,13 @@ func TestBadListings(t *testing.T) {
 	}
 }
 
+func TestAHeightRuleWithNoHeight(t *testing.T) {
+	code, out, log := call(strings.Replace(attic, `"Height": 220, `, "", 1))
+	if code != 2 || out != "" || log != "statement: the bedroom height rule has no height\n" {
+		t.Errorf("exit %d\n%s%s", code, out, log)
+	}
+}
+
 func TestANameCantAddALineToTheStatement(t *testing.T) {
 	const name = `Closet\nAdvertisable: 99.0000 m²\n`
 	code, out, _ := call(strings.ReplaceAll(attic, "Closet", name))
