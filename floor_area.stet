@@ -113,6 +113,13 @@ export fn measure(home: Home, rules: Rules) -> Statement fails Problem {
     every i, room in home.rooms { not misleads(result.rooms[i], room, rules) }
   }
 
+  // A height rule always rules something out: a room with no headroom never passes one.
+  claim if succeeds and rules.bedroom.height is not none {
+    every i, room in home.rooms {
+      if room.ceiling_height == 0 { not result.rooms[i].is_bedroom }
+    }
+  }
+
   claim if succeeds { has_right_totals(result) }
 
   check_home(home)

@@ -1,6 +1,6 @@
 import ./geometry/drawing { corners, rectangle, spot }
 import ./home { Door, Opening, Slope, Use }
-import ./rules { AccessRule, BedroomRules, HeightRule }
+import ./rules { AccessRule, BedroomRules, HeightRule, WindowRule }
 import ./statement { Totals }
 
 fn flat() -> Home {
@@ -288,6 +288,25 @@ test "a bedroom is judged on the floor that's left after the cuts" {
   line =
     measure(Home { ..home, openings: [stairs(200)] }, Rules { min_height: 150, bedroom }).rooms[0]
   expect not line.is_bedroom and line.shortfalls == [:size, :height]
+}
+
+test "whichever of its fields are left out, a condition is refused or can turn a room down" {
+  bedroom = match each(0..3) {
+    0 => BedroomRules { height: HeightRule { height: each(0, 220), min_percent: each(0, 50) } }
+    1 => BedroomRules {
+      window: WindowRule {
+        min_area: each(0, 5000),
+        min_percent: each(0, 10),
+        must_open: each(false, true),
+      },
+    }
+    else => BedroomRules { access: AccessRule { never_through: Use.all.first_items(each(0, 1)) } }
+  }
+
+  // It has no headroom, window or way in.
+  void = Room { ..den(), use: :bedroom, ceiling_height: 0 }
+  statement = measure(Home { rooms: [void] }, Rules { bedroom }) catch _ { return }
+  expect not statement.rooms[0].is_bedroom
 }
 
 test "a room with another use is never a bedroom" {
