@@ -1,7 +1,7 @@
 # Notes
 
 ## Open questions about the spec
-- **Should a height rule with no height be refused?** It isn't. `HeightRule{MinPercent: 50}` asks for 0 cm, which every room meets, though a rule with no percentage is refused.
+None.
 
 ## Rules that must always hold
 1. A room's included and excluded areas add up to its area, in whole square centimeters, and the home's totals are the sums of its rooms'.
@@ -25,6 +25,7 @@
 - A room's story and its distance from the others are taken on trust.
 - Only a room whose use is `bedroom` qualifies as one. It needs some included floor, even if the agency sets no conditions. Beyond that, it's held only to the conditions that an agency can supply, whose limits are in README.md.
 - A bedroom's size is its included area. The shares for height and windows are of that area too, and are judged on the statement's whole square centimeters, so that a reader can check them. A room that's within 1 cm² of the line can go either way.
+- A bedroom height rule whose height is 0 is refused with "has no height". One that has no percentage either is refused for the percentage. A `MinHeight` of 0 means no minimum.
 - Access goes by a room's use, so barring bedrooms also bars a would-be bedroom that doesn't qualify. The room with the entrance is passed through like any other.
 - A route goes through as few rooms as it can. Which of two equally short ones is given can depend on the order of the rooms and doors.
 - A door between stories stands for stairs, and is taken on trust. So are windows and entrances.

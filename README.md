@@ -65,7 +65,7 @@ fmt.Println(room.Included, room.Excluded.LowCeiling, room.IsBedroom, room.Shortf
 - **Outlines** may have any angles. Rooms on one story share a floor plan, so give them the same origin.
 - **A slope** is three measured heights, at places on that same plan. It covers the whole room unless you outline the part that it's over, which is how to describe a dormer or a beam.
 - **An opening** may be drawn in pieces, such as the two flights of a staircase. Pieces that touch are one hole.
-- **A rule that you leave out isn't applied.** With `Rules{}`, there's no minimum height, every opening is cut, and only living space is advertised.
+- **A rule that you leave out isn't applied.** With `Rules{}`, there's no minimum height, every opening is cut, and only living space is advertised. But a `HeightRule` needs both of its fields, and is refused if either is 0.
 - **Check `Fits()` before you publish.** Overlapping rooms, an opening with less than half of its area in the rooms of its story, and a door between distant rooms are reported beside the figures. Doors are only checked if you set `MaxWallThickness`. `Fits()` doesn't notice a room that's on the wrong story or far from the others, or a slope that's only partly over its room. Input that can't be measured, such as an outline that crosses itself, gives an `*InputError`.
 - **A bedroom is held only to the conditions in the rules.** None of them judges a room's width, the size of the window that opens, the headroom along a route, or the width of a door. So a strip of 0.6 by 12 m meets a minimum of 7 m², a fixed pane and a tiny vent meet `MustOpen`, and a route may lead through a crawl space, or by a door between rooms that only meet at a corner.
 - **Limits.** Points are within 10 km of the origin along each axis, and heights are at most 1 km, which keeps the arithmetic exact. Ten rooms take about 0.1 ms, and a thousand about 0.1 s. Time grows faster than size, above all if rooms overlap: 100 rooms that are drawn on top of each other take 0.5 s, and 400 take 30 s. A ceiling of 1,800 slopes takes 12 s, and one opening across 5,000 rooms 4 s. One outline of 20,000 corners takes 4 s, and several times that if anything is cut from it. A call can't be canceled, so limit the rooms, openings, slopes and corners of a listing that comes from outside.
@@ -79,10 +79,10 @@ These hold for every call of the Stet library that returns. They stop at the geo
 - **The right cuts are chosen.** To measure a room, the geometry is given the rooms that it yields to, the large enough holes that lie in it, and all of its slopes, with the right height. The room's figures are the geometry's answers. That the geometry makes each cut, and rounds down, is only tested.
 - **Holes.** An opening that isn't under the minimum is cut, and so is any opening that touches one that's cut. A smaller one that touches no other counts as floor. Adding up several small pieces is only tested.
 - **Uses and flat ceilings.** Storage and balconies are only advertised if the rules say so. Nothing is advertised in a room whose `CeilingHeight` is under the minimum height.
-- **Bedrooms.** A room is called a bedroom exactly when that's its use, it has some included floor, and it meets every supplied condition for size, height, window and access. If it misses some, its shortfalls name just those. Size and height are judged on the geometry's figures.
+- **Bedrooms.** A room is called a bedroom exactly when that's its use, it has some included floor, and it meets every supplied condition for size, height, window and access. If it misses some, its shortfalls name just those. A room with a ceiling of 0 cm never passes a height rule. Size and height are judged on the geometry's figures.
 - **Routes.** Under an access rule, a room's route starts at an entrance, uses the home's doors, and passes through no room that the rule bars. It uses no door that was reported. If such a route exists, one is found.
 - **Openings and doors.** An opening is reported exactly when the geometry, given the rooms around it on its story, says that they cover less than half of it. The reports are in the listing's order. One that lies in no room is always reported. Measuring that half is only tested, and so is `Fits()`. A door is reported exactly when the rules give a wall thickness, and its rooms are on one story and too far apart. So stairs never are, up or down.
-- **Refusals.** Input is refused exactly when it breaks a condition in [valid_input.stet](valid_input.stet).
+- **Refusals.** Input is refused exactly when it breaks a condition in [valid_input.stet](valid_input.stet), as a height rule with no height does.
 
 ## What's checked on every call
 - That no cut makes a room larger or leaves it less than nothing, which "none is negative" relies on.

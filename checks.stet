@@ -18,6 +18,7 @@ pub table Fault   | reason: Str {
   tangled_outline | "has an outline that crosses itself"
   empty_outline   | "has an outline that encloses nothing"
   no_ceiling      | "has no ceiling height"
+  no_height       | "has no height"
   bad_height      | "has a height that's negative or over 1 km"
   spots_in_line   | "has a slope whose three spots are in a line"
   stray_slope     | "has a slope that's over none of its floor"
@@ -102,8 +103,9 @@ pub fn check_rules(rules: Rules) fails Problem {
     subject = "the bedroom height rule"
     if not is_height(rule.height) { fail Problem { subject, fault: :bad_height } }
 
-    // A share of 0 would let every room pass, and is what a forgotten field gives in Go.
+    // A 0 in either field would let every room pass, and is what a forgotten one gives in Go.
     if not (1 <= rule.min_percent <= 100) { fail Problem { subject, fault: :bad_percent } }
+    if rule.height == 0 { fail Problem { subject, fault: :no_height } }
   }
 
   if rules.bedroom.window is some(rule) {

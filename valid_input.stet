@@ -63,7 +63,7 @@ pub spec fn are_valid_rules(rules: Rules) -> Bool {
     and rules.min_opening_area >= 0
     and rules.bedroom.min_area >= 0
     and (if rules.bedroom.height is some(rule) {
-      is_length(rule.height) and 1 <= rule.min_percent <= 100
+      1 <= rule.height <= 100_000 and 1 <= rule.min_percent <= 100
     } else {
       true
     })

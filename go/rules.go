@@ -24,6 +24,7 @@ type BedroomRules struct {
 }
 
 // HeightRule asks for at least Height of headroom over MinPercent of the floor, which is 1 to 100.
+// A rule whose Height is 0 is refused.
 type HeightRule struct{ Height, MinPercent int }
 
 // WindowRule asks for a window, and for the windows' total area to meet both minimums.

@@ -138,7 +138,7 @@ fn random_bedroom_rules(edit rng: random.Rng, step: Int, height_step: Int) -> Be
   var rules = BedroomRules { min_area: rng.below(4) * step * step }
   if rng.below(8) > 0 {
     rules.height = HeightRule {
-      height: rng.below(5) * height_step,
+      height: max(1, rng.below(5) * height_step),
       min_percent: 25 * (1 + rng.below(4)),
     }
   }
