@@ -153,6 +153,17 @@ test "an L-shaped stairwell is cut, though each of its flights is under the mini
   expect statement.rooms[0].excluded.opening == 27_900
 }
 
+test "a staircase that's drawn tread by tread is judged on all of its treads" {
+  (min_opening_area, area) = each((27_000, 173_000), (27_001, 200_000))
+  openings = List.filled_by(12, i => Opening {
+    name: "Tread",
+    outline: rectangle(100 + 25 * i, 100, 25, 90),
+  })
+
+  statement = measure(Home { rooms: [flat().rooms[0]], openings }, Rules { min_opening_area })
+  expect statement.rooms[0].included == area and statement.stray_openings.is_empty()
+}
+
 test "an opening on the wrong story is reported" {
   statement = measure(Home { ..flat(), openings: [stairs(0, story: 1)] }, Rules {})
   expect statement.stray_openings == ["Stairs"] and statement.totals.advertisable == 200_000
