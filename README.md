@@ -77,7 +77,7 @@ These hold for every call of the Stet library that returns. They stop at the geo
 - **Areas add up.** A room's area is its outline's, by the shoelace formula, rounded down. Its included and excluded areas add up to that, and none is negative. The totals are the sums of the rooms' figures.
 - **Overlaps are reported and cut.** If two rooms on one story share floor, exactly one is reported as yielding, and the whole outline of the room that keeps the floor is cut from it. That holds for every use and story. Nothing else is reported as an overlap, and no floor is excluded as one without a report.
 - **The right cuts are chosen.** To measure a room, the geometry is given the rooms that it yields to, the large enough holes that lie in it, and all of its slopes, with the right height. The room's figures are the geometry's answers. That the geometry makes each cut, and rounds down, is only tested.
-- **Holes.** An opening that isn't under the minimum is cut, and so is any opening that touches one that's cut. A smaller one that touches no other counts as floor. Adding up several small pieces is only tested.
+- **Holes.** An opening that isn't under the minimum is cut, and so is any opening that touches one that's cut. A smaller one that touches no other counts as floor. Several small pieces are cut if the geometry, given all of their hole's pieces, says that they cover the minimum. The area that they cover is only tested, on holes of up to 300 pieces, and so is that they count as floor otherwise.
 - **Uses and flat ceilings.** Storage and balconies are only advertised if the rules say so. Nothing is advertised in a room whose `CeilingHeight` is under the minimum height.
 - **Bedrooms.** A room is called a bedroom exactly when that's its use, it has some included floor, and it meets every supplied condition for size, height, window and access. If it misses some, its shortfalls name just those. A room with a ceiling of 0 cm never passes a height rule. Size and height are judged on the geometry's figures.
 - **Routes.** Under an access rule, a room's route starts at an entrance, uses the home's doors, and passes through no room that the rule bars. It uses no door that was reported. If such a route exists, one is found.

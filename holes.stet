@@ -20,6 +20,13 @@ pub fn large_openings(openings: [Opening], min_area: Int) -> List<Opening> {
     }
   }
 
+  // Small pieces are cut if all of their hole's pieces cover enough together.
+  claim every i, hole in number_holes(openings) {
+    if is_large_together(hole, number_holes(openings), openings, min_area) {
+      result.has(openings[i])
+    }
+  }
+
   // A small opening that stands alone counts as floor.
   claim every piece in result {
     is_large_alone(piece.outline, min_area)
@@ -59,8 +66,12 @@ fn is_large(hole: Int, numbers: [Int], openings: [Opening], min_area: Int) -> Bo
     }
   }
 
+  claim if is_large_together(hole, numbers, openings, min_area) { result }
+
   var pieces = List<List<Point>>()
   for i, opening in openings {
+    invariant pieces == pieces_of(hole, numbers, openings[..i])
+
     if numbers[i] != hole { continue }
     if signed_double_area(opening.outline).abs() / 2 >= min_area { return true }
     pieces.push(opening.outline)
@@ -103,6 +114,23 @@ fn touch(a: Opening, b: Opening) -> Bool {
 
 spec fn is_large_alone(outline: [Point], min_area: Int) -> Bool {
   twice_the_area(outline) >= 2 * min_area
+}
+
+spec fn is_large_together(hole: Int, numbers: [Int], openings: [Opening], min_area: Int) -> Bool {
+  pieces = pieces_of(hole, numbers, openings)
+  pieces.size > 1 and covered_area(pieces) >= min_area
+}
+
+// The outlines of all the openings that have this number.
+spec fn pieces_of(hole: Int, numbers: [Int], openings: [Opening]) -> [List<Point>] {
+  // These let a claim pass the list to `covered_area`.
+  claim result.size <= openings.size
+  claim every outline in result { outline.size <= Size.max_items() }
+
+  last = openings.size - 1
+  if last < 0 { return [] }
+  earlier = pieces_of(hole, numbers, openings[..last])
+  if numbers.get(last) == hole { earlier + [openings[last].outline] } else { earlier }
 }
 
 spec fn stands_alone(i: Int, openings: [Opening]) -> Bool {
