@@ -79,7 +79,7 @@ These hold for every call of the Stet library that returns. They stop at the geo
 - **The right cuts are chosen.** To measure a room, the geometry is given the rooms that it yields to, the large enough holes that lie in it, and all of its slopes, with the right height. The room's figures are the geometry's answers. That the geometry makes each cut, and rounds down, is only tested.
 - **Holes.** An opening that isn't under the minimum is cut, and so is any opening that touches one that's cut. A smaller one that touches no other counts as floor. Several small pieces are cut if the geometry, given all of their hole's pieces, says that they cover the minimum. The area that they cover is only tested, on holes of up to 300 pieces, and so is that they count as floor otherwise.
 - **Uses and flat ceilings.** Storage and balconies are only advertised if the rules say so. Nothing is advertised in a room whose `CeilingHeight` is under the minimum height.
-- **Bedrooms.** A room is called a bedroom exactly when that's its use, it has some included floor, and it meets every supplied condition for size, height, window and access. If it misses some, its shortfalls name just those. A room with a ceiling of 0 cm never passes a height rule. Size and height are judged on the geometry's figures.
+- **Bedrooms.** A room is called a bedroom exactly when that's its use, it has some included floor, and it meets every supplied condition for size, height, window and access. If it misses some, its shortfalls name just those. Under any height rule, a room whose flat ceiling leaves no headroom is never called one. Size and height are judged on the geometry's figures.
 - **Routes.** Under an access rule, a room's route starts at an entrance, uses the home's doors, and passes through no room that the rule bars. It uses no door that was reported. If such a route exists, one is found.
 - **Openings and doors.** An opening is reported exactly when the geometry, given the rooms around it on its story, says that they cover less than half of it. The reports are in the listing's order. One that lies in no room is always reported. Measuring that half is only tested, and so is `Fits()`. A door is reported exactly when the rules give a wall thickness, and its rooms are on one story and too far apart. So stairs never are, up or down.
 - **Refusals.** Input is refused exactly when it breaks a condition in [valid_input.stet](valid_input.stet), as a height rule with no height does.
