@@ -4,22 +4,23 @@ import ./home { Room, Window }
 import ./rules { BedroomRules, HeightRule, WindowRule }
 import ./statement { Shortfall }
 
-// What's been worked out about a room. The areas are of its included floor.
-pub data Evidence { area: Int, tall_area: Int, is_reachable: Bool = false }
+// What's been worked out about a room.
+pub data Evidence { included: Int, usable: Int, tall_area: Int, is_reachable: Bool = false }
 
 // Lists each condition that a room doesn't meet.
 pub fn shortfalls(room: Room, evidence: Evidence, rules: BedroomRules) -> List<Shortfall> {
   claim result.is_empty()
-    == (meets_conditions(room, evidence.area, evidence.tall_area, rules)
+    == (meets_conditions(room, evidence.included, evidence.usable, evidence.tall_area, rules)
       and (rules.access is none or evidence.is_reachable))
   claim names_what_is_missed(
-    result, room, evidence.area, evidence.tall_area, evidence.is_reachable, rules,
+    result, room, evidence.included, evidence.usable, evidence.tall_area, evidence.is_reachable,
+    rules,
   )
 
   var missed = List<Shortfall>()
-  if evidence.area < max(rules.min_area, 1) { missed.push(:size) }
+  if evidence.included < max(rules.min_area, 1) { missed.push(:size) }
   if rules.height is some(rule) and not is_tall_enough(evidence, rule) { missed.push(:height) }
-  if rules.window is some(rule) and not has_enough_windows(room.windows, evidence.area, rule) {
+  if rules.window is some(rule) and not has_enough_windows(room.windows, evidence.usable, rule) {
     missed.push(:window)
   }
 
@@ -28,7 +29,7 @@ pub fn shortfalls(room: Room, evidence: Evidence, rules: BedroomRules) -> List<S
 }
 
 fn is_tall_enough(evidence: Evidence, rule: HeightRule) -> Bool {
-  evidence.tall_area * 100 >= evidence.area * rule.min_percent
+  evidence.tall_area * 100 >= evidence.usable * rule.min_percent
 }
 
 fn has_enough_windows(windows: [Window], floor_area: Int, rule: WindowRule) -> Bool {
@@ -40,24 +41,31 @@ fn has_enough_windows(windows: [Window], floor_area: Int, rule: WindowRule) -> B
 }
 
 // The conditions for size, height and windows, as the agency reads them.
-pub spec fn meets_conditions(room: Room, area: Int, tall_area: Int, rules: BedroomRules) -> Bool {
-  meets_size(area, rules)
-    and meets_height(area, tall_area, rules)
-    and meets_windows(room, area, rules)
+pub spec fn meets_conditions(
+  room: Room,
+  included: Int,
+  usable: Int,
+  tall_area: Int,
+  rules: BedroomRules,
+) -> Bool {
+  meets_size(included, rules)
+    and meets_height(usable, tall_area, rules)
+    and meets_windows(room, usable, rules)
 }
 
 // Each condition is listed exactly when it's missed.
 pub spec fn names_what_is_missed(
   missed: [Shortfall],
   room: Room,
-  area: Int,
+  included: Int,
+  usable: Int,
   tall_area: Int,
   is_reachable: Bool,
   rules: BedroomRules,
 ) -> Bool {
-  missed.has(:size) != meets_size(area, rules)
-    and missed.has(:height) != meets_height(area, tall_area, rules)
-    and missed.has(:window) != meets_windows(room, area, rules)
+  missed.has(:size) != meets_size(included, rules)
+    and missed.has(:height) != meets_height(usable, tall_area, rules)
+    and missed.has(:window) != meets_windows(room, usable, rules)
     and missed.has(:access) != (rules.access is none or is_reachable)
 }
 

@@ -12,6 +12,10 @@ fn room_with(windows: List<Window>) -> Room {
 
 fn window(width: Int, opens: Bool = true) -> Window { Window { width, height: 100, opens } }
 
+fn in_full(area: Int, tall_area: Int) -> Evidence {
+  Evidence { included: area, usable: area, tall_area }
+}
+
 fn strict() -> BedroomRules {
   BedroomRules {
     min_area: 70_000,
@@ -21,15 +25,23 @@ fn strict() -> BedroomRules {
 }
 
 test "a room that just meets every condition has no shortfalls" {
-  expect shortfalls(room_with([window(70)]), Evidence { area: 70_000, tall_area: 35_000 }, strict())
+  expect shortfalls(room_with([window(70)]), in_full(70_000, tall_area: 35_000), strict())
     .is_empty()
 }
 
 test "each condition is missed by one square centimeter" {
   room = room_with([window(70)])
-  expect shortfalls(room, Evidence { area: 69_999, tall_area: 35_000 }, strict()) == [:size]
-  expect shortfalls(room, Evidence { area: 70_000, tall_area: 34_999 }, strict()) == [:height]
-  expect shortfalls(room, Evidence { area: 70_001, tall_area: 70_001 }, strict()) == [:window]
+  expect shortfalls(room, in_full(69_999, tall_area: 35_000), strict()) == [:size]
+  expect shortfalls(room, in_full(70_000, tall_area: 34_999), strict()) == [:height]
+  expect shortfalls(room, in_full(70_001, tall_area: 70_001), strict()) == [:window]
+}
+
+test "size is judged on the included area, and the percentages on the usable floor" {
+  evidence = Evidence { included: 70_000, usable: 80_000, tall_area: 40_000 }
+  room = room_with([window(80)])
+  expect shortfalls(room, evidence, strict()).is_empty()
+  expect shortfalls(room, Evidence { ..evidence, included: 69_999 }, strict()) == [:size]
+  expect shortfalls(room, Evidence { ..evidence, usable: 80_001 }, strict()) == [:height, :window]
 }
 
 test "windows are added up, and one of them has to open" {
@@ -41,6 +53,6 @@ test "windows are added up, and one of them has to open" {
 }
 
 test "with no conditions, a bedroom only needs some floor" {
-  expect shortfalls(room_with([]), Evidence { area: 1, tall_area: 0 }, BedroomRules {}).is_empty()
-  expect shortfalls(room_with([]), Evidence { area: 0, tall_area: 0 }, BedroomRules {}) == [:size]
+  expect shortfalls(room_with([]), in_full(1, tall_area: 0), BedroomRules {}).is_empty()
+  expect shortfalls(room_with([]), in_full(0, tall_area: 0), BedroomRules {}) == [:size]
 }

@@ -174,13 +174,20 @@ fn room_statement(room: Room, floor: Floor, route: [Text], rules: Rules) -> Room
     (0, 0)
   }
 
-  evidence = Evidence { area: included, tall_area, is_reachable: not route.is_empty() }
+  evidence = Evidence {
+    included,
+    usable: floor.usable,
+    tall_area,
+    is_reachable: not route.is_empty(),
+  }
+
   missed = if room.use == :bedroom { shortfalls(room, evidence, rules.bedroom) } else { [] }
   RoomStatement {
     name: room.name,
     story: room.story,
     use: room.use,
     area: floor.whole,
+    usable: floor.usable,
     included,
     excluded: Exclusions {
       overlap: floor.whole - floor.own,
@@ -199,7 +206,7 @@ spec fn shows(line: RoomStatement, floor: Floor) -> Bool {
   line.area == floor.whole
     and line.excluded.overlap == floor.whole - floor.own
     and line.excluded.opening == floor.own - floor.solid
-    and line.included + line.excluded.by_use == floor.usable
+    and line.usable == floor.usable
     and (line.included == 0 or line.tall_area == floor.tall)
 }
 
@@ -213,6 +220,7 @@ spec fn accounts_for(line: RoomStatement, room: Room, rules: Rules) -> Bool {
     and line.story == room.story
     and line.use == room.use
     and line.included + out.overlap + out.opening + out.low_ceiling + out.by_use == line.area
+    and line.included + out.by_use == line.usable
     and line.included >= line.tall_area >= 0
     and out.overlap >= 0
     and out.opening >= 0
@@ -228,14 +236,14 @@ spec fn has_every_cut(line: RoomStatement, room: Room, home: Home, rules: Rules)
   line.area - out.overlap == area_left(room.outline, kept)
     and line.area - out.overlap - out.opening
       == area_left(room.outline, kept, holes_in(room, home, rules))
-    and line.included + out.by_use == area_reaching(rules.min_height, room, home, rules)
+    and line.usable == area_reaching(rules.min_height, room, home, rules)
     and (line.included == 0
       or line.tall_area == area_reaching(tall_height(rules), room, home, rules))
 }
 
 spec fn qualifies(line: RoomStatement, room: Room, rules: Rules) -> Bool {
   room.use == :bedroom
-    and meets_conditions(room, line.included, line.tall_area, rules.bedroom)
+    and meets_conditions(room, line.included, line.usable, line.tall_area, rules.bedroom)
     and (rules.bedroom.access is none or not line.route.is_empty())
 }
 
@@ -243,8 +251,10 @@ spec fn has_right_shortfalls(line: RoomStatement, room: Room, rules: Rules) -> B
   opaque
 
   if room.use != :bedroom { return line.shortfalls.is_empty() }
-  (area, has_route) = (line.included, not line.route.is_empty())
-  names_what_is_missed(line.shortfalls, room, area, line.tall_area, has_route, rules.bedroom)
+  has_route = not line.route.is_empty()
+  names_what_is_missed(
+    line.shortfalls, room, line.included, line.usable, line.tall_area, has_route, rules.bedroom,
+  )
 }
 
 // What a buyer would complain of, on walking into the room.

@@ -14,7 +14,8 @@ pub data Rules {
   bedroom: BedroomRules = BedroomRules {},
 }
 
-// The conditions for being called a bedroom. Each is judged on the room's included floor.
+// The conditions for being called a bedroom. Size is judged on the room's included area, and the
+// percentages are of its usable floor.
 pub data BedroomRules {
   min_area: Int = 0,
   height: HeightRule? = none,

@@ -24,9 +24,12 @@ pub data RoomStatement {
   story: Int,
   use: Use,
   area: Int,
+  // The floor that's left after overlaps, openings and floor that's too low.
+  usable: Int,
   included: Int,
   excluded: Exclusions,
-  // The included floor that reaches the height for a bedroom, or all of it if the rules give none.
+  // The usable floor that reaches the height for a bedroom, or all of it if the rules give none.
+  // It's 0 for a use that's left out.
   tall_area: Int,
   // The rooms from an entrance to this one. It's empty if there's no access rule, or no way that
   // the rule allows.
@@ -37,7 +40,7 @@ pub data RoomStatement {
 }
 
 // The floor that would be included if the room were living space.
-pub fn RoomStatement.usable(self) -> Int { @included + @excluded.by_use }
+pub fn RoomStatement.before_share(self) -> Int { @included + @excluded.by_use }
 
 pub data Totals {
   advertisable: Int,
@@ -74,9 +77,9 @@ pub fn totals_of(rooms: [RoomStatement]) -> Totals {
   Totals {
     advertisable: rooms.sum(room => room.included),
     excluded: rooms.sum(room => room.excluded.total()),
-    living: rooms.sum(room => if room.use.space == :living { room.usable() } else { 0 }),
-    storage: rooms.sum(room => if room.use.space == :storage { room.usable() } else { 0 }),
-    balcony: rooms.sum(room => if room.use.space == :balcony { room.usable() } else { 0 }),
+    living: rooms.sum(room => if room.use.space == :living { room.before_share() } else { 0 }),
+    storage: rooms.sum(room => if room.use.space == :storage { room.before_share() } else { 0 }),
+    balcony: rooms.sum(room => if room.use.space == :balcony { room.before_share() } else { 0 }),
     bedrooms: rooms.count(room => room.is_bedroom),
   }
 }

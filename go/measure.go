@@ -248,6 +248,7 @@ func decodeRoom(room C.floor_area_RoomStatement) RoomStatement {
 		Story:    int(room.story),
 		Use:      uses[room.use],
 		Area:     int(room.area),
+		Usable:   int(room.usable),
 		Included: int(room.included),
 		Excluded: Exclusions{
 			Overlap:    int(room.excluded.overlap),

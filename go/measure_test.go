@@ -102,7 +102,7 @@ func TestALineWithEveryKindOfCut(t *testing.T) {
 		Openings: []Opening{{Name: "Stairs", Outline: Rectangle(300, 300, 200, 100)}},
 	}, Rules{MinHeight: 150, Bedroom: BedroomRules{Height: &HeightRule{Height: 230, MinPercent: 50}}}).Rooms[0]
 	expectEqual(t, line, RoomStatement{
-		Name: "Attic", Use: Bedroom, Area: 240_000, Included: 174_000, TallArea: 142_000, IsBedroom: true,
+		Name: "Attic", Use: Bedroom, Area: 240_000, Usable: 174_000, Included: 174_000, TallArea: 142_000, IsBedroom: true,
 		Excluded: Exclusions{Overlap: 6000, Opening: 20_000, LowCeiling: 40_000},
 	})
 	expectEqual(t, line.Excluded.Total(), 66_000)

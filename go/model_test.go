@@ -121,8 +121,10 @@ func modelAreas(room Room, home Home, rules Rules) RoomStatement {
 		case !hasHeadroom(room, p, rules.MinHeight):
 			line.Excluded.LowCeiling += tileArea
 		case room.Use == Storage && !rules.IncludeStorage, room.Use == Balcony && !rules.IncludeBalconies:
+			line.Usable += tileArea
 			line.Excluded.ByUse += tileArea
 		default:
+			line.Usable += tileArea
 			line.Included += tileArea
 			if rule := rules.Bedroom.Height; rule == nil || hasHeadroom(room, p, rule.Height) {
 				line.TallArea += tileArea
@@ -171,7 +173,7 @@ func modelShortfalls(room Room, line RoomStatement, rules BedroomRules) (missed 
 	if line.Included == 0 || line.Included < rules.MinArea {
 		missed = append(missed, ShortOfSize)
 	}
-	if rule := rules.Height; rule != nil && 100*line.TallArea < rule.MinPercent*line.Included {
+	if rule := rules.Height; rule != nil && 100*line.TallArea < rule.MinPercent*line.Usable {
 		missed = append(missed, ShortOfHeight)
 	}
 	if rule := rules.Window; rule != nil {
@@ -180,7 +182,7 @@ func modelShortfalls(room Room, line RoomStatement, rules BedroomRules) (missed 
 			glass += window.Width * window.Height
 			hasOne = hasOne || window.Opens || !rule.MustOpen
 		}
-		if !hasOne || glass < rule.MinArea || 100*glass < rule.MinPercent*line.Included {
+		if !hasOne || glass < rule.MinArea || 100*glass < rule.MinPercent*line.Usable {
 			missed = append(missed, ShortOfWindow)
 		}
 	}

@@ -14,8 +14,8 @@ type Rules struct {
 	Bedroom BedroomRules
 }
 
-// BedroomRules are the conditions for being called a bedroom. Each is judged on the room's included
-// floor, and a nil one isn't applied.
+// BedroomRules are the conditions for being called a bedroom. MinArea is judged on the room's
+// Included area, and the percentages are of its Usable floor. A nil condition isn't applied.
 type BedroomRules struct {
 	MinArea int
 	Height  *HeightRule

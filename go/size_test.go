@@ -75,7 +75,7 @@ func TestTheLargestAreas(t *testing.T) {
 		MinArea: 13*strip + 1, Window: &WindowRule{MinArea: km*km + 1},
 	}})
 	expectEqual(t, statement.Rooms[0], RoomStatement{
-		Name: "Hangar", Use: Bedroom, Area: 20 * strip, Included: 13 * strip, TallArea: 13 * strip,
+		Name: "Hangar", Use: Bedroom, Area: 20 * strip, Usable: 13 * strip, Included: 13 * strip, TallArea: 13 * strip,
 		Excluded:   Exclusions{Overlap: 2 * strip, Opening: 2 * strip, LowCeiling: 3 * strip},
 		Shortfalls: []Shortfall{ShortOfSize, ShortOfWindow},
 	})

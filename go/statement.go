@@ -28,12 +28,13 @@ type RoomStatement struct {
 	Story    int
 	Use      Use
 	Area     int
+	Usable   int // The floor that's left after overlaps, openings and floor that's too low.
 	Included int
 	Excluded Exclusions
 
 	IsBedroom  bool
 	Shortfalls []Shortfall // Why a room whose use is Bedroom isn't one. It's empty for other rooms.
-	TallArea   int         // The included floor that reaches the HeightRule, or all of it if there's none.
+	TallArea   int         // The usable floor that reaches any HeightRule. It's 0 for a use that's left out.
 	Route      []string    // The rooms from an entrance to this one, if an AccessRule allows a way.
 }
 

@@ -49,12 +49,12 @@ fn missed_conditions(room: Room, line: RoomStatement, rules: BedroomRules) -> Li
   var missed = List<Shortfall>()
   if line.included == 0 or line.included < rules.min_area { missed.push(:size) }
   if rules.height is some(rule)
-      and line.tall_area < (line.included * rule.min_percent).ceil_div(100) {
+      and line.tall_area < (line.usable * rule.min_percent).ceil_div(100) {
     missed.push(:height)
   }
 
   if rules.window is some(rule) {
-    needed = max(rule.min_area, (line.included * rule.min_percent).ceil_div(100))
+    needed = max(rule.min_area, (line.usable * rule.min_percent).ceil_div(100))
     has_one = room.windows.any(window => window.opens or not rule.must_open)
     if not has_one or room.windows.sum(window => window.width * window.height) < needed {
       missed.push(:window)

@@ -106,6 +106,7 @@ fn expect_same_as_model(home: Home, rules: Rules, step: Int) {
     expect is_rounded_down(line.area - line.excluded.overlap - line.excluded.opening, rest, step)
 
     rest = with_headroom(rest, room, rules.min_height)
+    expect is_rounded_down(line.usable, rest, step)
     expect is_rounded_down(line.included + line.excluded.by_use, rest, step)
 
     if room.use == :storage and not rules.include_storage { rest = [] }
