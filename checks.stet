@@ -6,8 +6,8 @@ import ./geometry/region { Shape, shared_area }
 import ./home { Home, Room, Slope, Window }
 import ./rules { Rules }
 import ./valid_input {
-  are_valid_rules, has_distinct_names, is_valid_home, is_valid_outline, is_valid_room,
-  is_valid_slope,
+  are_valid_bands, are_valid_rules, has_distinct_names, is_valid_home, is_valid_outline,
+  is_valid_room, is_valid_slope,
 }
 
 pub table Fault   | reason: Str {
@@ -28,6 +28,8 @@ pub table Fault   | reason: Str {
   door_to_itself  | "has the same room on both sides"
   bad_thickness   | "is negative or over 1 km"
   negative_limit  | "is negative"
+  low_band        | "isn't above the minimum height"
+  not_rising      | "don't rise in both height and percentage"
 }
 
 // The subject names what has the fault, as in `room "Attic"`.
@@ -112,6 +114,26 @@ pub fn check_rules(rules: Rules) fails Problem {
     check_limit("the minimum window area", rule.min_area)
     if not (0 <= rule.min_percent <= 100) {
       fail Problem { subject: "the bedroom window rule", fault: :bad_percent }
+    }
+  }
+
+  check_bands(rules)
+}
+
+fn check_bands(rules: Rules) fails Problem {
+  claim succeeds == are_valid_bands(rules)
+
+  for index, band in rules.height_bands {
+    subject = "height band {index + 1}"
+    if band.below <= rules.min_height { fail Problem { subject, fault: :low_band } }
+    if band.below > max_height { fail Problem { subject, fault: :bad_height } }
+    if not (1 <= band.percent <= 99) { fail Problem { subject, fault: :bad_percent } }
+  }
+
+  bands = rules.rising_bands()
+  for i in 1..bands.size {
+    if bands[i].below == bands[i - 1].below or bands[i].percent <= bands[i - 1].percent {
+      fail Problem { subject: "the height bands", fault: :not_rising }
     }
   }
 }

@@ -1,6 +1,6 @@
 import ./geometry/drawing { corners, rectangle, spot }
 import ./home { Door, Opening }
-import ./rules { BedroomRules, HeightRule, WindowRule }
+import ./rules { BedroomRules, HeightBand, HeightRule, WindowRule }
 
 fn den() -> Room {
   Room { name: "Den", outline: rectangle(0, 0, 300, 300), ceiling_height: 250 }
@@ -101,4 +101,34 @@ test "a door joins two of the home's rooms" {
 test "the thickness of a wall has to be in range" {
   rules = Rules { max_wall_thickness: each(-1, Int.max_value()) }
   expect check_rules(rules) fails Problem { fault: :bad_thickness, .. }
+}
+
+fn refusal(rules: Rules) -> Text? {
+  check_rules(rules) catch problem { return "{problem.subject} {explain(problem.fault)}" }
+  none
+}
+
+fn with_bands(bands: [(Int, Int)]) -> Rules {
+  Rules {
+    min_height: 100,
+    height_bands: bands.map(((below, percent)) => HeightBand { below, percent }),
+  }
+}
+
+test "a band that's out of range is named by its place as given" {
+  expect refusal(with_bands([(100_000, 99), (101, 1)])) is none
+  expect refusal(with_bands([(200, 50), (each(100, 0, -1), 25)]))
+    == "height band 2 isn't above the minimum height"
+  expect refusal(with_bands([(100_001, 50)]))
+    == "height band 1 has a height that's negative or over 1 km"
+  expect refusal(with_bands([(200, each(0, 100))]))
+    == "height band 1 has a percentage that's out of range"
+}
+
+test "bands have to rise, and a fault of one comes before a fault between two" {
+  (a, b) = each(((150, 50), (200, 50)), ((200, 25), (200, 50)), ((150, 51), (200, 50)))
+  rules = with_bands(if each(true, false) { [a, b] } else { [b, (300, 90), a] })
+  expect refusal(rules) == "the height bands don't rise in both height and percentage"
+  expect refusal(with_bands([a, b, (300, 100)]))
+    == "height band 3 has a percentage that's out of range"
 }

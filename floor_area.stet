@@ -2,6 +2,7 @@
 
 import ./access { Routes, find_routes, is_route_to }
 import ./areas { area_left }
+import ./bands { area_after_bands }
 import ./bedrooms { Evidence, meets_conditions, names_what_is_missed, shortfalls }
 import ./checks { Problem, check_home, check_rules }
 import ./doors { find_stray_doors, joins_distant_rooms }
@@ -168,8 +169,9 @@ fn room_statement(room: Room, floor: Floor, route: [Text], rules: Rules) -> Room
   claim result.route == route and shows(result, floor)
   claim result.included <= floor.usable and result.tall_area <= floor.tall
 
+  counted = area_after_bands(floor.usable, floor.bands)
   (included, tall_area) = if rules.includes(room.use.space) {
-    (floor.usable, floor.tall)
+    (counted, floor.tall)
   } else {
     (0, 0)
   }
@@ -188,12 +190,14 @@ fn room_statement(room: Room, floor: Floor, route: [Text], rules: Rules) -> Room
     use: room.use,
     area: floor.whole,
     usable: floor.usable,
+    bands: floor.bands,
     included,
     excluded: Exclusions {
       overlap: floor.whole - floor.own,
       opening: floor.own - floor.solid,
       low_ceiling: floor.solid - floor.usable,
-      by_use: floor.usable - included,
+      reduced: floor.usable - counted,
+      by_use: counted - included,
     },
     tall_area,
     route,
@@ -207,6 +211,7 @@ spec fn shows(line: RoomStatement, floor: Floor) -> Bool {
     and line.excluded.overlap == floor.whole - floor.own
     and line.excluded.opening == floor.own - floor.solid
     and line.usable == floor.usable
+    and line.bands == floor.bands
     and (line.included == 0 or line.tall_area == floor.tall)
 }
 
@@ -219,14 +224,17 @@ spec fn accounts_for(line: RoomStatement, room: Room, rules: Rules) -> Bool {
   line.name == room.name
     and line.story == room.story
     and line.use == room.use
-    and line.included + out.overlap + out.opening + out.low_ceiling + out.by_use == line.area
-    and line.included + out.by_use == line.usable
-    and line.included >= line.tall_area >= 0
+    and line.included + out.overlap + out.opening + out.low_ceiling + out.reduced + out.by_use
+      == line.area
+    and line.included + out.reduced + out.by_use == line.usable
+    and line.usable >= line.tall_area >= 0
+    and line.included >= 0
     and out.overlap >= 0
     and out.opening >= 0
     and out.low_ceiling >= 0
+    and out.reduced >= 0
     and out.by_use >= 0
-    and (if is_left_out { line.included == 0 } else { out.by_use == 0 })
+    and (if is_left_out { line.included == 0 and line.tall_area == 0 } else { out.by_use == 0 })
 }
 
 spec fn has_every_cut(line: RoomStatement, room: Room, home: Home, rules: Rules) -> Bool {

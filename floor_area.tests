@@ -265,7 +265,7 @@ test "a cut between whole centimeters is exact, and then rounded down" {
 test "low floor in an opening is listed once, as the opening" {
   statement = measure(Home { rooms: [attic()], openings: [stairs(0)] }, Rules { min_height: 150 })
   expect statement.rooms[0].excluded
-    == Exclusions { overlap: 0, opening: 20_000, low_ceiling: 70_000, by_use: 0 }
+    == Exclusions { overlap: 0, opening: 20_000, low_ceiling: 70_000, reduced: 0, by_use: 0 }
 }
 
 test "every cut is made, however many a room has" {
@@ -286,6 +286,7 @@ test "every cut is made, however many a room has" {
     overlap: 100 * count,
     opening: 200 * count,
     low_ceiling: 300 * count,
+    reduced: 0,
     by_use: 0,
   }
 }

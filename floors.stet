@@ -1,6 +1,7 @@
 // Cuts away the parts of a room's floor that don't count.
 
 import ./areas { area_left }
+import ./bands { find_bands }
 import ./footprints { Footprint }
 import ./geometry/outline { Point, signed_double_area, twice_the_area }
 import ./holes { large_openings }
@@ -10,7 +11,7 @@ import ./overlaps {
   find_keepers, find_overlaps, is_reported, is_true_of, keepers_of, loses_floor_to,
 }
 import ./rules { Rules }
-import ./statement { Overlap }
+import ./statement { Band, Overlap }
 import ./valid_input { has_distinct_names }
 
 // What's left of a room after each cut. Each figure is the exact area rounded down, so what's left
@@ -25,7 +26,12 @@ pub data Floor {
   usable: Int,
   // Less what's under the height for a bedroom too, if the rules give one.
   tall: Int,
-} where whole >= own >= solid >= usable >= tall >= 0
+  // The parts of the usable floor that count in part.
+  bands: List<Band>,
+}
+  where whole >= own >= solid >= usable >= tall >= 0
+    and bands.all(band => band.area > 0)
+    and bands.sum(band => band.area) <= usable
 
 // Each room's floor, and what was found not to fit while they were measured.
 pub data Survey { floors: List<Floor>, overlaps: List<Overlap>, stray_openings: List<Text> }
@@ -116,12 +122,16 @@ fn measure_floor(room: Room, kept: [List<Point>], open: [List<Point>], rules: Ru
   }
 
   bedroom_height = rules.bedroom.height?.height else rules.min_height
+  usable = area_with_headroom(room, kept, open, rules.min_height)
+  rising = rules.rising_bands()
+  above = rising.map(band => area_with_headroom(room, kept, open, band.below))
   Floor {
     whole: signed_double_area(room.outline).abs() / 2,
     own: area_left(room.outline, kept),
     solid: area_left(room.outline, kept, open),
-    usable: area_with_headroom(room, kept, open, rules.min_height),
+    usable,
     tall: area_with_headroom(room, kept, open, max(rules.min_height, bedroom_height)),
+    bands: find_bands(rules.min_height, rising, [usable] + above),
   }
 }
 

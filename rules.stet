@@ -5,6 +5,8 @@ import ./home { Space, Use }
 pub data Rules {
   // Floor with less headroom than this is excluded.
   min_height: Int = 0,
+  // These may be in any order. Floor that's above all of them counts in full.
+  height_bands: List<HeightBand> = [],
   // A hole that's smaller than this counts as floor. Openings that touch or overlap are one hole.
   min_opening_area: Int = 0,
   include_storage: Bool = false,
@@ -13,6 +15,10 @@ pub data Rules {
   max_wall_thickness: Int? = none,
   bedroom: BedroomRules = BedroomRules {},
 }
+
+// Floor counts at this percentage if its headroom is under `below`, and reaches the next lower
+// band's, or else the minimum height.
+pub data HeightBand { below: Int, percent: Int }
 
 // The conditions for being called a bedroom. Size is judged on the room's included area, and the
 // percentages are of its usable floor.
@@ -38,6 +44,8 @@ pub data WindowRule {
 // The room can be reached from an entrance, without passing through a room that has one of these
 // uses.
 pub data AccessRule { never_through: List<Use> = [] }
+
+pub fn Rules.rising_bands(self) -> List<HeightBand> { @height_bands.sorted_by(band => band.below) }
 
 pub fn Rules.includes(self, space: Space) -> Bool {
   match space {

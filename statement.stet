@@ -10,11 +10,16 @@ pub data Exclusions {
   opening: Int,
   // It has too little headroom.
   low_ceiling: Int,
+  // The height bands take it off.
+  reduced: Int,
   // It's storage or a balcony, and the rules leave that out.
   by_use: Int,
 }
 
-pub fn Exclusions.total(self) -> Int { @overlap + @opening + @low_ceiling + @by_use }
+pub fn Exclusions.total(self) -> Int { @overlap + @opening + @low_ceiling + @reduced + @by_use }
+
+// The usable floor whose headroom reaches `from` and is under `below`, and what it counts at.
+pub data Band { from: Int, below: Int, percent: Int, area: Int }
 
 // A condition for a bedroom that a room doesn't meet.
 pub type Shortfall = size | height | window | access
@@ -26,6 +31,8 @@ pub data RoomStatement {
   area: Int,
   // The floor that's left after overlaps, openings and floor that's too low.
   usable: Int,
+  // The height bands that the room has floor in, lowest first.
+  bands: List<Band>,
   included: Int,
   excluded: Exclusions,
   // The usable floor that reaches the height for a bedroom, or all of it if the rules give none.
@@ -45,7 +52,7 @@ pub fn RoomStatement.before_share(self) -> Int { @included + @excluded.by_use }
 pub data Totals {
   advertisable: Int,
   excluded: Int,
-  // The usable floor of each kind, whether or not the rules let it be advertised.
+  // The floor of each kind after the height bands, whether or not the rules let it be advertised.
   living: Int,
   storage: Int,
   balcony: Int,

@@ -4,7 +4,7 @@
 import ./geometry/outline { Point, twice_the_area }
 import ./geometry/region { Shape, shared_area }
 import ./home { Home, Room, Slope }
-import ./rules { Rules }
+import ./rules { HeightBand, Rules }
 
 pub spec fn is_valid_home(home: Home) -> Bool {
   home.rooms.size > 0
@@ -59,6 +59,7 @@ pub spec fn is_valid_outline(outline: [Point]) -> Bool {
 
 pub spec fn are_valid_rules(rules: Rules) -> Bool {
   is_length(rules.min_height)
+    and are_valid_bands(rules)
     and is_length(rules.max_wall_thickness else 0)
     and rules.min_opening_area >= 0
     and rules.bedroom.min_area >= 0
@@ -72,6 +73,21 @@ pub spec fn are_valid_rules(rules: Rules) -> Bool {
     } else {
       true
     })
+}
+
+pub spec fn are_valid_bands(rules: Rules) -> Bool {
+  bands = rules.height_bands
+
+  (every band in bands {
+    rules.min_height < band.below <= 100_000 and 1 <= band.percent <= 99
+  })
+    and every i, band in bands {
+      every j in 0..i { rises_to(band, bands[j]) or rises_to(bands[j], band) }
+    }
+}
+
+pub spec fn rises_to(lower: HeightBand, higher: HeightBand) -> Bool {
+  lower.below < higher.below and lower.percent < higher.percent
 }
 
 spec fn is_on_plan(point: Point) -> Bool {

@@ -60,6 +60,12 @@ fn hole_area(opening: Opening, home: Home, step: Int) -> F64 {
   area(hole)
 }
 
+fn percent_by_use(room: Room, rules: Rules) -> Int {
+  if room.use == :storage and not rules.include_storage { return 0 }
+  if room.use == :balcony and not rules.include_balconies { return 0 }
+  100
+}
+
 fn is_mostly_outside(opening: Opening, home: Home, step: Int) -> Bool {
   whole = trapezoids(opening.outline)
   var outside = copy whole
@@ -68,6 +74,36 @@ fn is_mostly_outside(opening: Opening, home: Home, step: Int) -> Bool {
   }
 
   area(outside) > area(whole) / 2.0 + noise(step)
+}
+
+// Checks a line's bands, and returns what its usable floor counts for when nothing is rounded.
+fn expect_same_bands(
+  line: RoomStatement,
+  usable: [Piece],
+  room: Room,
+  rules: Rules,
+  step: Int,
+) -> F64 {
+  var exact = area(usable), hundredths = 100 * line.usable, listed = 0
+  for given in rules.height_bands {
+    lower = rules.height_bands.filter(other => other.below < given.below)
+    from = lower.map(other => other.below).max() else rules.min_height
+    above = with_headroom(usable, room, given.below)
+    under = line.bands.filter(band => band.below <= given.below).sum(band => band.area)
+    expect is_rounded_down(line.usable - under, above, step)
+
+    inside = area(with_headroom(usable, room, from)) - area(above)
+    exact -= inside * F64(100 - given.percent) / 100.0
+    if line.bands.first_where(band => band.below == given.below) is some(band) {
+      expect band.from == from and band.percent == given.percent and band.area > 0
+      hundredths -= band.area * (100 - given.percent)
+      listed += 1
+    }
+  }
+
+  expect line.bands.size == listed and line.bands.map(band => band.below).is_sorted()
+  expect line.usable - line.excluded.reduced == hundredths / 100
+  exact
 }
 
 fn expect_same_as_model(home: Home, rules: Rules, step: Int) {
@@ -107,12 +143,15 @@ fn expect_same_as_model(home: Home, rules: Rules, step: Int) {
 
     rest = with_headroom(rest, room, rules.min_height)
     expect is_rounded_down(line.usable, rest, step)
-    expect is_rounded_down(line.included + line.excluded.by_use, rest, step)
 
-    if room.use == :storage and not rules.include_storage { rest = [] }
-    if room.use == :balcony and not rules.include_balconies { rest = [] }
-    expect is_rounded_down(line.included, rest, step)
+    exact = expect_same_bands(line, rest, room, rules, step)
+    counted = line.usable - line.excluded.reduced
+    percent = percent_by_use(room, rules)
+    expect line.included == counted * percent / 100
+    expect line.included + line.excluded.by_use == counted
+    expect F64(line.included) <= exact * F64(percent) / 100.0 + noise(step)
 
+    if percent == 0 { rest = [] }
     if rules.bedroom.height is some(rule) { rest = with_headroom(rest, room, rule.height) }
     expect is_rounded_down(line.tall_area, rest, step)
   }
@@ -149,6 +188,28 @@ test "the rooms' own floor adds up to the ground that they cover, and never to m
     counted = measure(home, Rules {}).rooms.sum(line => line.area - line.excluded.overlap)
     expect -noise(step) <= area(ground) - F64(counted) < F64(home.rooms.size) + noise(step)
   }
+}
+
+test "bands never make a room larger or a bedroom, and their order changes nothing" {
+  set_time_limit(120s)
+  step = each(grid_steps)
+  var rng = random.new(4), smaller = 0
+  for _ in 0..homes_per_grid {
+    home = random_home(edit rng, step, 70)
+    var rules = random_rules(edit rng, step, 70)
+    statement = measure(home, rules)
+    for i, before in measure(home, Rules { ..rules, height_bands: [] }).rooms {
+      line = statement.rooms[i]
+      expect line.included <= before.included and (before.is_bedroom or not line.is_bedroom)
+      expect before.shortfalls.all(shortfall => line.shortfalls.has(shortfall))
+      if line.included < before.included { smaller += 1 }
+    }
+
+    rng.shuffle(edit rules.height_bands)
+    expect measure(home, rules) == statement
+  }
+
+  expect smaller >= 100
 }
 
 fn mirrored(point: Point) -> Point { Point { x: point.y, y: point.x } }

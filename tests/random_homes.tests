@@ -6,7 +6,7 @@ import ./clipping { Piece, Vertex, area, divide, turn }
 import /geometry/outline { Point }
 import /geometry/plane { Spot }
 import /home { Door, Home, Opening, Room, Slope, Use, Window }
-import /rules { AccessRule, BedroomRules, HeightRule, Rules, WindowRule }
+import /rules { AccessRule, BedroomRules, HeightBand, HeightRule, Rules, WindowRule }
 
 pub const homes_per_grid = 300
 
@@ -124,14 +124,34 @@ pub fn random_home(edit rng: random.Rng, step: Int, height_step: Int) -> Home {
 }
 
 pub fn random_rules(edit rng: random.Rng, step: Int, height_step: Int) -> Rules {
+  min_height = rng.below(4) * height_step
   Rules {
-    min_height: rng.below(4) * height_step,
+    min_height,
+    height_bands: if rng.below(3) == 0 {
+      []
+    } else {
+      random_bands(edit rng, min_height, height_step)
+    },
     min_opening_area: rng.below(12) * step * step,
     include_storage: flip(edit rng),
     include_balconies: flip(edit rng),
     max_wall_thickness: if rng.below(4) == 0 { none } else { rng.below(3) * small_step(step) / 2 },
     bedroom: random_bedroom_rules(edit rng, step, height_step),
   }
+}
+
+// A band often stops at just a ceiling's height.
+fn random_bands(edit rng: random.Rng, min_height: Int, height_step: Int) -> List<HeightBand> {
+  var bands = List<HeightBand>(), below = min_height, percent = 0
+  loop {
+    below += (1 + rng.below(2)) * height_step / 2
+    percent += 1 + rng.below(50)
+    if below > 4 * height_step or percent > 99 { break }
+    bands.push(HeightBand { below, percent })
+  }
+
+  rng.shuffle(edit bands)
+  bands
 }
 
 fn random_bedroom_rules(edit rng: random.Rng, step: Int, height_step: Int) -> BedroomRules {
