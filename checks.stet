@@ -4,10 +4,10 @@ import ./geometry/outline { Point, signed_double_area }
 import ./geometry/plane { max_height, spread }
 import ./geometry/region { Shape, shared_area }
 import ./home { Home, Room, Slope, Window }
-import ./rules { Rules }
+import ./rules { Rules, Share }
 import ./valid_input {
-  are_valid_bands, are_valid_rules, has_distinct_names, is_valid_home, is_valid_outline,
-  is_valid_room, is_valid_slope,
+  are_valid_bands, are_valid_rules, has_allowed_percents, has_distinct_names, is_valid_home,
+  is_valid_outline, is_valid_room, is_valid_slope,
 }
 
 pub table Fault   | reason: Str {
@@ -30,6 +30,8 @@ pub table Fault   | reason: Str {
   negative_limit  | "is negative"
   low_band        | "isn't above the minimum height"
   not_rising      | "don't rise in both height and percentage"
+  needless_share  | "is given for floor that counts in full"
+  bad_share       | "has a share that the rules don't allow"
 }
 
 // The subject names what has the fault, as in `room "Attic"`.
@@ -118,6 +120,19 @@ pub fn check_rules(rules: Rules) fails Problem {
   }
 
   check_bands(rules)
+  check_share("the storage share", rules.storage_share, rules.include_storage)
+  check_share("the balcony share", rules.balcony_share, rules.include_balconies)
+}
+
+pub fn check_room_percents(home: Home, rules: Rules) fails Problem {
+  claim succeeds == has_allowed_percents(home, rules)
+
+  for room in home.rooms {
+    maximum = if rules.share_for(room.use.space) is some(share) { share.maximum() } else { 0 }
+    if room.percent != 0 and not (1 <= room.percent <= maximum) {
+      fail Problem { subject: "room \"{room.name}\"", fault: :bad_share }
+    }
+  }
 }
 
 fn check_bands(rules: Rules) fails Problem {
@@ -136,6 +151,15 @@ fn check_bands(rules: Rules) fails Problem {
       fail Problem { subject: "the height bands", fault: :not_rising }
     }
   }
+}
+
+fn check_share(subject: Str, given: Share?, counts_in_full: Bool) fails Problem {
+  share = given else return
+  if not (1 <= share.percent <= share.maximum() <= 100) {
+    fail Problem { subject, fault: :bad_percent }
+  }
+
+  if counts_in_full { fail Problem { subject, fault: :needless_share } }
 }
 
 fn check_limit(subject: Str, limit: Int) fails Problem {

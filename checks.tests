@@ -132,3 +132,22 @@ test "bands have to rise, and a fault of one comes before a fault between two" {
   expect refusal(with_bands([a, b, (300, 100)]))
     == "height band 3 has a percentage that's out of range"
 }
+
+test "a share is from 1 to 100, and its maximum is from there to 100" {
+  (percent, max_percent) = each((0, 0), (0, 50), (-1, 0), (101, 0), (50, 49), (50, -1), (50, 101))
+  share = Share { percent, max_percent }
+  expect refusal(Rules { storage_share: share })
+    == "the storage share has a percentage that's out of range"
+  expect refusal(Rules { balcony_share: share })
+    == "the balcony share has a percentage that's out of range"
+}
+
+test "a use can't have a share and also count in full" {
+  share = Share { percent: each(1, 25, 100), max_percent: each(0, 100) }
+  expect refusal(Rules { balcony_share: share, include_balconies: true })
+    == "the balcony share is given for floor that counts in full"
+  expect refusal(Rules { storage_share: share, include_storage: true })
+    == "the storage share is given for floor that counts in full"
+  expect refusal(Rules { balcony_share: share, include_storage: true }) is none
+  expect refusal(Rules { storage_share: share, include_balconies: true }) is none
+}

@@ -4,7 +4,7 @@ import ./access { Routes, find_routes, is_route_to }
 import ./areas { area_left }
 import ./bands { area_after_bands }
 import ./bedrooms { Evidence, meets_conditions, names_what_is_missed, shortfalls }
-import ./checks { Problem, check_home, check_rules }
+import ./checks { Problem, check_home, check_room_percents, check_rules }
 import ./doors { find_stray_doors, joins_distant_rooms }
 import ./floors { Floor, area_reaching, has_ceiling_below, measure_floors, tall_height }
 import ./geometry/outline { twice_the_area }
@@ -13,11 +13,12 @@ import ./openings { holes_in, names_stray_openings }
 import ./overlaps { is_reported, is_true_of, keepers_of, loses_floor_to, shares_floor }
 import ./rules { Rules }
 import ./statement { Exclusions, Overlap, RoomStatement, Statement, totals_of }
-import ./valid_input { are_valid_rules, is_valid_home }
+import ./valid_input { are_valid_rules, has_allowed_percents, is_valid_home }
 
 // Returns a room-by-room statement, or fails if the home can't be measured.
 export fn measure(home: Home, rules: Rules) -> Statement fails Problem {
-  claim succeeds == (is_valid_home(home) and are_valid_rules(rules))
+  claim succeeds
+    == (is_valid_home(home) and are_valid_rules(rules) and has_allowed_percents(home, rules))
 
   claim if succeeds {
     result.rooms.size == home.rooms.size
@@ -125,6 +126,7 @@ export fn measure(home: Home, rules: Rules) -> Statement fails Problem {
 
   check_home(home)
   check_rules(rules)
+  check_room_percents(home, rules)
 
   stray_doors = if rules.max_wall_thickness is some(limit) {
     find_stray_doors(home, limit)
@@ -170,11 +172,9 @@ fn room_statement(room: Room, floor: Floor, route: [Text], rules: Rules) -> Room
   claim result.included <= floor.usable and result.tall_area <= floor.tall
 
   counted = area_after_bands(floor.usable, floor.bands)
-  (included, tall_area) = if rules.includes(room.use.space) {
-    (counted, floor.tall)
-  } else {
-    (0, 0)
-  }
+  percent = rules.percent_for(room)
+  included = counted * percent / 100
+  tall_area = if percent == 0 { 0 } else { floor.tall }
 
   evidence = Evidence {
     included,
@@ -191,6 +191,7 @@ fn room_statement(room: Room, floor: Floor, route: [Text], rules: Rules) -> Room
     area: floor.whole,
     usable: floor.usable,
     bands: floor.bands,
+    percent,
     included,
     excluded: Exclusions {
       overlap: floor.whole - floor.own,
@@ -212,14 +213,12 @@ spec fn shows(line: RoomStatement, floor: Floor) -> Bool {
     and line.excluded.opening == floor.own - floor.solid
     and line.usable == floor.usable
     and line.bands == floor.bands
-    and (line.included == 0 or line.tall_area == floor.tall)
+    and (line.percent == 0 or line.tall_area == floor.tall)
 }
 
 // The line is about this room, its parts add up, and it only includes what the room's use allows.
 spec fn accounts_for(line: RoomStatement, room: Room, rules: Rules) -> Bool {
   out = line.excluded
-  is_left_out = (room.use == :storage and not rules.include_storage)
-    or (room.use == :balcony and not rules.include_balconies)
 
   line.name == room.name
     and line.story == room.story
@@ -234,7 +233,20 @@ spec fn accounts_for(line: RoomStatement, room: Room, rules: Rules) -> Bool {
     and out.low_ceiling >= 0
     and out.reduced >= 0
     and out.by_use >= 0
-    and (if is_left_out { line.included == 0 and line.tall_area == 0 } else { out.by_use == 0 })
+    and line.percent == share_by_use(room, rules)
+    and line.included == (line.usable - out.reduced) * line.percent / 100
+    and (line.percent > 0 or line.tall_area == 0)
+}
+
+spec fn share_by_use(room: Room, rules: Rules) -> Int {
+  given = match room.use {
+    :storage if not rules.include_storage => rules.storage_share
+    :balcony if not rules.include_balconies => rules.balcony_share
+    else => return 100
+  }
+
+  share = given else return 0
+  if room.percent == 0 { share.percent } else { room.percent }
 }
 
 spec fn has_every_cut(line: RoomStatement, room: Room, home: Home, rules: Rules) -> Bool {
@@ -245,7 +257,7 @@ spec fn has_every_cut(line: RoomStatement, room: Room, home: Home, rules: Rules)
     and line.area - out.overlap - out.opening
       == area_left(room.outline, kept, holes_in(room, home, rules))
     and line.usable == area_reaching(rules.min_height, room, home, rules)
-    and (line.included == 0
+    and (line.percent == 0
       or line.tall_area == area_reaching(tall_height(rules), room, home, rules))
 }
 

@@ -43,6 +43,8 @@ pub data Room {
   windows: List<Window> = [],
   // The home is entered through this room.
   has_entrance: Bool = false,
+  // What it counts at, if the rules give its use a share. It's 0 if the room gives none.
+  percent: Int = 0,
 }
 
 // A hole in a story's floor, such as a stair opening. It's cut from every room that it lies in.

@@ -1,6 +1,6 @@
 // An agency's measuring rules. Lengths are in centimeters, and areas in square centimeters.
 
-import ./home { Space, Use }
+import ./home { Room, Space, Use }
 
 pub data Rules {
   // Floor with less headroom than this is excluded.
@@ -11,6 +11,9 @@ pub data Rules {
   min_opening_area: Int = 0,
   include_storage: Bool = false,
   include_balconies: Bool = false,
+  // A use that has a share can't also be included in full.
+  storage_share: Share? = none,
+  balcony_share: Share? = none,
   // A door between rooms that are further apart than this is reported, and gives no access.
   max_wall_thickness: Int? = none,
   bedroom: BedroomRules = BedroomRules {},
@@ -19,6 +22,14 @@ pub data Rules {
 // Floor counts at this percentage if its headroom is under `below`, and reaches the next lower
 // band's, or else the minimum height.
 pub data HeightBand { below: Int, percent: Int }
+
+// Rooms of one use count at `percent`, unless a room gives its own, from 1 to `max_percent`. A
+// maximum of 0 means the same as `percent`.
+pub data Share { percent: Int, max_percent: Int = 0 }
+
+pub fn Share.maximum(self) -> Int {
+  if @max_percent == 0 { @percent } else { @max_percent }
+}
 
 // The conditions for being called a bedroom. Size is judged on the room's included area, and the
 // percentages are of its usable floor.
@@ -47,7 +58,22 @@ pub data AccessRule { never_through: List<Use> = [] }
 
 pub fn Rules.rising_bands(self) -> List<HeightBand> { @height_bands.sorted_by(band => band.below) }
 
-pub fn Rules.includes(self, space: Space) -> Bool {
+// A room's share by use, which is 100 if that use counts in full, and 0 if it's left out.
+pub fn Rules.percent_for(self, room: Room) -> Int {
+  if @includes(room.use.space) { return 100 }
+  share = @share_for(room.use.space) else return 0
+  if room.percent == 0 { share.percent } else { room.percent }
+}
+
+pub fn Rules.share_for(self, space: Space) -> Share? {
+  match space {
+    :living => none
+    :storage => @storage_share
+    :balcony => @balcony_share
+  }
+}
+
+fn Rules.includes(self, space: Space) -> Bool {
   match space {
     :living => true
     :storage => @include_storage

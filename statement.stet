@@ -12,7 +12,7 @@ pub data Exclusions {
   low_ceiling: Int,
   // The height bands take it off.
   reduced: Int,
-  // It's storage or a balcony, and the rules leave that out.
+  // It's storage or a balcony, and the rules leave that out or only count a share of it.
   by_use: Int,
 }
 
@@ -33,6 +33,8 @@ pub data RoomStatement {
   usable: Int,
   // The height bands that the room has floor in, lowest first.
   bands: List<Band>,
+  // Its share by use, which is 100 if that use counts in full, and 0 if it's left out.
+  percent: Int,
   included: Int,
   excluded: Exclusions,
   // The usable floor that reaches the height for a bedroom, or all of it if the rules give none.
@@ -52,7 +54,7 @@ pub fn RoomStatement.before_share(self) -> Int { @included + @excluded.by_use }
 pub data Totals {
   advertisable: Int,
   excluded: Int,
-  // The floor of each kind after the height bands, whether or not the rules let it be advertised.
+  // The floor of each kind after the height bands, and before its share by use.
   living: Int,
   storage: Int,
   balcony: Int,

@@ -4,7 +4,7 @@
 import ./geometry/outline { Point, twice_the_area }
 import ./geometry/region { Shape, shared_area }
 import ./home { Home, Room, Slope }
-import ./rules { HeightBand, Rules }
+import ./rules { HeightBand, Rules, Share }
 
 pub spec fn is_valid_home(home: Home) -> Bool {
   home.rooms.size > 0
@@ -60,6 +60,8 @@ pub spec fn is_valid_outline(outline: [Point]) -> Bool {
 pub spec fn are_valid_rules(rules: Rules) -> Bool {
   is_length(rules.min_height)
     and are_valid_bands(rules)
+    and is_valid_share(rules.storage_share, rules.include_storage)
+    and is_valid_share(rules.balcony_share, rules.include_balconies)
     and is_length(rules.max_wall_thickness else 0)
     and rules.min_opening_area >= 0
     and rules.bedroom.min_area >= 0
@@ -88,6 +90,27 @@ pub spec fn are_valid_bands(rules: Rules) -> Bool {
 
 pub spec fn rises_to(lower: HeightBand, higher: HeightBand) -> Bool {
   lower.below < higher.below and lower.percent < higher.percent
+}
+
+spec fn is_valid_share(given: Share?, counts_in_full: Bool) -> Bool {
+  share = given else return true
+
+  not counts_in_full
+    and 1 <= share.percent <= 100
+    and (share.max_percent == 0 or share.percent <= share.max_percent <= 100)
+}
+
+pub spec fn has_allowed_percents(home: Home, rules: Rules) -> Bool {
+  every room in home.rooms {
+    room.percent == 0
+      or (room.use == :storage and allows(rules.storage_share, room.percent))
+      or (room.use == :balcony and allows(rules.balcony_share, room.percent))
+  }
+}
+
+spec fn allows(given: Share?, percent: Int) -> Bool {
+  share = given else return false
+  1 <= percent <= (if share.max_percent == 0 { share.percent } else { share.max_percent })
 }
 
 spec fn is_on_plan(point: Point) -> Bool {

@@ -1,10 +1,11 @@
 // Cases that were worked by hand, of floor that counts in part.
 
+import /checks { Problem }
 import /floor_area { measure }
 import /geometry/drawing { corners, rectangle, spot }
-import /home { Home, Room, Slope, Window }
-import /rules { BedroomRules, HeightBand, HeightRule, Rules, WindowRule }
-import /statement { Band, RoomStatement }
+import /home { Home, Opening, Room, Slope, Use, Window }
+import /rules { BedroomRules, HeightBand, HeightRule, Rules, Share, WindowRule }
+import /statement { Band, Exclusions, Overlap, RoomStatement, Totals }
 
 fn half_rule() -> Rules {
   Rules { min_height: 100, height_bands: [HeightBand { below: 200, percent: 50 }] }
@@ -94,4 +95,104 @@ test "a bedroom's size is after bands, and its height and windows are judged on 
   expect attic_bedroom(min_percent: 66).shortfalls == [:height]
   expect attic_bedroom(window_height: 104).shortfalls == [:window]
   expect attic_bedroom(height: 120).tall_area == 99_000
+}
+
+test "overlaps, openings and low floor are cut before the bands and the share" {
+  store = Room { ..attic(), name: "Store", use: :storage, outline: rectangle(0, 0, 100, 100) }
+  stairs = Opening { name: "Stairs", outline: rectangle(120, 200, 100, 100) }
+  rules = Rules { ..two_bands(), storage_share: Share { percent: 50 } }
+  statement = measure(Home { rooms: [attic(), store], openings: [stairs] }, rules)
+
+  room = statement.rooms[0]
+  expect room.usable == 90_000 and room.included == 78_500
+  expect room.excluded == Exclusions {
+    overlap: 10_000,
+    opening: 10_000,
+    low_ceiling: 10_000,
+    reduced: 11_500,
+    by_use: 0,
+  }
+
+  expect room.bands == [
+    Band { from: 100, below: 150, percent: 25, area: 10_000 },
+    Band { from: 150, below: 220, percent: 75, area: 16_000 },
+  ]
+
+  storage = statement.rooms[1]
+  expect storage.included == 625
+  expect storage.excluded
+    == Exclusions { overlap: 0, opening: 0, low_ceiling: 5000, reduced: 3750, by_use: 625 }
+  expect storage.bands == [Band { from: 100, below: 150, percent: 25, area: 5000 }]
+
+  expect statement.overlaps == [Overlap { room: "Attic", yields_to: "Store", area: 10_000 }]
+  expect statement.totals == Totals {
+    advertisable: 79_125,
+    excluded: 50_875,
+    living: 78_500,
+    storage: 1250,
+    balcony: 0,
+    bedrooms: 0,
+  }
+}
+
+test "a room is rounded down after its bands, and again after its share" {
+  loft = Room {
+    name: "Loft",
+    use: :storage,
+    outline: rectangle(0, 0, 101, 103),
+    ceiling_height: 180,
+  }
+
+  line = line_of(loft, Rules { ..half_rule(), storage_share: Share { percent: 75 } })
+  expect (line.area, line.excluded.reduced, line.excluded.by_use) == (10_403, 5202, 1301)
+  expect line.included == 3900 and line.tall_area == 10_403
+}
+
+fn balconies(terrace_percent: Int) -> Home {
+  north = Room {
+    name: "North",
+    use: :balcony,
+    outline: rectangle(0, 0, 200, 300),
+    ceiling_height: none,
+  }
+
+  terrace = Room {
+    ..north,
+    name: "Terrace",
+    outline: rectangle(300, 0, 400, 300),
+    percent: terrace_percent,
+  }
+
+  Home { rooms: [north, terrace] }
+}
+
+fn quarter_balconies(max_percent: Int) -> Rules {
+  Rules { ..half_rule(), balcony_share: Share { percent: 25, max_percent } }
+}
+
+test "a balcony may give its own percentage" {
+  (percent, included) = each((50, 60_000), (10, 12_000))
+  statement = measure(balconies(percent), quarter_balconies(max_percent: 50))
+  expect statement.rooms.map(line => (line.percent, line.included))
+    == [(25, 15_000), (percent, included)]
+  expect statement.totals.balcony == 180_000
+}
+
+test "a room's own percentage has to be one that the rules allow" {
+  (percent, rules) = each(
+    (51, quarter_balconies(max_percent: 50)),
+    (-1, quarter_balconies(max_percent: 50)),
+    (26, quarter_balconies(max_percent: 0)),
+    (50, Rules { ..half_rule(), include_balconies: true }),
+    (50, half_rule()),
+  )
+  expect measure(balconies(percent), rules) fails Problem {
+    subject: "room \"Terrace\"",
+    fault: :bad_share,
+  }
+}
+
+test "a share for one use lets no other room give a percentage" {
+  room = Room { ..den(), use: each(Use.all.filter(use => use != :balcony)), percent: each(25, 100) }
+  expect line_of(room, quarter_balconies(max_percent: 100)) fails Problem { fault: :bad_share, .. }
 }

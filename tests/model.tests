@@ -60,9 +60,16 @@ fn hole_area(opening: Opening, home: Home, step: Int) -> F64 {
   area(hole)
 }
 
+// The random rooms give no percentage of their own. Those of the model in Go do.
 fn percent_by_use(room: Room, rules: Rules) -> Int {
-  if room.use == :storage and not rules.include_storage { return 0 }
-  if room.use == :balcony and not rules.include_balconies { return 0 }
+  if room.use == :storage and not rules.include_storage {
+    return rules.storage_share?.percent else 0
+  }
+
+  if room.use == :balcony and not rules.include_balconies {
+    return rules.balcony_share?.percent else 0
+  }
+
   100
 }
 

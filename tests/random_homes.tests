@@ -6,7 +6,7 @@ import ./clipping { Piece, Vertex, area, divide, turn }
 import /geometry/outline { Point }
 import /geometry/plane { Spot }
 import /home { Door, Home, Opening, Room, Slope, Use, Window }
-import /rules { AccessRule, BedroomRules, HeightBand, HeightRule, Rules, WindowRule }
+import /rules { AccessRule, BedroomRules, HeightBand, HeightRule, Rules, Share, WindowRule }
 
 pub const homes_per_grid = 300
 
@@ -125,6 +125,7 @@ pub fn random_home(edit rng: random.Rng, step: Int, height_step: Int) -> Home {
 
 pub fn random_rules(edit rng: random.Rng, step: Int, height_step: Int) -> Rules {
   min_height = rng.below(4) * height_step
+  (storage_share, balcony_share) = (random_share(edit rng), random_share(edit rng))
   Rules {
     min_height,
     height_bands: if rng.below(3) == 0 {
@@ -133,8 +134,10 @@ pub fn random_rules(edit rng: random.Rng, step: Int, height_step: Int) -> Rules 
       random_bands(edit rng, min_height, height_step)
     },
     min_opening_area: rng.below(12) * step * step,
-    include_storage: flip(edit rng),
-    include_balconies: flip(edit rng),
+    include_storage: storage_share is none and flip(edit rng),
+    include_balconies: balcony_share is none and flip(edit rng),
+    storage_share,
+    balcony_share,
     max_wall_thickness: if rng.below(4) == 0 { none } else { rng.below(3) * small_step(step) / 2 },
     bedroom: random_bedroom_rules(edit rng, step, height_step),
   }
@@ -152,6 +155,15 @@ fn random_bands(edit rng: random.Rng, min_height: Int, height_step: Int) -> List
 
   rng.shuffle(edit bands)
   bands
+}
+
+fn random_share(edit rng: random.Rng) -> Share? {
+  if rng.below(3) > 0 { return none }
+  percent = 1 + rng.below(100)
+  Share {
+    percent,
+    max_percent: if flip(edit rng) { 0 } else { percent + rng.below(101 - percent) },
+  }
 }
 
 fn random_bedroom_rules(edit rng: random.Rng, step: Int, height_step: Int) -> BedroomRules {
