@@ -18,6 +18,7 @@ type Room struct {
 	Slopes        []Slope
 	Windows       []Window
 	HasEntrance   bool // The home is entered through this room.
+	Percent       int  // What it counts at, if the rules give its use a Share. It's 0 if the room gives none.
 }
 
 // Window is a window or a skylight to the outside.

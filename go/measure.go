@@ -172,6 +172,7 @@ func (e *encoder) room(room Room) (out C.floor_area_Room) {
 	})
 	out.windows.data, out.windows.size = encodeList(e, room.Windows, encodeWindow)
 	out.has_entrance = C.bool(room.HasEntrance)
+	out.percent = C.int64_t(room.Percent)
 	return out
 }
 
@@ -216,11 +217,27 @@ func (e *encoder) bedroomRules(rules BedroomRules) (out C.floor_area_BedroomRule
 	return out
 }
 
+func encodeHeightBand(band HeightBand) C.floor_area_HeightBand {
+	return C.floor_area_HeightBand{below: C.int64_t(band.Below), percent: C.int64_t(band.Percent)}
+}
+
+func encodeShare(share *Share) (out C.floor_area_ShareOrNone) {
+	if share != nil {
+		out.is_some = true
+		out.value.percent = C.int64_t(share.Percent)
+		out.value.max_percent = C.int64_t(share.MaxPercent)
+	}
+	return out
+}
+
 func (e *encoder) rules(rules Rules) (out C.floor_area_Rules) {
 	out.min_height = C.int64_t(rules.MinHeight)
+	out.height_bands.data, out.height_bands.size = encodeList(e, rules.HeightBands, encodeHeightBand)
 	out.min_opening_area = C.int64_t(rules.MinOpeningArea)
 	out.include_storage = C.bool(rules.IncludeStorage)
 	out.include_balconies = C.bool(rules.IncludeBalconies)
+	out.storage_share = encodeShare(rules.StorageShare)
+	out.balcony_share = encodeShare(rules.BalconyShare)
 	out.max_wall_thickness = noneIfZero(rules.MaxWallThickness)
 	out.bedroom = e.bedroomRules(rules.Bedroom)
 	return out
@@ -242,6 +259,10 @@ func decodeText(text C.floor_area_Text) string {
 
 func decodeShortfall(shortfall C.floor_area_Shortfall) Shortfall { return shortfalls[shortfall] }
 
+func decodeBand(band C.floor_area_Band) Band {
+	return Band{From: int(band.from), Below: int(band.below), Percent: int(band.percent), Area: int(band.area)}
+}
+
 func decodeRoom(room C.floor_area_RoomStatement) RoomStatement {
 	return RoomStatement{
 		Name:     decodeText(room.name),
@@ -249,11 +270,14 @@ func decodeRoom(room C.floor_area_RoomStatement) RoomStatement {
 		Use:      uses[room.use],
 		Area:     int(room.area),
 		Usable:   int(room.usable),
+		Bands:    decodeList(room.bands.data, room.bands.size, decodeBand),
+		Percent:  int(room.percent),
 		Included: int(room.included),
 		Excluded: Exclusions{
 			Overlap:    int(room.excluded.overlap),
 			Opening:    int(room.excluded.opening),
 			LowCeiling: int(room.excluded.low_ceiling),
+			Reduced:    int(room.excluded.reduced),
 			ByUse:      int(room.excluded.by_use),
 		},
 		IsBedroom:  bool(room.is_bedroom),

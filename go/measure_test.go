@@ -102,7 +102,8 @@ func TestALineWithEveryKindOfCut(t *testing.T) {
 		Openings: []Opening{{Name: "Stairs", Outline: Rectangle(300, 300, 200, 100)}},
 	}, Rules{MinHeight: 150, Bedroom: BedroomRules{Height: &HeightRule{Height: 230, MinPercent: 50}}}).Rooms[0]
 	expectEqual(t, line, RoomStatement{
-		Name: "Attic", Use: Bedroom, Area: 240_000, Usable: 174_000, Included: 174_000, TallArea: 142_000, IsBedroom: true,
+		Name: "Attic", Use: Bedroom, Area: 240_000, Usable: 174_000, Percent: 100, Included: 174_000,
+		TallArea: 142_000, IsBedroom: true,
 		Excluded: Exclusions{Overlap: 6000, Opening: 20_000, LowCeiling: 40_000},
 	})
 	expectEqual(t, line.Excluded.Total(), 66_000)
@@ -196,6 +197,9 @@ func TestRefusals(t *testing.T) {
 		`room "Den" has a height that's negative or over 1 km`: {{
 			Name: "Den", Use: Balcony, Outline: square, CeilingHeight: -1,
 		}},
+		`room "Den" has a share that the rules don't allow`: {{
+			Name: "Den", Use: Balcony, Outline: square, Percent: 50,
+		}},
 		`room "Den" has a slope that doesn't have three spots`: {{
 			Name: "Den", Use: Living, Outline: square, CeilingHeight: 250,
 			Slopes: []Slope{{Spots: []Spot{{0, 300, 50}, {200, 0, 250}}}},
@@ -211,6 +215,12 @@ func TestBadRules(t *testing.T) {
 		`the headroom rule has a height that's negative or over 1 km`: {MinHeight: -1},
 		`the maximum wall thickness is negative or over 1 km`:         {MaxWallThickness: -1},
 		`the minimum opening area is negative`:                        {MinOpeningArea: -1},
+
+		`height band 2 isn't above the minimum height`: {MinHeight: 100, HeightBands: []HeightBand{{200, 50}, {100, 25}}},
+		`height band 1 isn't above the minimum height`: {HeightBands: []HeightBand{{}}},
+
+		`the storage share has a percentage that's out of range`:   {StorageShare: &Share{}},
+		`the balcony share is given for floor that counts in full`: {BalconyShare: &Share{Percent: 25}, IncludeBalconies: true},
 	} {
 		expectRefusal(t, railroadFlat(), rules, message)
 	}

@@ -98,6 +98,33 @@ func isMostlyOutside(opening Opening, home Home) bool {
 	return outside > inside
 }
 
+// bandAt finds the band that a usable tile is in, if there's one. It leaves the area out.
+func bandAt(room Room, p Point, rules Rules) (band Band, found bool) {
+	band.From = rules.MinHeight
+	for _, given := range rules.HeightBands {
+		if hasHeadroom(room, p, given.Below) {
+			band.From = max(band.From, given.Below)
+		} else if !found || given.Below < band.Below {
+			band.Below, band.Percent, found = given.Below, given.Percent, true
+		}
+	}
+	return band, found
+}
+
+func modelPercent(room Room, rules Rules) int {
+	switch {
+	case room.Percent != 0:
+		return room.Percent
+	case room.Use == Storage && rules.StorageShare != nil:
+		return rules.StorageShare.Percent
+	case room.Use == Balcony && rules.BalconyShare != nil:
+		return rules.BalconyShare.Percent
+	case room.Use == Storage && !rules.IncludeStorage, room.Use == Balcony && !rules.IncludeBalconies:
+		return 0
+	}
+	return 100
+}
+
 func modelAreas(room Room, home Home, rules Rules) RoomStatement {
 	var kept, open []Point
 	for _, other := range home.Rooms {
@@ -112,6 +139,8 @@ func modelAreas(room Room, home Home, rules Rules) RoomStatement {
 	}
 
 	line := RoomStatement{Name: room.Name, Story: room.Story, Use: room.Use, Area: areaIn(room.Outline)}
+	line.Percent = modelPercent(room, rules)
+	hundredths, bandAreas := 0, map[Band]int{}
 	for _, p := range tilesIn(room.Outline) {
 		switch {
 		case slices.Contains(kept, p):
@@ -120,17 +149,30 @@ func modelAreas(room Room, home Home, rules Rules) RoomStatement {
 			line.Excluded.Opening += tileArea
 		case !hasHeadroom(room, p, rules.MinHeight):
 			line.Excluded.LowCeiling += tileArea
-		case room.Use == Storage && !rules.IncludeStorage, room.Use == Balcony && !rules.IncludeBalconies:
-			line.Usable += tileArea
-			line.Excluded.ByUse += tileArea
 		default:
 			line.Usable += tileArea
-			line.Included += tileArea
-			if rule := rules.Bedroom.Height; rule == nil || hasHeadroom(room, p, rule.Height) {
+			if band, found := bandAt(room, p, rules); found {
+				bandAreas[band] += tileArea
+				hundredths += tileArea * band.Percent
+			} else {
+				hundredths += tileArea * 100
+			}
+			if rule := rules.Bedroom.Height; line.Percent > 0 && (rule == nil || hasHeadroom(room, p, rule.Height)) {
 				line.TallArea += tileArea
 			}
 		}
 	}
+
+	for band, area := range bandAreas {
+		band.Area = area
+		line.Bands = append(line.Bands, band)
+	}
+	slices.SortFunc(line.Bands, func(a, b Band) int { return a.From - b.From })
+
+	counted := hundredths / 100
+	line.Included = counted * line.Percent / 100
+	line.Excluded.Reduced = line.Usable - counted
+	line.Excluded.ByUse = counted - line.Included
 	return line
 }
 
@@ -196,13 +238,13 @@ func modelTotals(lines []RoomStatement) (totals Totals) {
 	for _, line := range lines {
 		totals.Advertisable += line.Included
 		totals.Excluded += line.Area - line.Included
-		switch usable := line.Included + line.Excluded.ByUse; line.Use {
+		switch counted := line.Included + line.Excluded.ByUse; line.Use {
 		case Storage:
-			totals.Storage += usable
+			totals.Storage += counted
 		case Balcony:
-			totals.Balcony += usable
+			totals.Balcony += counted
 		default:
-			totals.Living += usable
+			totals.Living += counted
 		}
 		if line.IsBedroom {
 			totals.Bedrooms++

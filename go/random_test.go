@@ -66,6 +66,36 @@ func (d dice) home() (home Home) {
 	return home
 }
 
+func (d dice) bands(minHeight int) []HeightBand {
+	bands, last := make([]HeightBand, d.Intn(4)), HeightBand{Below: minHeight}
+	for _, i := range d.Perm(len(bands)) {
+		last = HeightBand{last.Below + d.tiles(1, 3), last.Percent + 1 + d.Intn(33)}
+		bands[i] = last
+	}
+	return bands
+}
+
+func (d dice) share(countsInFull bool) *Share {
+	if countsInFull || d.oneIn(2) {
+		return nil
+	}
+	share := &Share{Percent: 1 + d.Intn(100)}
+	if d.oneIn(2) {
+		share.MaxPercent = share.Percent + d.Intn(101-share.Percent)
+	}
+	return share
+}
+
+// givePercents has some of the rooms whose use has a share give their own percentage.
+func (d dice) givePercents(rooms []Room, rules Rules) {
+	shares := map[Use]*Share{Storage: rules.StorageShare, Balcony: rules.BalconyShare}
+	for i, room := range rooms {
+		if share := shares[room.Use]; share != nil && d.oneIn(2) {
+			rooms[i].Percent = 1 + d.Intn(max(share.Percent, share.MaxPercent))
+		}
+	}
+}
+
 func (d dice) rules() Rules {
 	rules := Rules{
 		MinHeight:        d.tiles(0, 4),
@@ -75,6 +105,8 @@ func (d dice) rules() Rules {
 		MaxWallThickness: d.Intn(6) * tile / 2,
 		Bedroom:          BedroomRules{MinArea: d.Intn(6) * tileArea},
 	}
+	rules.HeightBands = d.bands(rules.MinHeight)
+	rules.StorageShare, rules.BalconyShare = d.share(rules.IncludeStorage), d.share(rules.IncludeBalconies)
 	if d.oneIn(2) {
 		rules.Bedroom.Height = &HeightRule{Height: d.tiles(2, 7), MinPercent: 25 * (1 + d.Intn(4))}
 	}
@@ -104,6 +136,7 @@ func TestEveryFieldAgreesWithCountingTiles(t *testing.T) {
 
 	for range 5000 {
 		home, rules := d.home(), d.rules()
+		d.givePercents(home.Rooms, rules)
 		got := mustMeasure(t, home, rules)
 		want := modelStatement(home, rules, got)
 		expectEqual(t, got, want)
@@ -113,9 +146,12 @@ func TestEveryFieldAgreesWithCountingTiles(t *testing.T) {
 		note("several stray openings", len(got.StrayOpenings) > 1)
 		note("several stray doors", len(got.StrayDoors) > 1)
 
-		for _, line := range got.Rooms {
+		for i, line := range got.Rooms {
 			expectEqual(t, line.Included+line.Excluded.Total(), line.Area)
-			note("a bedroom that's only partly tall", line.IsBedroom && line.TallArea < line.Included)
+			note("a bedroom that's only partly tall", line.IsBedroom && line.TallArea < line.Usable)
+			note("a bedroom that counts in part", line.IsBedroom && line.Included < line.Usable)
+			note("several bands and a share", len(line.Bands) > 1 && line.Included > 0 && line.Percent < 100)
+			note("a room's own percentage", home.Rooms[i].Percent > 0 && line.Included > 0)
 			note("a bedroom behind two rooms", line.IsBedroom && len(line.Route) > 2)
 			for _, shortfall := range []Shortfall{ShortOfSize, ShortOfHeight, ShortOfWindow, ShortOfAccess} {
 				note("a lack of only "+string(shortfall), slices.Equal(line.Shortfalls, []Shortfall{shortfall}))

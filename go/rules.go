@@ -7,12 +7,27 @@ type Rules struct {
 	IncludeStorage   bool
 	IncludeBalconies bool
 
+	// These may be in any order, but a higher one has to count more than a lower. Floor that's above
+	// all of them, or open to the sky, counts in full.
+	HeightBands []HeightBand
+
+	// A use that has a share can't also be included in full.
+	StorageShare, BalconyShare *Share
+
 	// A door between rooms that are further apart than this is reported, and gives no access. If
 	// it's 0, doors are taken on trust.
 	MaxWallThickness int
 
 	Bedroom BedroomRules
 }
+
+// HeightBand counts floor at Percent, from 1 to 99, in rooms of every use. It starts at the next
+// lower band's Below, or at MinHeight, and stops just short of its own.
+type HeightBand struct{ Below, Percent int }
+
+// Share counts the rooms of one use at Percent, from 1 to 100, unless a room gives its own, from 1
+// to MaxPercent. A MaxPercent of 0 means the same as Percent.
+type Share struct{ Percent, MaxPercent int }
 
 // BedroomRules are the conditions for being called a bedroom. MinArea is judged on the room's
 // Included area, and the percentages are of its Usable floor. A nil condition isn't applied.

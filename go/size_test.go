@@ -75,7 +75,8 @@ func TestTheLargestAreas(t *testing.T) {
 		MinArea: 13*strip + 1, Window: &WindowRule{MinArea: km*km + 1},
 	}})
 	expectEqual(t, statement.Rooms[0], RoomStatement{
-		Name: "Hangar", Use: Bedroom, Area: 20 * strip, Usable: 13 * strip, Included: 13 * strip, TallArea: 13 * strip,
+		Name: "Hangar", Use: Bedroom, Area: 20 * strip, Usable: 13 * strip, Percent: 100,
+		Included: 13 * strip, TallArea: 13 * strip,
 		Excluded:   Exclusions{Overlap: 2 * strip, Opening: 2 * strip, LowCeiling: 3 * strip},
 		Shortfalls: []Shortfall{ShortOfSize, ShortOfWindow},
 	})
@@ -83,6 +84,24 @@ func TestTheLargestAreas(t *testing.T) {
 	expectEqual(t, statement.Overlaps, []Overlap{{"Hangar", "Store", strip}, {"Hangar", "Deck", strip}})
 	expectEqual(t, statement.Totals,
 		Totals{Advertisable: 13 * strip, Excluded: 9 * strip, Living: 13 * strip, Storage: strip, Balcony: strip})
+}
+
+// No rules can have more than 99 bands, since their percentages have to rise.
+func TestTheMostBandsOverTheLargestRoom(t *testing.T) {
+	const km, strip = 100_000, 40_000_000_000
+	hangar := Room{Name: "Hangar", Use: Storage, Outline: Rectangle(-10*km, -10*km, 20*km, 20*km), CeilingHeight: km}
+	hangar.Slopes = []Slope{{Spots: []Spot{{-10 * km, 0, 0}, {-10 * km, 1, 0}, {10 * km, 0, km}}}}
+	rules := Rules{StorageShare: &Share{Percent: 99}}
+	var bands []Band
+	for percent := 1; percent <= 99; percent++ {
+		rules.HeightBands = append(rules.HeightBands, HeightBand{1000 * percent, percent})
+		bands = append(bands, Band{1000 * (percent - 1), 1000 * percent, percent, strip})
+	}
+
+	line := mustMeasure(t, Home{Rooms: []Room{hangar}}, rules).Rooms[0]
+	expectEqual(t, line.Bands, bands)
+	expectEqual(t, line.Excluded, Exclusions{Reduced: 1_980_000_000_000, ByUse: 20_200_000_000})
+	expectEqual(t, line.Included, 1_999_800_000_000)
 }
 
 // The library has to answer or refuse, and never stop, with numbers at and beyond its limits.

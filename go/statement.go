@@ -28,7 +28,9 @@ type RoomStatement struct {
 	Story    int
 	Use      Use
 	Area     int
-	Usable   int // The floor that's left after overlaps, openings and floor that's too low.
+	Usable   int    // The floor that's left after overlaps, openings and floor that's too low.
+	Bands    []Band // The height bands that the room has floor in, lowest first.
+	Percent  int    // Its share by use, which is 100 if that use counts in full, and 0 if it's left out.
 	Included int
 	Excluded Exclusions
 
@@ -37,6 +39,9 @@ type RoomStatement struct {
 	TallArea   int         // The usable floor that reaches any HeightRule. It's 0 for a use that's left out.
 	Route      []string    // The rooms from an entrance to this one, if an AccessRule allows a way.
 }
+
+// Band is the Area of usable floor whose headroom reaches From and is under Below. It counts at Percent.
+type Band struct{ From, Below, Percent, Area int }
 
 // Shortfall is a condition for a bedroom that a room doesn't meet.
 type Shortfall string
@@ -53,17 +58,18 @@ type Exclusions struct {
 	Overlap    int // Another room keeps it.
 	Opening    int // It's an opening in the floor.
 	LowCeiling int // It has too little headroom.
-	ByUse      int // It's storage or a balcony, and the rules leave that out.
+	Reduced    int // The height bands take it off.
+	ByUse      int // It's storage or a balcony, and the rules leave that out or only count a share of it.
 }
 
 // Total adds up the exclusions.
-func (e Exclusions) Total() int { return e.Overlap + e.Opening + e.LowCeiling + e.ByUse }
+func (e Exclusions) Total() int { return e.Overlap + e.Opening + e.LowCeiling + e.Reduced + e.ByUse }
 
 // Totals are the figures for the whole home.
 type Totals struct {
 	Advertisable int
 	Excluded     int
-	// These are the usable floor of each kind, whether or not the rules let it be advertised.
+	// These are the floor of each kind after the height bands, and before its share by use.
 	Living, Storage, Balcony int
 	Bedrooms                 int // How many rooms qualify.
 }
