@@ -8,6 +8,7 @@ import (
 	"fmt"
 	"io"
 	"os"
+	"slices"
 	"strconv"
 	"strings"
 	"text/tabwriter"
@@ -59,20 +60,7 @@ func squareMeters(area int) string { return fmt.Sprintf("%d.%04d", area/10_000, 
 
 func format(statement floorarea.Statement) string {
 	var text strings.Builder
-	table := tabwriter.NewWriter(&text, 0, 0, 2, ' ', tabwriter.AlignRight)
-	fmt.Fprintln(table, "Area m²\tIncluded\tOverlap\tOpening\tToo low\tBy use\t  Room")
-	for _, room := range statement.Rooms {
-		out := room.Excluded
-		for _, area := range []int{room.Area, room.Included, out.Overlap, out.Opening, out.LowCeiling, out.ByUse} {
-			if area == 0 {
-				fmt.Fprint(table, "-\t")
-			} else {
-				fmt.Fprint(table, squareMeters(area), "\t")
-			}
-		}
-		fmt.Fprintf(table, "  %s (%s)\n", printable(room.Name), describe(room))
-	}
-	table.Flush()
+	writeTable(&text, statement.Rooms)
 
 	totals := statement.Totals
 	fmt.Fprintf(&text, "\nAdvertisable: %s m², with %s m² excluded\n",
@@ -81,6 +69,9 @@ func format(statement floorarea.Statement) string {
 		squareMeters(totals.Living), squareMeters(totals.Storage), squareMeters(totals.Balcony))
 	fmt.Fprintf(&text, "Bedrooms: %d\n", totals.Bedrooms)
 
+	for _, room := range statement.Rooms {
+		writeWorking(&text, room)
+	}
 	for _, overlap := range statement.Overlaps {
 		fmt.Fprintf(&text, "Check: %s overlaps %s by %s m².\n",
 			printable(overlap.Room), printable(overlap.YieldsTo), squareMeters(overlap.Area))
@@ -93,6 +84,45 @@ func format(statement floorarea.Statement) string {
 			printable(door.From), printable(door.To))
 	}
 	return text.String()
+}
+
+func writeTable(text *strings.Builder, rooms []floorarea.RoomStatement) {
+	hasReduced := slices.ContainsFunc(rooms, func(room floorarea.RoomStatement) bool { return room.Excluded.Reduced > 0 })
+	table := tabwriter.NewWriter(text, 0, 0, 2, ' ', tabwriter.AlignRight)
+	fmt.Fprint(table, "Area m²\tIncluded\tOverlap\tOpening\tToo low\t")
+	if hasReduced {
+		fmt.Fprint(table, "Reduced\t")
+	}
+	fmt.Fprintln(table, "By use\t  Room")
+
+	for _, room := range rooms {
+		out := room.Excluded
+		areas := []int{room.Area, room.Included, out.Overlap, out.Opening, out.LowCeiling}
+		if hasReduced {
+			areas = append(areas, out.Reduced)
+		}
+		for _, area := range append(areas, out.ByUse) {
+			if area == 0 {
+				fmt.Fprint(table, "-\t")
+			} else {
+				fmt.Fprint(table, squareMeters(area), "\t")
+			}
+		}
+		fmt.Fprintf(table, "  %s (%s)\n", printable(room.Name), describe(room))
+	}
+	table.Flush()
+}
+
+// writeWorking says what counts in part, so that a reader can check the room's figures.
+func writeWorking(text *strings.Builder, room floorarea.RoomStatement) {
+	for _, band := range room.Bands {
+		fmt.Fprintf(text, "In part: %s has %s m² from %d to %d cm high, counted at %d%%.\n",
+			printable(room.Name), squareMeters(band.Area), band.From, band.Below, band.Percent)
+	}
+	if 0 < room.Percent && room.Percent < 100 {
+		fmt.Fprintf(text, "In part: %s has %s m² of %s, counted at %d%%.\n",
+			printable(room.Name), squareMeters(room.Usable-room.Excluded.Reduced), room.Use, room.Percent)
+	}
 }
 
 func describe(room floorarea.RoomStatement) string {

@@ -16,6 +16,8 @@ var (
 	attic string
 	//go:embed testdata/attic.txt
 	atticStatement string
+	//go:embed testdata/attic_in_part.txt
+	atticInPartStatement string
 )
 
 func call(input string) (code int, out, log string) {
@@ -44,6 +46,54 @@ func TestRoomsThatDontFit(t *testing.T) {
 		"Check: Balcony and Closet are too far apart for a door.\n"
 	if code != 1 || !strings.HasSuffix(out, want) {
 		t.Errorf("exit %d\n%s", code, out)
+	}
+}
+
+// inPart has a listing of the attic count floor from 1 to 2 m high at half, and balconies at a quarter.
+func inPart(input string) string {
+	return strings.Replace(input, `"MinHeight": 150`,
+		`"MinHeight": 100, "HeightBands": [{"Below": 200, "Percent": 50}], "BalconyShare": {"Percent": 25}`, 1)
+}
+
+func TestAtticInPart(t *testing.T) {
+	if code, out, log := call(inPart(attic)); code != 0 || out != atticInPartStatement || log != "" {
+		t.Errorf("exit %d\n%s%s", code, out, log)
+	}
+}
+
+func TestTheWorkingComesBeforeTheChecks(t *testing.T) {
+	code, out, _ := call(inPart(misfit))
+	if code != 1 || !strings.Contains(out, "of balcony, counted at 25%.\nCheck: West room overlaps") {
+		t.Errorf("exit %d\n%s", code, out)
+	}
+}
+
+func TestTheWorkingForALoft(t *testing.T) {
+	const loft = `{
+		"Rules": {
+			"MinHeight": 100, "HeightBands": [{"Below": 200, "Percent": 50}],
+			"StorageShare": {"Percent": 75, "MaxPercent": %d}
+		},
+		"Home": {"Rooms": [{
+			"Name": "Loft", "Use": "storage", "CeilingHeight": %d, "Percent": %d,
+			"Outline": [{"X": 0, "Y": 0}, {"X": 101, "Y": 0}, {"X": 101, "Y": 103}, {"X": 0, "Y": 103}]
+		}]}
+	}`
+	const band = "In part: Loft has 1.0403 m² from 100 to 200 cm high, counted at 50%.\n"
+	for _, c := range []struct {
+		maxPercent, ceiling, percent int
+		hasReduced                   bool
+		working                      string
+	}{
+		{0, 180, 0, true, band + "In part: Loft has 0.5201 m² of storage, counted at 75%.\n"},
+		{100, 180, 100, true, band},
+		{100, 200, 99, false, "In part: Loft has 1.0403 m² of storage, counted at 99%.\n"},
+		{0, 99, 1, false, "In part: Loft has 0.0000 m² of storage, counted at 1%.\n"},
+	} {
+		code, out, log := call(fmt.Sprintf(loft, c.maxPercent, c.ceiling, c.percent))
+		if code != 0 || strings.Contains(out, "Reduced") != c.hasReduced || !strings.HasSuffix(out, "Bedrooms: 0\n"+c.working) {
+			t.Errorf("exit %d\n%s%s", code, out, log)
+		}
 	}
 }
 
@@ -119,6 +169,7 @@ func TestEveryNameStaysInItsPlace(t *testing.T) {
 	for _, input := range []string{
 		attic,
 		misfit,
+		inPart(attic),
 		strings.Replace(attic, `"CeilingHeight": 260`, `"CeilingHeight": -1`, 1),
 		strings.Replace(attic, `"To": "Closet"`, `"To": "Nowhere"`, 1),
 	} {
