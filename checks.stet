@@ -6,8 +6,8 @@ import ./geometry/region { Shape, shared_area }
 import ./home { Home, Room, Slope, Window }
 import ./rules { Rules, Share }
 import ./valid_input {
-  are_valid_bands, are_valid_rules, has_allowed_percents, has_distinct_names, is_valid_home,
-  is_valid_outline, is_valid_room, is_valid_slope,
+  are_valid_bands, are_valid_rules, has_allowed_percents, has_distinct_names, is_valid_band,
+  is_valid_home, is_valid_outline, is_valid_room, is_valid_slope, neighbors_rise,
 }
 
 pub table Fault   | reason: Str {
@@ -139,6 +139,8 @@ fn check_bands(rules: Rules) fails Problem {
   claim succeeds == are_valid_bands(rules)
 
   for index, band in rules.height_bands {
+    invariant every done in rules.height_bands[..index] { is_valid_band(done, rules.min_height) }
+
     subject = "height band {index + 1}"
     if band.below <= rules.min_height { fail Problem { subject, fault: :low_band } }
     if band.below > max_height { fail Problem { subject, fault: :bad_height } }
@@ -146,6 +148,7 @@ fn check_bands(rules: Rules) fails Problem {
   }
 
   bands = rules.rising_bands()
+  proof neighbors_rise(rules.height_bands, bands)
   for i in 1..bands.size {
     if bands[i].below == bands[i - 1].below or bands[i].percent <= bands[i - 1].percent {
       fail Problem { subject: "the height bands", fault: :not_rising }

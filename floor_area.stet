@@ -6,7 +6,10 @@ import ./bands { area_after_bands }
 import ./bedrooms { Evidence, meets_conditions, names_what_is_missed, shortfalls }
 import ./checks { Problem, check_home, check_room_percents, check_rules }
 import ./doors { find_stray_doors, joins_distant_rooms }
-import ./floors { Floor, area_reaching, has_ceiling_below, measure_floors, tall_height }
+import ./floors {
+  Floor, are_bands_of, area_reaching, bands_count_in_part, has_ceiling_below, measure_floors,
+  tall_height,
+}
 import ./geometry/outline { twice_the_area }
 import ./home { Door, Home, Room }
 import ./openings { holes_in, names_stray_openings }
@@ -145,6 +148,7 @@ export fn measure(home: Home, rules: Rules) -> Statement fails Problem {
   for i, room in home.rooms {
     invariant rooms.size == i and every k, line in rooms { shows(line, survey.floors[k]) }
 
+    proof bands_count_in_part(survey.floors[i].bands, room, home, rules)
     rooms.push(room_statement(room, survey.floors[i], routes.get(room.name) else [], rules))
   }
 
@@ -165,6 +169,8 @@ fn doors_except(home: Home, strays: [Door]) -> List<Door> {
 }
 
 fn room_statement(room: Room, floor: Floor, route: [Text], rules: Rules) -> RoomStatement {
+  proved require every band in floor.bands { 1 <= band.percent <= 99 }
+  proved require 0 <= share_by_use(room, rules) <= 100
   claim accounts_for(result, room, rules)
   claim result.is_bedroom == qualifies(result, room, rules)
   claim has_right_shortfalls(result, room, rules)
@@ -233,6 +239,7 @@ spec fn accounts_for(line: RoomStatement, room: Room, rules: Rules) -> Bool {
     and out.low_ceiling >= 0
     and out.reduced >= 0
     and out.by_use >= 0
+    and line.usable - out.reduced == area_after_bands(line.usable, line.bands)
     and line.percent == share_by_use(room, rules)
     and line.included == (line.usable - out.reduced) * line.percent / 100
     and (line.percent > 0 or line.tall_area == 0)
@@ -257,6 +264,7 @@ spec fn has_every_cut(line: RoomStatement, room: Room, home: Home, rules: Rules)
     and line.area - out.overlap - out.opening
       == area_left(room.outline, kept, holes_in(room, home, rules))
     and line.usable == area_reaching(rules.min_height, room, home, rules)
+    and are_bands_of(line.bands, room, home, rules)
     and (line.percent == 0
       or line.tall_area == area_reaching(tall_height(rules), room, home, rules))
 }

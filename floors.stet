@@ -1,7 +1,7 @@
 // Cuts away the parts of a room's floor that don't count.
 
 import ./areas { area_left }
-import ./bands { find_bands }
+import ./bands { find_bands, lists_bands }
 import ./footprints { Footprint }
 import ./geometry/outline { Point, signed_double_area, twice_the_area }
 import ./holes { large_openings }
@@ -12,7 +12,7 @@ import ./overlaps {
 }
 import ./rules { Rules }
 import ./statement { Band, Overlap }
-import ./valid_input { has_distinct_names }
+import ./valid_input { are_valid_bands, has_distinct_names, sorted_bands_are_valid }
 
 // What's left of a room after each cut. Each figure is the exact area rounded down, so what's left
 // is never overstated, and the differences between the figures add up to the whole.
@@ -92,6 +92,19 @@ spec fn is_floor_of(floor: Floor, room: Room, home: Home, rules: Rules) -> Bool 
     and floor.solid == area_left(room.outline, kept, holes_in(room, home, rules))
     and floor.usable == area_reaching(rules.min_height, room, home, rules)
     and floor.tall == area_reaching(tall_height(rules), room, home, rules)
+    and are_bands_of(floor.bands, room, home, rules)
+}
+
+pub spec fn are_bands_of(bands: [Band], room: Room, home: Home, rules: Rules) -> Bool {
+  opaque
+
+  lists_bands(bands, rules.min_height, rules.rising_bands(), areas_reaching(room, home, rules))
+}
+
+// The floor that reaches the minimum height, and then the floor that reaches each band's top.
+pub spec fn areas_reaching(room: Room, home: Home, rules: Rules) -> [Int] {
+  [area_reaching(rules.min_height, room, home, rules)]
+    + rules.rising_bands().map(band => area_reaching(band.below, room, home, rules))
 }
 
 // The room's own solid floor that has this much headroom.
@@ -125,6 +138,12 @@ fn measure_floor(room: Room, kept: [List<Point>], open: [List<Point>], rules: Ru
   usable = area_with_headroom(room, kept, open, rules.min_height)
   rising = rules.rising_bands()
   above = rising.map(band => area_with_headroom(room, kept, open, band.below))
+  prove every home: Home {
+    if kept == keepers_of(room, home) and open == holes_in(room, home, rules) {
+      [usable] + above == areas_reaching(room, home, rules)
+    }
+  }
+
   Floor {
     whole: signed_double_area(room.outline).abs() / 2,
     own: area_left(room.outline, kept),
@@ -142,4 +161,11 @@ fn area_with_headroom(room: Room, kept: [List<Point>], open: [List<Point>], heig
 
 pub spec fn has_ceiling_below(room: Room, height: Int) -> Bool {
   room.ceiling_height is some(ceiling) and ceiling < height
+}
+
+pub proof fn bands_count_in_part(bands: [Band], room: Room, home: Home, rules: Rules) {
+  require are_valid_bands(rules) and are_bands_of(bands, room, home, rules)
+  claim every band in bands { 1 <= band.percent <= 99 }
+
+  sorted_bands_are_valid(rules)
 }

@@ -56,7 +56,12 @@ pub data WindowRule {
 // uses.
 pub data AccessRule { never_through: List<Use> = [] }
 
-pub fn Rules.rising_bands(self) -> List<HeightBand> { @height_bands.sorted_by(band => band.below) }
+pub fn Rules.rising_bands(self) -> List<HeightBand> {
+  claim is_permutation(result, @height_bands)
+  claim every i in 1..result.size { result[i - 1].below <= result[i].below }
+
+  @height_bands.sorted_by(band => band.below)
+}
 
 // A room's share by use, which is 100 if that use counts in full, and 0 if it's left out.
 pub fn Rules.percent_for(self, room: Room) -> Int {

@@ -78,14 +78,21 @@ pub spec fn are_valid_rules(rules: Rules) -> Bool {
 }
 
 pub spec fn are_valid_bands(rules: Rules) -> Bool {
-  bands = rules.height_bands
+  opaque
 
-  (every band in bands {
-    rules.min_height < band.below <= 100_000 and 1 <= band.percent <= 99
-  })
-    and every i, band in bands {
-      every j in 0..i { rises_to(band, bands[j]) or rises_to(bands[j], band) }
-    }
+  (every band in rules.height_bands { is_valid_band(band, rules.min_height) })
+    and every_two_rise(rules.height_bands)
+}
+
+pub spec fn is_valid_band(band: HeightBand, min_height: Int) -> Bool {
+  min_height < band.below <= 100_000 and 1 <= band.percent <= 99
+}
+
+// Of any two bands, one is both higher than the other and counts for more.
+pub spec fn every_two_rise(bands: [HeightBand]) -> Bool {
+  every i, band in bands {
+    every j in 0..i { rises_to(band, bands[j]) or rises_to(bands[j], band) }
+  }
 }
 
 pub spec fn rises_to(lower: HeightBand, higher: HeightBand) -> Bool {
@@ -118,3 +125,33 @@ spec fn is_on_plan(point: Point) -> Bool {
 }
 
 spec fn is_length(length: Int) -> Bool { 0 <= length <= 100_000 }
+
+// Once the bands are sorted, it's enough to compare each with the next.
+pub proof fn neighbors_rise(given: [HeightBand], sorted: [HeightBand]) {
+  require is_permutation(sorted, given)
+  require every i in 1..sorted.size { sorted[i - 1].below <= sorted[i].below }
+  claim every_two_rise(given) == every i in 1..sorted.size { rises_to(sorted[i - 1], sorted[i]) }
+
+  permutation_all_pairs(sorted, given, (a, b) => rises_to(a, b) or rises_to(b, a))
+  prove every_two_rise(given) == every_two_rise(sorted)
+  if every i in 1..sorted.size { rises_to(sorted[i - 1], sorted[i]) } { rise_carries_on(sorted) }
+}
+
+proof fn rise_carries_on(bands: [HeightBand]) {
+  require every i in 1..bands.size { rises_to(bands[i - 1], bands[i]) }
+  claim every i, band in bands {
+    every j in 0..i { rises_to(bands[j], band) }
+  }
+
+  if bands.size > 1 { rise_carries_on(bands[..bands.size - 1]) }
+}
+
+pub proof fn sorted_bands_are_valid(rules: Rules) {
+  require are_valid_bands(rules)
+
+  spec rising = rules.rising_bands()
+  claim every band in rising { is_valid_band(band, rules.min_height) }
+  claim every i in 1..rising.size { rises_to(rising[i - 1], rising[i]) }
+
+  neighbors_rise(rules.height_bands, rising)
+}
