@@ -32,14 +32,17 @@ pub fn find_bands(min_height: Int, rising: [HeightBand], reaching: [Int]) -> Lis
 
 // Adds each band's area at its percentage to the floor above the bands, and rounds down once.
 pub fn area_after_bands(usable: Int, bands: [Band]) -> Int {
-  claim result
-    == usable - bands.sum(band => band.area) + bands.sum(band => band.area * band.percent) / 100
+  claim result == counts_for(usable, bands)
   claim if every band in bands { band.area >= 0 and 0 <= band.percent <= 100 } {
     usable - bands.sum(band => band.area) <= result <= usable
   }
 
   above = usable - bands.sum(band => band.area)
   above + bands.sum(band => band.area * band.percent) / 100
+}
+
+pub spec fn counts_for(usable: Int, bands: [Band]) -> Int {
+  usable - bands.sum(band => band.area) + bands.sum(band => band.area * band.percent) / 100
 }
 
 // Each band that has floor is listed once, in order, and nothing else is.
@@ -109,4 +112,24 @@ pub proof fn more_floor_never_counts_less(
     more_floor_never_counts_less(rising[..last], rounded, exact, scale, rising[last].percent)
     prove (top_percent - rising[last].percent) * (exact[last + 1] - rounded[last + 1] * scale) >= 0
   }
+}
+
+pub proof fn one_list_of_bands(
+  a: [Band],
+  b: [Band],
+  min_height: Int,
+  rising: [HeightBand],
+  reaching: [Int],
+) {
+  require lists_bands(a, min_height, rising, reaching)
+    and lists_bands(b, min_height, rising, reaching)
+  require every i in 1..rising.size { rising[i - 1].below < rising[i].below }
+  claim a == b
+
+  prove every i, band in rising {
+    every j in 0..i { rising[j].below < band.below }
+  }
+
+  prove a.map(band => band.below) == b.map(band => band.below)
+  prove a.size == b.size and every i, band in a { band.below == b[i].below }
 }

@@ -2,7 +2,7 @@
 
 import ./access { Routes, find_routes, is_route_to }
 import ./areas { area_left }
-import ./bands { area_after_bands }
+import ./bands { area_after_bands, counts_for }
 import ./bedrooms { Evidence, meets_conditions, names_what_is_missed, shortfalls }
 import ./checks { Problem, check_home, check_room_percents, check_rules }
 import ./doors { find_stray_doors, joins_distant_rooms }
@@ -161,7 +161,7 @@ export fn measure(home: Home, rules: Rules) -> Statement fails Problem {
   }
 }
 
-fn doors_except(home: Home, strays: [Door]) -> List<Door> {
+pub fn doors_except(home: Home, strays: [Door]) -> List<Door> {
   claim every door in result { home.doors.has(door) and not strays.has(door) }
   claim every door in home.doors { strays.has(door) or result.has(door) }
 
@@ -223,7 +223,7 @@ spec fn shows(line: RoomStatement, floor: Floor) -> Bool {
 }
 
 // The line is about this room, its parts add up, and it only includes what the room's use allows.
-spec fn accounts_for(line: RoomStatement, room: Room, rules: Rules) -> Bool {
+pub spec fn accounts_for(line: RoomStatement, room: Room, rules: Rules) -> Bool {
   out = line.excluded
 
   line.name == room.name
@@ -239,7 +239,9 @@ spec fn accounts_for(line: RoomStatement, room: Room, rules: Rules) -> Bool {
     and out.low_ceiling >= 0
     and out.reduced >= 0
     and out.by_use >= 0
-    and line.usable - out.reduced == area_after_bands(line.usable, line.bands)
+    and line.usable - out.reduced == counts_for(line.usable, line.bands)
+    and (every band in line.bands { band.area > 0 })
+    and 0 <= line.percent <= 100
     and line.percent == share_by_use(room, rules)
     and line.included == (line.usable - out.reduced) * line.percent / 100
     and (line.percent > 0 or line.tall_area == 0)
@@ -256,7 +258,7 @@ spec fn share_by_use(room: Room, rules: Rules) -> Int {
   if room.percent == 0 { share.percent } else { room.percent }
 }
 
-spec fn has_every_cut(line: RoomStatement, room: Room, home: Home, rules: Rules) -> Bool {
+pub spec fn has_every_cut(line: RoomStatement, room: Room, home: Home, rules: Rules) -> Bool {
   out = line.excluded
   kept = keepers_of(room, home)
 
@@ -269,7 +271,7 @@ spec fn has_every_cut(line: RoomStatement, room: Room, home: Home, rules: Rules)
       or line.tall_area == area_reaching(tall_height(rules), room, home, rules))
 }
 
-spec fn qualifies(line: RoomStatement, room: Room, rules: Rules) -> Bool {
+pub spec fn qualifies(line: RoomStatement, room: Room, rules: Rules) -> Bool {
   room.use == :bedroom
     and meets_conditions(room, line.included, line.usable, line.tall_area, rules.bedroom)
     and (rules.bedroom.access is none or not line.route.is_empty())
