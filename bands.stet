@@ -4,7 +4,7 @@ import ./rules { HeightBand }
 import ./statement { Band }
 
 // Returns the bands that a room has floor in. `rising` are the rules' bands, lowest first.
-// `reaching` has the floor that reaches `min_height`, and then the floor that reaches each's top.
+// `reaching` has the floor that reaches `min_height`, and then that which reaches each band's top.
 pub fn find_bands(min_height: Int, rising: [HeightBand], reaching: [Int]) -> List<Band> {
   require reaching.size == rising.size + 1
   claim lists_bands(result, min_height, rising, reaching)
@@ -92,6 +92,7 @@ spec fn hundredths_in(rising: [HeightBand], reaching: [Int]) -> Int {
 }
 
 // Rounding the floor that reaches a height moves some into the band below, which counts for less.
+// The floor above these bands counts at `top_percent`.
 pub proof fn more_floor_never_counts_less(
   rising: [HeightBand],
   rounded: [Int],
@@ -110,6 +111,8 @@ pub proof fn more_floor_never_counts_less(
   last = rising.size - 1
   if last >= 0 {
     more_floor_never_counts_less(rising[..last], rounded, exact, scale, rising[last].percent)
+
+    // This is why the percentages have to rise: it's what rounding at this band's top costs.
     prove (top_percent - rising[last].percent) * (exact[last + 1] - rounded[last + 1] * scale) >= 0
   }
 }
@@ -125,11 +128,4 @@ pub proof fn one_list_of_bands(
     and lists_bands(b, min_height, rising, reaching)
   require every i in 1..rising.size { rising[i - 1].below < rising[i].below }
   claim a == b
-
-  prove every i, band in rising {
-    every j in 0..i { rising[j].below < band.below }
-  }
-
-  prove a.map(band => band.below) == b.map(band => band.below)
-  prove a.size == b.size and every i, band in a { band.below == b[i].below }
 }

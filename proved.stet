@@ -4,15 +4,14 @@ import ./access { find_routes }
 import ./bands { hundredths, lists_bands, more_floor_never_counts_less, one_list_of_bands }
 import ./doors { joins_distant_rooms }
 import ./floor_area { accounts_for, doors_except, has_every_cut, measure, qualifies }
-import ./floors { areas_reaching, bands_count_in_part }
+import ./floors { areas_reaching }
 import ./geometry/outline { twice_the_area }
 import ./home { Door, Home, Room }
 import ./openings { holes_in }
-import ./rules { HeightBand, Rules }
+import ./rules { Rules }
 import ./statement { RoomStatement }
 import ./valid_input {
-  are_valid_bands, are_valid_rules, has_allowed_percents, is_valid_home, neighbors_rise,
-  sorted_bands_are_valid,
+  are_valid_bands, are_valid_rules, has_allowed_percents, is_valid_home, sorted_bands_are_valid,
 }
 
 // The laws below are about any line that meets `is_line_of`. This shows that all of `measure`'s do.
@@ -85,16 +84,10 @@ pub proof fn rounding_never_adds(
 
   claim line.included * scale * 100 * 100 <= line.percent * hundredths(rising, exact)
 
-  sorted_bands_are_valid(rules)
   more_floor_never_counts_less(rising, rounded, exact, scale, 100)
   counted = line.usable - line.excluded.reduced
   prove lists_bands(line.bands, rules.min_height, rising, rounded)
-  prove rounded[0] == line.usable
-  bands_count_in_part(line.bands, room, home, rules)
   prove line.bands.sum(band => band.area * band.percent) >= 0
-  unfold lists_bands(line.bands, rules.min_height, rising, rounded)
-  prove counted == hundredths(rising, rounded) / 100
-  prove counted * 100 <= hundredths(rising, rounded)
   prove counted * 100 * scale <= hundredths(rising, exact)
   prove line.percent >= 0 and line.included * 100 <= counted * line.percent
 }
@@ -113,17 +106,12 @@ pub proof fn bands_never_add(
   claim after.included <= before.included
   claim before.is_bedroom or not after.is_bedroom
 
-  unfold holes_in(room, home, rules)
-  unfold holes_in(room, home, unbanded)
   prove lists_bands(
     before.bands,
     rules.min_height,
     unbanded.rising_bands(),
     areas_reaching(room, home, unbanded),
   )
-  prove before.bands.is_empty()
-  prove before.usable == after.usable and before.percent == after.percent
-  prove before.excluded.reduced == 0
 }
 
 pub proof fn band_order_is_ignored(

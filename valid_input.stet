@@ -132,8 +132,6 @@ pub proof fn neighbors_rise(given: [HeightBand], sorted: [HeightBand]) {
   require every i in 1..sorted.size { sorted[i - 1].below <= sorted[i].below }
   claim every_two_rise(given) == every i in 1..sorted.size { rises_to(sorted[i - 1], sorted[i]) }
 
-  permutation_all_pairs(sorted, given, (a, b) => rises_to(a, b) or rises_to(b, a))
-  prove every_two_rise(given) == every_two_rise(sorted)
   if every i in 1..sorted.size { rises_to(sorted[i - 1], sorted[i]) } { rise_carries_on(sorted) }
 }
 
@@ -152,6 +150,4 @@ pub proof fn sorted_bands_are_valid(rules: Rules) {
   spec rising = rules.rising_bands()
   claim every band in rising { is_valid_band(band, rules.min_height) }
   claim every i in 1..rising.size { rises_to(rising[i - 1], rising[i]) }
-
-  neighbors_rise(rules.height_bands, rising)
 }
