@@ -69,7 +69,7 @@ fmt.Println(room.Included, room.Excluded.LowCeiling, room.IsBedroom, room.Shortf
 - **Floor may count in part.** With `MinHeight: 100` and `HeightBands: []HeightBand{{Below: 200, Percent: 50}}`, floor from 1 to 2 m high counts at half. With `BalconyShare: &Share{Percent: 25, MaxPercent: 50}`, a balcony counts at a quarter, or at its own `Percent` of up to half. `StorageShare` does the same for storage. Each line shows the working, from `Usable` through `Bands` and `Percent` to `Included`. A bedroom's size is judged on `Included`, and its percentages for height and windows on `Usable`.
 - **Check `Fits()` before you publish.** Overlapping rooms, an opening with less than half of its area in the rooms of its story, and a door between distant rooms are reported beside the figures. Doors are only checked if you set `MaxWallThickness`. `Fits()` doesn't notice a room that's on the wrong story or far from the others, or a slope that's only partly over its room. Input that can't be measured, such as an outline that crosses itself, gives an `*InputError`.
 - **A bedroom is held only to the conditions in the rules.** None of them judges a room's width, the size of the window that opens, the headroom along a route, or the width of a door. So a strip of 0.6 by 12 m meets a minimum of 7 m², a fixed pane and a tiny vent meet `MustOpen`, and a route may lead through a crawl space, or by a door between rooms that only meet at a corner.
-- **Limits.** Points are within 10 km of the origin along each axis, and heights are at most 1 km, which keeps the arithmetic exact. Ten rooms take about 0.1 ms, and a thousand about 0.1 s. Time grows faster than size, above all if rooms overlap: 100 rooms that are drawn on top of each other take 0.5 s, and 400 take 30 s. A ceiling of 1,800 slopes takes 12 s, and one opening across 5,000 rooms 4 s. One outline of 20,000 corners takes 4 s, and several times that if anything is cut from it. Each height band measures every room once more, which adds up to half to the time. There can be 99, and the 100 stacked rooms then take 9 s. A call can't be canceled, so limit the rooms, openings, slopes, corners and bands of a listing that comes from outside.
+- **Limits.** Points are within 10 km of the origin along each axis, and heights are at most 1 km, which keeps the arithmetic exact. Ten rooms take about 0.1 ms, and a thousand about 0.1 s. Time grows faster than size, above all if rooms overlap: 100 rooms that are drawn on top of each other take 0.5 s, and 400 take 30 s. A ceiling of 1,800 slopes takes 12 s, and one opening across 5,000 rooms 4 s. One outline of 20,000 corners takes 4 s, and several times that if anything is cut from it. Each height band measures every room once more, which can add about half to the time. There can be 99, and the 100 stacked rooms then take 9 s. A call can't be canceled, so limit the rooms, openings, slopes, corners and bands of a listing that comes from outside.
 
 [NOTES.md](NOTES.md) has the decisions that the spec left open.
 
