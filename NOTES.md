@@ -1,7 +1,7 @@
 # Notes
 
 ## Open questions about the spec
-None.
+- **Whose closet is storage that opens off two bedrooms?** The ticket on closets would give it to both, which counts its floor twice, against rule 2: one wardrobe could make two small rooms into bedrooms. For now it's neither room's own, and counts for neither. It could instead be divided, or go to a room that the listing names.
 
 ## Rules that must always hold
 1. A room's included and excluded areas add up to its area, in whole square centimeters, and the home's totals are the sums of its rooms'.
@@ -12,6 +12,7 @@ None.
 6. A home never fits if one of its openings lies mostly outside the rooms.
 7. Adding height bands to rules that had none never makes a room larger, and never makes it a bedroom.
 8. The order of the height bands never changes a statement.
+9. Counting closets changes no included or excluded area, and never takes a bedroom away.
 
 ## Other rules
 - Areas are exact until they're rounded down, once after each cut. What a cut excludes is the difference between two such figures, so it's within 1 cm² of exact. A reported overlap is rounded up, so that a sliver shows.
@@ -30,8 +31,11 @@ None.
 - Where a slope runs below the floor, that floor is excluded as too low, whatever the rules say.
 - A slope may be outlined far beyond its room, since one roof covers many rooms.
 - A room's story and its distance from the others are taken on trust.
-- Only a room whose use is `bedroom` qualifies as one. It needs some included floor, even if the agency sets no conditions. Beyond that, it's held only to the conditions that an agency can supply, whose limits are in README.md.
-- A bedroom's size is its included area. The percentages for height and windows are of its usable floor, and are judged on the statement's whole square centimeters, so that a reader can check them. A room that's within 1 cm² of the line can go either way.
+- Only a room whose use is `bedroom` qualifies as one. It needs some included floor of its own, even if the agency sets no conditions. Beyond that, it's held only to the conditions that an agency can supply, whose limits are in README.md.
+- A bedroom's size is its included area plus its `ClosetArea`. Height, window and access are judged without its closets. The percentages for height and windows are of its usable floor, and are judged on the statement's whole square centimeters, so that a reader can check them. A room that's within 1 cm² of the line can go either way.
+- A closet is a storage room that opens off a bedroom, by a door on the same story that isn't reported as too far apart. The door may name either room first. Storage that's only reached through another closet isn't one. A closet stays storage, in its own line and in the totals.
+- Under `CountClosets`, a room whose use is `bedroom` has the floor of its own closets as its `ClosetArea`, whether or not it qualifies. That floor is after cuts and bands and before any share, so it counts whether or not storage is advertised. `ClosetArea` is 0 for other uses, and when the rule is off.
+- A closet counts once, however many doors lead to it. If it's a closet of several rooms whose use is `bedroom`, it counts for none, even if only one of them could qualify. A door to a room of another use, such as a hall, doesn't stop it from counting.
 - `TallArea` is real floor, so it can exceed the included area. It's 0 for a use that's left out.
 - A bedroom height rule whose height is 0 is refused with "has no height". One that has no percentage either is refused for the percentage. A `MinHeight` of 0 means no minimum.
 - Access goes by a room's use, so barring bedrooms also bars a would-be bedroom that doesn't qualify. The room with the entrance is passed through like any other.
@@ -40,5 +44,5 @@ None.
 - An outline may repeat a corner or touch itself, as it has to around a chimney.
 - Names are compared exactly, and mustn't be blank. A door that names no room is refused, and so is a slope that's over none of its room.
 - The small caller refuses a listing with a field that's unknown or given twice, or with a corner or a spot that lacks a number.
-- The small caller's table has a Reduced column only if some room has such an area. Between the totals and any checks it prints the working, room by room: a line for each band, then one for a share from 1 to 99, with the area that the share applies to, even if that's 0.
+- The small caller's table has a Reduced column only if some room has such an area. Between the totals and any checks it prints the working, room by room: a line for each band, then one for a share from 1 to 99, with the area that the share applies to, even if that's 0, then one for a `ClosetArea` that isn't 0.
 - A name may hold any character, and the library returns it as it came, in an error too. The small caller prints control characters and direction marks as escapes, such as `\n`.
