@@ -5,20 +5,28 @@ import ./rules { BedroomRules, HeightRule, WindowRule }
 import ./statement { Shortfall }
 
 // What's been worked out about a room.
-pub data Evidence { included: Int, usable: Int, tall_area: Int, is_reachable: Bool = false }
+pub data Evidence {
+  included: Int,
+  closet_area: Int = 0,
+  usable: Int,
+  tall_area: Int,
+  is_reachable: Bool = false,
+}
 
 // Lists each condition that a room doesn't meet.
 pub fn shortfalls(room: Room, evidence: Evidence, rules: BedroomRules) -> List<Shortfall> {
   claim result.is_empty()
-    == (meets_conditions(room, evidence.included, evidence.usable, evidence.tall_area, rules)
-      and (rules.access is none or evidence.is_reachable))
+    == (meets_conditions(
+      room, evidence.included, evidence.closet_area, evidence.usable, evidence.tall_area, rules,
+    ) and (rules.access is none or evidence.is_reachable))
   claim names_what_is_missed(
-    result, room, evidence.included, evidence.usable, evidence.tall_area, evidence.is_reachable,
-    rules,
+    result, room, evidence.included, evidence.closet_area, evidence.usable, evidence.tall_area,
+    evidence.is_reachable, rules,
   )
 
   var missed = List<Shortfall>()
-  if evidence.included < max(rules.min_area, 1) { missed.push(:size) }
+  size = evidence.included + evidence.closet_area
+  if evidence.included <= 0 or size < rules.min_area { missed.push(:size) }
   if rules.height is some(rule) and not is_tall_enough(evidence, rule) { missed.push(:height) }
   if rules.window is some(rule) and not has_enough_windows(room.windows, evidence.usable, rule) {
     missed.push(:window)
@@ -44,11 +52,12 @@ fn has_enough_windows(windows: [Window], floor_area: Int, rule: WindowRule) -> B
 pub spec fn meets_conditions(
   room: Room,
   included: Int,
+  closet_area: Int,
   usable: Int,
   tall_area: Int,
   rules: BedroomRules,
 ) -> Bool {
-  meets_size(included, rules)
+  meets_size(included, closet_area, rules)
     and meets_height(usable, tall_area, rules)
     and meets_windows(room, usable, rules)
 }
@@ -58,18 +67,21 @@ pub spec fn names_what_is_missed(
   missed: [Shortfall],
   room: Room,
   included: Int,
+  closet_area: Int,
   usable: Int,
   tall_area: Int,
   is_reachable: Bool,
   rules: BedroomRules,
 ) -> Bool {
-  missed.has(:size) != meets_size(included, rules)
+  missed.has(:size) != meets_size(included, closet_area, rules)
     and missed.has(:height) != meets_height(usable, tall_area, rules)
     and missed.has(:window) != meets_windows(room, usable, rules)
     and missed.has(:access) != (rules.access is none or is_reachable)
 }
 
-spec fn meets_size(area: Int, rules: BedroomRules) -> Bool { area > 0 and area >= rules.min_area }
+spec fn meets_size(included: Int, closet_area: Int, rules: BedroomRules) -> Bool {
+  included > 0 and included + closet_area >= rules.min_area
+}
 
 spec fn meets_height(area: Int, tall_area: Int, rules: BedroomRules) -> Bool {
   rule = rules.height else return true

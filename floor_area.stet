@@ -5,6 +5,7 @@ import ./areas { area_left }
 import ./bands { area_after_bands, counts_for }
 import ./bedrooms { Evidence, meets_conditions, names_what_is_missed, shortfalls }
 import ./checks { Problem, check_home, check_room_percents, check_rules }
+import ./closets { find_closet_areas }
 import ./doors { find_stray_doors, joins_distant_rooms }
 import ./floors {
   Floor, are_bands_of, area_reaching, bands_count_in_part, has_ceiling_below, measure_floors,
@@ -144,12 +145,21 @@ export fn measure(home: Home, rules: Rules) -> Statement fails Problem {
   }
 
   survey = measure_floors(home, rules)
+  closet_areas = if rules.bedroom.count_closets {
+    counted = survey.floors.map(floor => area_after_bands(floor.usable, floor.bands))
+    find_closet_areas(home.rooms, doors_except(home, stray_doors), counted)
+  } else {
+    List.filled(home.rooms.size, 0)
+  }
+
   var rooms = List<RoomStatement>()
   for i, room in home.rooms {
     invariant rooms.size == i and every k, line in rooms { shows(line, survey.floors[k]) }
 
     proof bands_count_in_part(survey.floors[i].bands, room, home, rules)
-    rooms.push(room_statement(room, survey.floors[i], routes.get(room.name) else [], rules))
+    rooms.push(
+      room_statement(room, survey.floors[i], closet_areas[i], routes.get(room.name) else [], rules)
+    )
   }
 
   Statement {
@@ -168,13 +178,19 @@ pub fn doors_except(home: Home, strays: [Door]) -> List<Door> {
   home.doors.filter(door => not strays.has(door))
 }
 
-fn room_statement(room: Room, floor: Floor, route: [Text], rules: Rules) -> RoomStatement {
+fn room_statement(
+  room: Room,
+  floor: Floor,
+  closet_area: Int,
+  route: [Text],
+  rules: Rules,
+) -> RoomStatement {
   proved require every band in floor.bands { 1 <= band.percent <= 99 }
   proved require 0 <= share_by_use(room, rules) <= 100
   claim accounts_for(result, room, rules)
   claim result.is_bedroom == qualifies(result, room, rules)
   claim has_right_shortfalls(result, room, rules)
-  claim result.route == route and shows(result, floor)
+  claim result.route == route and result.closet_area == closet_area and shows(result, floor)
   claim result.included <= floor.usable and result.tall_area <= floor.tall
 
   counted = area_after_bands(floor.usable, floor.bands)
@@ -184,6 +200,7 @@ fn room_statement(room: Room, floor: Floor, route: [Text], rules: Rules) -> Room
 
   evidence = Evidence {
     included,
+    closet_area,
     usable: floor.usable,
     tall_area,
     is_reachable: not route.is_empty(),
@@ -207,6 +224,7 @@ fn room_statement(room: Room, floor: Floor, route: [Text], rules: Rules) -> Room
       by_use: counted - included,
     },
     tall_area,
+    closet_area,
     route,
     is_bedroom: room.use == :bedroom and missed.is_empty(),
     shortfalls: missed,
@@ -273,7 +291,9 @@ pub spec fn has_every_cut(line: RoomStatement, room: Room, home: Home, rules: Ru
 
 pub spec fn qualifies(line: RoomStatement, room: Room, rules: Rules) -> Bool {
   room.use == :bedroom
-    and meets_conditions(room, line.included, line.usable, line.tall_area, rules.bedroom)
+    and meets_conditions(
+      room, line.included, line.closet_area, line.usable, line.tall_area, rules.bedroom,
+    )
     and (rules.bedroom.access is none or not line.route.is_empty())
 }
 
@@ -283,7 +303,8 @@ spec fn has_right_shortfalls(line: RoomStatement, room: Room, rules: Rules) -> B
   if room.use != :bedroom { return line.shortfalls.is_empty() }
   has_route = not line.route.is_empty()
   names_what_is_missed(
-    line.shortfalls, room, line.included, line.usable, line.tall_area, has_route, rules.bedroom,
+    line.shortfalls, room, line.included, line.closet_area, line.usable, line.tall_area, has_route,
+    rules.bedroom,
   )
 }
 

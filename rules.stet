@@ -38,6 +38,8 @@ pub data BedroomRules {
   height: HeightRule? = none,
   window: WindowRule? = none,
   access: AccessRule? = none,
+  // The floor of the room's own closets counts toward its size too.
+  count_closets: Bool = false,
 }
 
 // At least this share of the floor has at least this much headroom.

@@ -40,6 +40,9 @@ pub data RoomStatement {
   // The usable floor that reaches the height for a bedroom, or all of it if the rules give none.
   // It's 0 for a use that's left out.
   tall_area: Int,
+  // The closet floor that counts toward its size. It's 0 unless its use is `bedroom`, and the rules
+  // count closets.
+  closet_area: Int,
   // The rooms from an entrance to this one. It's empty if there's no access rule, or no way that
   // the rule allows.
   route: List<Text>,
