@@ -1,5 +1,5 @@
-// Compares the library's doors, routes and bedrooms with a plain reading of the rules, on random
-// homes. It takes each room's areas from the statement, since model.tests checks those.
+// Compares the library's doors, routes, closets and bedrooms with a plain reading of the rules, on
+// random homes. It takes each room's areas from the statement, since model.tests checks those.
 
 import random
 import ./distances { are_within }
@@ -45,9 +45,24 @@ fn all_ways(home: Home, doors: [Door], rule: AccessRule) -> List<List<Text>> {
   ways
 }
 
+fn is_closet_of(closet: RoomStatement, room: RoomStatement, doors: [Door]) -> Bool {
+  (closet.use, room.use) == (:storage, :bedroom)
+    and closet.story == room.story
+    and are_joined(closet.name, room.name, doors)
+}
+
+fn is_shared(closet: RoomStatement, lines: [RoomStatement], doors: [Door]) -> Bool {
+  lines.count(room => is_closet_of(closet, room, doors)) > 1
+}
+
+fn closet_floor(room: RoomStatement, lines: [RoomStatement], doors: [Door]) -> Int {
+  own = lines.filter(line => is_closet_of(line, room, doors) and not is_shared(line, lines, doors))
+  own.sum(closet => closet.usable - closet.excluded.reduced)
+}
+
 fn missed_conditions(room: Room, line: RoomStatement, rules: BedroomRules) -> List<Shortfall> {
   var missed = List<Shortfall>()
-  if line.included == 0 or line.included < rules.min_area { missed.push(:size) }
+  if line.included == 0 or line.included + line.closet_area < rules.min_area { missed.push(:size) }
   if rules.height is some(rule)
       and line.tall_area < (line.usable * rule.min_percent).ceil_div(100) {
     missed.push(:height)
@@ -88,6 +103,14 @@ test "doors, routes and bedrooms agree with a plain reading of the rules" {
         expect line.route.is_empty()
       }
 
+      closets = if rules.bedroom.count_closets {
+        closet_floor(line, statement.rooms, doors)
+      } else {
+        0
+      }
+
+      expect line.closet_area == closets
+
       if room.use == :bedroom {
         missed = missed_conditions(room, line, rules.bedroom)
         expect line.shortfalls == missed and line.is_bedroom == missed.is_empty()
@@ -101,4 +124,41 @@ test "doors, routes and bedrooms agree with a plain reading of the rules" {
   // The homes have to be varied enough that each condition decides a verdict by itself.
   expect verdicts.has([]) and Shortfall.all.all(shortfall => verdicts.has([shortfall]))
   expect stray_doors >= 10 and longest_route >= 4
+}
+
+test "counting closets only mends a lack of size, and counts no storage twice" {
+  set_time_limit(120s)
+  step = each(grid_steps)
+  var rng = random.new(5), gained = 0, shared = 0
+  for _ in 0..3 * homes_per_grid {
+    var home = random_home(edit rng, step, 70), rules = random_rules(edit rng, step, 70)
+    for edit room in home.rooms {
+      if room.use is :living | :kitchen | :bathroom { room.use = :storage }
+    }
+
+    rules.bedroom.min_area *= 4
+    rules.bedroom.count_closets = false
+    before = measure(home, rules)
+    rules.bedroom.count_closets = true
+    after = measure(home, rules)
+
+    doors = home.doors.filter(door => not is_stray(door, home, rules, step))
+    var expected = copy before
+    for edit line in expected.rooms {
+      line.closet_area = closet_floor(line, before.rooms, doors)
+      if line.included > 0 and line.included + line.closet_area >= rules.bedroom.min_area {
+        line.shortfalls.retain(shortfall => shortfall != :size)
+        line.is_bedroom = line.use == :bedroom and line.shortfalls.is_empty()
+      }
+    }
+
+    expected.totals.bedrooms = expected.rooms.count(line => line.is_bedroom)
+    expect after == expected
+    expect after.rooms.sum(line => line.closet_area) <= after.totals.storage
+
+    gained += after.totals.bedrooms - before.totals.bedrooms
+    shared += after.rooms.count(line => line.usable > 0 and is_shared(line, after.rooms, doors))
+  }
+
+  expect gained >= 10 and shared >= 10
 }

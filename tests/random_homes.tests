@@ -167,7 +167,7 @@ fn random_share(edit rng: random.Rng) -> Share? {
 }
 
 fn random_bedroom_rules(edit rng: random.Rng, step: Int, height_step: Int) -> BedroomRules {
-  var rules = BedroomRules { min_area: rng.below(4) * step * step }
+  var rules = BedroomRules { min_area: rng.below(4) * step * step, count_closets: flip(edit rng) }
   if rng.below(8) > 0 {
     rules.height = HeightRule {
       height: max(1, rng.below(5) * height_step),
