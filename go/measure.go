@@ -196,6 +196,7 @@ func (e *encoder) home(home Home) (out C.floor_area_Home) {
 
 func (e *encoder) bedroomRules(rules BedroomRules) (out C.floor_area_BedroomRules) {
 	out.min_area = C.int64_t(rules.MinArea)
+	out.count_closets = C.bool(rules.CountClosets)
 	if rule := rules.Height; rule != nil {
 		out.height.is_some = true
 		out.height.value.height = C.int64_t(rule.Height)
@@ -283,6 +284,7 @@ func decodeRoom(room C.floor_area_RoomStatement) RoomStatement {
 		IsBedroom:  bool(room.is_bedroom),
 		Shortfalls: decodeList(room.shortfalls.data, room.shortfalls.size, decodeShortfall),
 		TallArea:   int(room.tall_area),
+		ClosetArea: int(room.closet_area),
 		Route:      decodeList(room.route.data, room.route.size, decodeText),
 	}
 }

@@ -251,3 +251,19 @@ func TestCallsAtTheSameTime(t *testing.T) {
 	}
 	group.Wait()
 }
+
+func TestADistantClosetOnlyCountsIfDoorsAreTakenOnTrust(t *testing.T) {
+	home := Home{
+		Rooms: []Room{
+			room("Bed", Bedroom, Rectangle(0, 0, 200, 300)),
+			room("Wardrobe", Storage, Rectangle(241, 0, 60, 200)),
+		},
+		Doors: []Door{{"Bed", "Wardrobe"}},
+	}
+	for thickness, want := range map[int]int{40: 0, 0: 12_000} {
+		rules := Rules{MaxWallThickness: thickness, Bedroom: BedroomRules{MinArea: 70_000, CountClosets: true}}
+		line := mustMeasure(t, home, rules).Rooms[0]
+		expectEqual(t, line.ClosetArea, want)
+		expectEqual(t, line.IsBedroom, want > 0)
+	}
+}

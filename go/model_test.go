@@ -197,13 +197,17 @@ func isStray(door Door, home Home, limit int) bool {
 	return true
 }
 
+func areJoined(a, b string, doors []Door) bool {
+	return slices.Contains(doors, Door{a, b}) || slices.Contains(doors, Door{b, a})
+}
+
 // waysTo lists every allowed way from an entrance that ends with the given rooms.
 func waysTo(end []string, home Home, doors []Door, rule AccessRule) (ways [][]string) {
 	if named(home, end[0]).HasEntrance {
 		return [][]string{end}
 	}
 	for _, room := range home.Rooms {
-		joined := slices.Contains(doors, Door{room.Name, end[0]}) || slices.Contains(doors, Door{end[0], room.Name})
+		joined := areJoined(room.Name, end[0], doors)
 		if joined && !slices.Contains(end, room.Name) && !slices.Contains(rule.NeverThrough, room.Use) {
 			ways = append(ways, waysTo(append([]string{room.Name}, end...), home, doors, rule)...)
 		}
@@ -211,8 +215,28 @@ func waysTo(end []string, home Home, doors []Door, rule AccessRule) (ways [][]st
 	return ways
 }
 
+// bedroomsOff names the bedrooms on a room's story that it has a door to.
+func bedroomsOff(closet Room, home Home, doors []Door) (names []string) {
+	for _, room := range home.Rooms {
+		if room.Use == Bedroom && room.Story == closet.Story && areJoined(room.Name, closet.Name, doors) {
+			names = append(names, room.Name)
+		}
+	}
+	return names
+}
+
+func modelClosetArea(room Room, home Home, doors []Door, rules Rules) (area int) {
+	for _, closet := range home.Rooms {
+		if closet.Use == Storage && slices.Equal(bedroomsOff(closet, home, doors), []string{room.Name}) {
+			line := modelAreas(closet, home, rules)
+			area += line.Usable - line.Excluded.Reduced
+		}
+	}
+	return area
+}
+
 func modelShortfalls(room Room, line RoomStatement, rules BedroomRules) (missed []Shortfall) {
-	if line.Included == 0 || line.Included < rules.MinArea {
+	if line.Included == 0 || line.Included+line.ClosetArea < rules.MinArea {
 		missed = append(missed, ShortOfSize)
 	}
 	if rule := rules.Height; rule != nil && 100*line.TallArea < rule.MinPercent*line.Usable {
@@ -281,6 +305,9 @@ func modelStatement(home Home, rules Rules, answer Statement) (statement Stateme
 					line.Route = way
 				}
 			}
+		}
+		if rules.Bedroom.CountClosets {
+			line.ClosetArea = modelClosetArea(room, home, doors, rules)
 		}
 		if room.Use == Bedroom {
 			line.Shortfalls = modelShortfalls(room, line, rules.Bedroom)

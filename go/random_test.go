@@ -103,7 +103,7 @@ func (d dice) rules() Rules {
 		IncludeStorage:   d.oneIn(2),
 		IncludeBalconies: d.oneIn(2),
 		MaxWallThickness: d.Intn(6) * tile / 2,
-		Bedroom:          BedroomRules{MinArea: d.Intn(6) * tileArea},
+		Bedroom:          BedroomRules{MinArea: d.Intn(6) * tileArea, CountClosets: d.oneIn(2)},
 	}
 	rules.HeightBands = d.bands(rules.MinHeight)
 	rules.StorageShare, rules.BalconyShare = d.share(rules.IncludeStorage), d.share(rules.IncludeBalconies)
@@ -152,6 +152,10 @@ func TestEveryFieldAgreesWithCountingTiles(t *testing.T) {
 			note("a bedroom that counts in part", line.IsBedroom && line.Included < line.Usable)
 			note("several bands and a share", len(line.Bands) > 1 && line.Included > 0 && line.Percent < 100)
 			note("a room's own percentage", home.Rooms[i].Percent > 0 && line.Included > 0)
+			note("a size that closets make up", 0 < line.Included && line.Included < rules.Bedroom.MinArea &&
+				line.Included+line.ClosetArea >= rules.Bedroom.MinArea)
+			note("a shared closet", rules.Bedroom.CountClosets && line.Use == Storage && line.Usable > 0 &&
+				len(got.StrayDoors) == 0 && len(bedroomsOff(home.Rooms[i], home, home.Doors)) > 1)
 			note("a bedroom behind two rooms", line.IsBedroom && len(line.Route) > 2)
 			for _, shortfall := range []Shortfall{ShortOfSize, ShortOfHeight, ShortOfWindow, ShortOfAccess} {
 				note("a lack of only "+string(shortfall), slices.Equal(line.Shortfalls, []Shortfall{shortfall}))

@@ -36,6 +36,11 @@ type BedroomRules struct {
 	Height  *HeightRule
 	Window  *WindowRule
 	Access  *AccessRule
+
+	// CountClosets adds the floor of a room's own closets to what MinArea is judged on. A closet is a
+	// Storage room on the same story, with a door to the bedroom that isn't reported. One that opens
+	// off several bedrooms counts for none of them.
+	CountClosets bool
 }
 
 // HeightRule asks for at least Height of headroom over MinPercent of the floor, which is 1 to 100.

@@ -49,6 +49,30 @@ func TestAThousandRooms(t *testing.T) {
 	expectEqual(t, totals.Bedrooms, 1000)
 }
 
+func TestAThousandClosets(t *testing.T) {
+	home, rules := rowOfBedrooms(1000), strictRules
+	for i, bedroom := range home.Rooms {
+		closet := room(fmt.Sprint("Closet ", i), Storage, Rectangle(i*310, 360, 200, 60))
+		home.Rooms = append(home.Rooms, closet)
+		home.Doors = append(home.Doors, Door{bedroom.Name, closet.Name})
+	}
+	rules.Bedroom.MinArea, rules.Bedroom.CountClosets = 75_000+12_000, true
+	expectEqual(t, mustMeasure(t, home, rules).Totals.Bedrooms, 1000)
+}
+
+func TestAClosetThatNeedsMoreThan32Bits(t *testing.T) {
+	const km, half = 100_000, 2_000_000_000_000
+	line := mustMeasure(t, Home{
+		Rooms: []Room{
+			room("Hangar", Bedroom, Rectangle(-10*km, -10*km, 10*km, 20*km)),
+			room("Store", Storage, Rectangle(0, -10*km, 10*km, 20*km)),
+		},
+		Doors: []Door{{"Hangar", "Store"}},
+	}, Rules{Bedroom: BedroomRules{MinArea: 2 * half, CountClosets: true}}).Rooms[0]
+	expectEqual(t, line.ClosetArea, half)
+	expectEqual(t, line.IsBedroom, true)
+}
+
 func TestOverlappingRoundRooms(t *testing.T) {
 	const radius = 50_000
 	statement := mustMeasure(t, Home{Rooms: []Room{

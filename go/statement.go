@@ -37,6 +37,7 @@ type RoomStatement struct {
 	IsBedroom  bool
 	Shortfalls []Shortfall // Why a room whose use is Bedroom isn't one. It's empty for other rooms.
 	TallArea   int         // The usable floor that reaches any HeightRule. It's 0 for a use that's left out.
+	ClosetArea int         // The closet floor that counts toward a Bedroom's size, after bands and before any share.
 	Route      []string    // The rooms from an entrance to this one, if an AccessRule allows a way.
 }
 
