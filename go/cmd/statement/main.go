@@ -113,7 +113,7 @@ func writeTable(text *strings.Builder, rooms []floorarea.RoomStatement) {
 	table.Flush()
 }
 
-// writeWorking says what counts in part, so that a reader can check the room's figures.
+// writeWorking says what counts in part and what closets add, so that a reader can check the room's figures.
 func writeWorking(text *strings.Builder, room floorarea.RoomStatement) {
 	for _, band := range room.Bands {
 		fmt.Fprintf(text, "In part: %s has %s m² from %d to %d cm high, counted at %d%%.\n",
@@ -122,6 +122,10 @@ func writeWorking(text *strings.Builder, room floorarea.RoomStatement) {
 	if 0 < room.Percent && room.Percent < 100 {
 		fmt.Fprintf(text, "In part: %s has %s m² of %s, counted at %d%%.\n",
 			printable(room.Name), squareMeters(room.Usable-room.Excluded.Reduced), room.Use, room.Percent)
+	}
+	if room.ClosetArea != 0 {
+		fmt.Fprintf(text, "Closets: %s has %s m² more toward its size.\n",
+			printable(room.Name), squareMeters(room.ClosetArea))
 	}
 }
 

@@ -97,6 +97,23 @@ func TestTheWorkingForALoft(t *testing.T) {
 	}
 }
 
+func withClosets(input string) string {
+	return strings.Replace(input, `"MinArea": 70000`, `"MinArea": 70000, "CountClosets": true`, 1)
+}
+
+func TestAtticWithClosets(t *testing.T) {
+	const closets = "Closets: West room has 2.0000 m² more toward its size.\n"
+	const next = "In part: East room"
+	for input, want := range map[string]string{
+		attic:         atticStatement + closets,
+		inPart(attic): strings.Replace(atticInPartStatement, next, closets+next, 1),
+	} {
+		if code, out, log := call(withClosets(input)); code != 0 || out != want || log != "" {
+			t.Errorf("exit %d\n%s%s", code, out, log)
+		}
+	}
+}
+
 func TestStairsThatAlmostMissTheLounge(t *testing.T) {
 	code, out, _ := call(strings.NewReplacer(`"X": 300,`, `"X": 799,`, `"X": 390,`, `"X": 889,`).Replace(attic))
 	if code != 1 ||
@@ -170,6 +187,7 @@ func TestEveryNameStaysInItsPlace(t *testing.T) {
 		attic,
 		misfit,
 		inPart(attic),
+		withClosets(attic),
 		strings.Replace(attic, `"CeilingHeight": 260`, `"CeilingHeight": -1`, 1),
 		strings.Replace(attic, `"To": "Closet"`, `"To": "Nowhere"`, 1),
 	} {
