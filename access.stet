@@ -96,7 +96,7 @@ spec fn is_passable(name: Str, rooms: [Room], rule: AccessRule) -> Bool {
   any room in rooms { room.name == name and not rule.never_through.has(room.use) }
 }
 
-spec fn has_door(a: Str, b: Str, doors: [Door]) -> Bool {
+pub spec fn has_door(a: Str, b: Str, doors: [Door]) -> Bool {
   any door in doors {
     (door.from == a and door.to == b) or (door.from == b and door.to == a)
   }

@@ -5,7 +5,7 @@ import ./areas { area_left }
 import ./bands { area_after_bands, counts_for }
 import ./bedrooms { Evidence, meets_conditions, names_what_is_missed, shortfalls }
 import ./checks { Problem, check_home, check_room_percents, check_rules }
-import ./closets { find_closet_areas }
+import ./closets { find_closet_areas, floors_of, has_right_closets }
 import ./doors { find_stray_doors, joins_distant_rooms }
 import ./floors {
   Floor, are_bands_of, area_reaching, bands_count_in_part, has_ceiling_below, measure_floors,
@@ -83,6 +83,15 @@ export fn measure(home: Home, rules: Rules) -> Statement fails Problem {
     }
   }
 
+  claim if succeeds {
+    has_right_closets(
+      result.rooms,
+      home.rooms,
+      doors_except(home, result.stray_doors),
+      rules.bedroom,
+    )
+  }
+
   // A room is a bedroom exactly when it's meant as one, and meets every condition.
   claim if succeeds {
     every i, room in home.rooms {
@@ -147,6 +156,7 @@ export fn measure(home: Home, rules: Rules) -> Statement fails Problem {
   survey = measure_floors(home, rules)
   closet_areas = if rules.bedroom.count_closets {
     counted = survey.floors.map(floor => area_after_bands(floor.usable, floor.bands))
+    prove counted == survey.floors.map(floor => counts_for(floor.usable, floor.bands))
     find_closet_areas(home.rooms, doors_except(home, stray_doors), counted)
   } else {
     List.filled(home.rooms.size, 0)
@@ -155,6 +165,7 @@ export fn measure(home: Home, rules: Rules) -> Statement fails Problem {
   var rooms = List<RoomStatement>()
   for i, room in home.rooms {
     invariant rooms.size == i and every k, line in rooms { shows(line, survey.floors[k]) }
+    invariant every k, line in rooms { line.closet_area == closet_areas[k] }
 
     proof bands_count_in_part(survey.floors[i].bands, room, home, rules)
     rooms.push(
@@ -162,6 +173,7 @@ export fn measure(home: Home, rules: Rules) -> Statement fails Problem {
     )
   }
 
+  prove floors_of(rooms) == survey.floors.map(floor => counts_for(floor.usable, floor.bands))
   Statement {
     totals: totals_of(rooms),
     rooms,

@@ -2,6 +2,7 @@
 
 import ./access { find_routes }
 import ./bands { hundredths, lists_bands, more_floor_never_counts_less, one_list_of_bands }
+import ./closets { floors_of, has_right_closets, less_floor_never_gives_more }
 import ./doors { joins_distant_rooms }
 import ./floor_area { accounts_for, doors_except, has_every_cut, measure, qualifies }
 import ./floors { areas_reaching }
@@ -14,17 +15,24 @@ import ./valid_input {
   are_valid_bands, are_valid_rules, has_allowed_percents, is_valid_home, sorted_bands_are_valid,
 }
 
-// The laws below are about any line that meets `is_line_of`. This shows that all of `measure`'s do.
-pub fn line_at(index: Size, home: Home, rules: Rules) -> RoomStatement? {
-  require index < home.rooms.size
+// The laws below are about any lines that meet `are_lines_of`. This shows that `measure`'s do.
+pub fn lines_of(home: Home, rules: Rules) -> List<RoomStatement>? {
   claim (result is not none)
     == (is_valid_home(home) and are_valid_rules(rules) and has_allowed_percents(home, rules))
-  claim if result is some(line) { is_line_of(line, home.rooms[index], home, rules) }
+  claim if result is some(lines) { are_lines_of(lines, home, rules) }
 
   statement = measure(home, rules) catch _ { return none }
   proof same_doors(home.doors, statement.stray_doors, home, rules.max_wall_thickness)
   prove doors_except(home, statement.stray_doors) == fitting_doors(home, rules.max_wall_thickness)
-  statement.rooms[index]
+  statement.rooms
+}
+
+spec fn are_lines_of(lines: [RoomStatement], home: Home, rules: Rules) -> Bool {
+  doors = fitting_doors(home, rules.max_wall_thickness)
+
+  lines.size == home.rooms.size
+    and (every i, room in home.rooms { is_line_of(lines[i], room, home, rules) })
+    and has_right_closets(lines, home.rooms, doors, rules.bedroom)
 }
 
 spec fn is_line_of(line: RoomStatement, room: Room, home: Home, rules: Rules) -> Bool {
@@ -93,6 +101,31 @@ pub proof fn rounding_never_adds(
 }
 
 pub proof fn bands_never_add(
+  before: [RoomStatement],
+  after: [RoomStatement],
+  at: Size,
+  home: Home,
+  rules: Rules,
+) {
+  spec unbanded = Rules { ..rules, height_bands: [] }
+
+  require are_lines_of(before, home, unbanded) and are_lines_of(after, home, rules)
+  require at < home.rooms.size
+
+  claim after[at].included <= before[at].included
+  claim after[at].closet_area <= before[at].closet_area
+  claim before[at].is_bedroom or not after[at].is_bedroom
+
+  prove every i, room in home.rooms { floors_of(after)[i] <= floors_of(before)[i] } by {
+    bands_never_add_floor(before[i], after[i], room, home, rules)
+  }
+
+  doors = fitting_doors(home, rules.max_wall_thickness)
+  less_floor_never_gives_more(at, home.rooms, doors, floors_of(after), floors_of(before))
+  bands_never_add_floor(before[at], after[at], home.rooms[at], home, rules)
+}
+
+proof fn bands_never_add_floor(
   before: RoomStatement,
   after: RoomStatement,
   room: Room,
@@ -104,7 +137,8 @@ pub proof fn bands_never_add(
   require is_line_of(before, room, home, unbanded) and is_line_of(after, room, home, rules)
 
   claim after.included <= before.included
-  claim before.is_bedroom or not after.is_bedroom
+  claim after.usable - after.excluded.reduced <= before.usable - before.excluded.reduced
+  claim if after.closet_area <= before.closet_area { before.is_bedroom or not after.is_bedroom }
 
   prove lists_bands(
     before.bands,
@@ -115,6 +149,37 @@ pub proof fn bands_never_add(
 }
 
 pub proof fn band_order_is_ignored(
+  lines: [RoomStatement],
+  others: [RoomStatement],
+  at: Size,
+  home: Home,
+  rules: Rules,
+  reordered: Rules,
+) {
+  require reordered == Rules { ..rules, height_bands: reordered.height_bands }
+  require are_valid_bands(rules) and is_permutation(reordered.height_bands, rules.height_bands)
+  require are_lines_of(lines, home, rules) and are_lines_of(others, home, reordered)
+  require at < home.rooms.size
+  claim has_same_floor(others[at], lines[at])
+  claim others[at].closet_area == lines[at].closet_area
+  claim others[at].is_bedroom == lines[at].is_bedroom
+
+  prove every i, room in home.rooms { has_same_floor(others[i], lines[i]) } by {
+    band_order_changes_no_floor(lines[i], others[i], room, home, rules, reordered)
+  }
+
+  prove floors_of(others) == floors_of(lines)
+}
+
+spec fn has_same_floor(a: RoomStatement, b: RoomStatement) -> Bool {
+  a.bands == b.bands
+    and a.usable == b.usable
+    and a.tall_area == b.tall_area
+    and a.included == b.included
+    and a.excluded == b.excluded
+}
+
+proof fn band_order_changes_no_floor(
   line: RoomStatement,
   other: RoomStatement,
   room: Room,
@@ -125,11 +190,7 @@ pub proof fn band_order_is_ignored(
   require reordered == Rules { ..rules, height_bands: reordered.height_bands }
   require are_valid_bands(rules) and is_permutation(reordered.height_bands, rules.height_bands)
   require is_line_of(line, room, home, rules) and is_line_of(other, room, home, reordered)
-  claim other.bands == line.bands
-    and other.usable == line.usable
-    and other.tall_area == line.tall_area
-  claim other.included == line.included and other.excluded == line.excluded
-  claim other.is_bedroom == line.is_bedroom
+  claim has_same_floor(other, line)
 
   sorted_bands_are_valid(rules)
   permutation_sorted(reordered.rising_bands(), rules.rising_bands(), (a, b) => a.below < b.below)
