@@ -77,6 +77,10 @@ pub spec fn floors_of(lines: [RoomStatement]) -> [Int] {
   lines.map(line => line.usable - line.excluded.reduced)
 }
 
+pub spec fn storage_floor(lines: [RoomStatement]) -> Int {
+  lines.sum(line => if line.use == :storage { line.usable - line.excluded.reduced } else { 0 })
+}
+
 // Adds up those of `floors` whose rooms are the own closets of `rooms[at]`.
 spec fn closet_floor(at: Int, rooms: [Room], doors: [Door], floors: [Int]) -> Int {
   claim if every floor in floors { floor >= 0 } { result >= 0 }
@@ -116,5 +120,29 @@ pub proof fn less_floor_never_gives_more(
   last = less.size - 1
   if last >= 0 {
     less_floor_never_gives_more(at, rooms, doors, less[..last], more[..last])
+  }
+}
+
+pub proof fn each_closet_counts_once(
+  areas: [Int],
+  lines: [RoomStatement],
+  rooms: [Room],
+  doors: [Door],
+) {
+  spec floors = floors_of(lines)
+
+  require lines.size <= rooms.size
+  require every i, line in lines { line.use == rooms[i].use and floors[i] >= 0 }
+  require every at, area in areas { area == closet_floor(at, rooms, doors, floors) }
+
+  claim areas.sum() <= storage_floor(lines)
+
+  // Take the last room's floor back from its owner, if it has one.
+  last = lines.size - 1
+  if last >= 0 {
+    prove floors_of(lines[..last]) == floors[..last]
+    owner = range_list(0, areas.size).find_where(at => is_own_closet(rooms[last], at, rooms, doors))
+    rest = if owner is some(at) { areas.with_item_at(at, areas[at] - floors[last]) } else { areas }
+    each_closet_counts_once(rest, lines[..last], rooms, doors)
   }
 }

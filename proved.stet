@@ -2,14 +2,16 @@
 
 import ./access { find_routes }
 import ./bands { hundredths, lists_bands, more_floor_never_counts_less, one_list_of_bands }
-import ./closets { floors_of, has_right_closets, less_floor_never_gives_more }
+import ./closets {
+  each_closet_counts_once, floors_of, has_right_closets, less_floor_never_gives_more, storage_floor,
+}
 import ./doors { joins_distant_rooms }
 import ./floor_area { accounts_for, doors_except, has_every_cut, measure, qualifies }
 import ./floors { areas_reaching }
 import ./geometry/outline { twice_the_area }
 import ./home { Door, Home, Room }
 import ./openings { holes_in }
-import ./rules { Rules }
+import ./rules { BedroomRules, Rules }
 import ./statement { RoomStatement }
 import ./valid_input {
   are_valid_bands, are_valid_rules, has_allowed_percents, is_valid_home, sorted_bands_are_valid,
@@ -204,4 +206,47 @@ proof fn band_order_changes_no_floor(
     rules.rising_bands(),
     areas_reaching(room, home, rules),
   )
+}
+
+pub proof fn closets_never_take_away(
+  before: [RoomStatement],
+  after: [RoomStatement],
+  at: Size,
+  home: Home,
+  rules: Rules,
+) {
+  spec without = Rules { ..rules, bedroom: BedroomRules { ..rules.bedroom, count_closets: false } }
+
+  require are_valid_bands(rules) and at < home.rooms.size
+  require are_lines_of(before, home, without) and are_lines_of(after, home, rules)
+
+  claim has_same_floor(after[at], before[at])
+  claim after[at].is_bedroom or not before[at].is_bedroom
+
+  room = home.rooms[at]
+  sorted_bands_are_valid(rules)
+  unfold holes_in(room, home, rules)
+  unfold holes_in(room, home, without)
+  prove without.rising_bands() == rules.rising_bands()
+  prove areas_reaching(room, home, rules) == areas_reaching(room, home, without)
+  one_list_of_bands(
+    after[at].bands,
+    before[at].bands,
+    rules.min_height,
+    rules.rising_bands(),
+    areas_reaching(room, home, rules),
+  )
+  prove every floor in floors_of(after) { floor >= 0 }
+  prove after[at].closet_area >= 0 and before[at].closet_area == 0
+}
+
+// Between them, the bedrooms are never given more storage than the home has.
+pub proof fn no_storage_is_counted_twice(lines: [RoomStatement], home: Home, rules: Rules) {
+  require are_lines_of(lines, home, rules)
+  claim lines.sum(line => line.closet_area) <= storage_floor(lines)
+
+  if rules.bedroom.count_closets {
+    doors = fitting_doors(home, rules.max_wall_thickness)
+    each_closet_counts_once(lines.map(line => line.closet_area), lines, home.rooms, doors)
+  }
 }
