@@ -67,9 +67,10 @@ fmt.Println(room.Included, room.Excluded.LowCeiling, room.IsBedroom, room.Shortf
 - **An opening** may be drawn in pieces, such as the two flights of a staircase. Pieces that touch are one hole.
 - **A rule that you leave out isn't applied.** With `Rules{}`, there's no minimum height, every opening is cut, and only living space is advertised. But a `HeightRule` needs both of its fields, and is refused if either is 0.
 - **Floor may count in part.** With `MinHeight: 100` and `HeightBands: []HeightBand{{Below: 200, Percent: 50}}`, floor from 1 to 2 m high counts at half. With `BalconyShare: &Share{Percent: 25, MaxPercent: 50}`, a balcony counts at a quarter, or at its own `Percent` of up to half. `StorageShare` does the same for storage. Each line shows the working, from `Usable` through `Bands` and `Percent` to `Included`. A bedroom's size is judged on `Included`, and its percentages for height and windows on `Usable`.
+- **Closets may count toward a bedroom's size.** With `CountClosets` in the bedroom rules, size is judged on `Included` plus `ClosetArea`. That's the floor of the storage rooms that open off the bedroom, by a door on the same story that isn't reported. It's taken after cuts and bands and before any share, and it stays storage. Storage that opens off two rooms whose use is bedroom counts for neither, since no floor is counted twice. A closet may be of any size, but the bedroom needs some included floor of its own.
 - **Check `Fits()` before you publish.** Overlapping rooms, an opening with less than half of its area in the rooms of its story, and a door between distant rooms are reported beside the figures. Doors are only checked if you set `MaxWallThickness`. `Fits()` doesn't notice a room that's on the wrong story or far from the others, or a slope that's only partly over its room. Input that can't be measured, such as an outline that crosses itself, gives an `*InputError`.
 - **A bedroom is held only to the conditions in the rules.** None of them judges a room's width, the size of the window that opens, the headroom along a route, or the width of a door. So a strip of 0.6 by 12 m meets a minimum of 7 m², a fixed pane and a tiny vent meet `MustOpen`, and a route may lead through a crawl space, or by a door between rooms that only meet at a corner.
-- **Limits.** Points are within 10 km of the origin along each axis, and heights are at most 1 km, which keeps the arithmetic exact. Ten rooms take about 0.1 ms, and a thousand about 0.1 s. Time grows faster than size, above all if rooms overlap: 100 rooms that are drawn on top of each other take 0.5 s, and 400 take 30 s. A ceiling of 1,800 slopes takes 12 s, and one opening across 5,000 rooms 4 s. One outline of 20,000 corners takes 4 s, and several times that if anything is cut from it. Each height band measures every room once more, which can add about half to the time. There can be 99, and the 100 stacked rooms then take 9 s. A call can't be canceled, so limit the rooms, openings, slopes, corners and bands of a listing that comes from outside.
+- **Limits.** Points are within 10 km of the origin along each axis, and heights are at most 1 km, which keeps the arithmetic exact. Ten rooms take about 0.1 ms, and a thousand about 0.1 s. Time grows faster than size, above all if rooms overlap: 100 rooms that are drawn on top of each other take 0.5 s, and 400 take 30 s. A ceiling of 1,800 slopes takes 12 s, and one opening across 5,000 rooms 4 s. One outline of 20,000 corners takes 4 s, and several times that if anything is cut from it. Each height band measures every room once more, which can add about half to the time. There can be 99, and the 100 stacked rooms then take 9 s. Counting the closets of 10,000 bedrooms adds 1.5 s to 4. A call can't be canceled, so limit the rooms, openings, slopes, corners, doors and bands of a listing that comes from outside.
 
 [NOTES.md](NOTES.md) has the decisions that the spec left open.
 
@@ -83,6 +84,7 @@ These hold for every call of the Stet library that returns. They stop at the geo
 - **Nothing is gained by rounding or by bands** ([proved.stet](proved.stet)). So long as the geometry overstates no area, a room includes no more than exact arithmetic would give. Adding bands to rules that had none makes no room larger, and no room a bedroom. Their order changes no room's areas or bands, nor whether it's a bedroom.
 - **Uses and flat ceilings.** Storage and balconies are only advertised if the rules say so. A room includes its share of what's left after the bands, rounded down. Nothing is advertised in a room whose `CeilingHeight` is under the minimum height.
 - **Bedrooms.** A room is called a bedroom exactly when that's its use, it has some included floor, and it meets every supplied condition for size, height, window and access. If it misses some, its shortfalls name just those. Under any height rule, a room whose flat ceiling leaves no headroom is never called one. Size and height are judged on the geometry's figures.
+- **Closets.** Under `CountClosets`, a room's `ClosetArea` is the floor of just its own closets, as described above, each counted once. Otherwise it's 0. The rooms' closet areas never add up to more than the home's storage. Counting closets changes no room's included or excluded areas, and never takes a bedroom away.
 - **Routes.** Under an access rule, a room's route starts at an entrance, uses the home's doors, and passes through no room that the rule bars. It uses no door that was reported. If such a route exists, one is found.
 - **Openings and doors.** An opening is reported exactly when the geometry, given the rooms around it on its story, says that they cover less than half of it. The reports are in the listing's order. One that lies in no room is always reported. Measuring that half is only tested, and so is `Fits()`. A door is reported exactly when the rules give a wall thickness, and its rooms are on one story and too far apart. So stairs never are, up or down.
 - **Refusals.** Input is refused exactly when it breaks a condition in [valid_input.stet](valid_input.stet), as a height rule with no height does.
@@ -94,8 +96,8 @@ These hold for every call of the Stet library that returns. They stop at the geo
 If either check fails, the call stops and gives no statement. It isn't proved that they never fail. The Go package is written to return that as an error, but no known input causes it, so no test does.
 
 ## What's only tested
-- **The geometry.** That's the area that outlines share or cover and the area that's left after cuts ([areas.stet](areas.stet)), whether rooms cover half of an opening, whether two rooms are within a wall's thickness, whether two openings touch, whether an outline crosses itself, and whether a slope is over its room. "No floor is counted twice" and "low or open floor is never advertised" rest on these, and on two outlines sharing floor whichever is given first. The areas are worked out in exact fractions, and compared with cases that were worked by hand, and with a separate clipping model on 1,800 random homes. Those have every use, basements, open balconies, bands and shares. Doors, routes and bedrooms are compared with a plain model on 2,700 more.
+- **The geometry.** That's the area that outlines share or cover and the area that's left after cuts ([areas.stet](areas.stet)), whether rooms cover half of an opening, whether two rooms are within a wall's thickness, whether two openings touch, whether an outline crosses itself, and whether a slope is over its room. "No floor is counted twice" and "low or open floor is never advertised" rest on these, and on two outlines sharing floor whichever is given first. The areas are worked out in exact fractions, and compared with cases that were worked by hand, and with a separate clipping model on 1,800 random homes. Those have every use, basements, open balconies, bands and shares. Doors, routes, closets and bedrooms are compared with a plain model on 2,700 more.
 - That the order of the rooms, the way that an outline is drawn and the way that a hole is divided don't change the figures.
-- That the order of the bands changes nothing else in a statement.
+- That neither the order of the bands nor counting closets changes anything else in a statement.
 - That an overlap is reported only once, that a route is as short as it can be, and which fault a refusal names.
 - **The Go package and the caller.** Every field of a statement, `Fits` and `Exclusions.Total` are compared with a model in Go that counts floor tiles, on 5,000 random homes of rectangular rooms. Other tests cover refusals, reading a listing, the printed table, a service that vendors the package, calls at the same time, large homes and extreme numbers. test/hosts.sh runs them.
