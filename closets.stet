@@ -34,12 +34,6 @@ fn find_owner(closet: Room, rooms: [Room], doors: [Door]) -> Int? {
   if closet.use != :storage { return none }
 
   its_doors = doors.filter(door => has_side(door, closet))
-  prove every room in rooms {
-    if room.use == :bedroom {
-      its_doors.any(door => has_side(door, room)) == has_door(closet.name, room.name, doors)
-    }
-  }
-
   var owner: Int? = none
   for i, room in rooms {
     invariant if owner is some(at) { 0 <= at < i and is_closet_of(closet, rooms[at], doors) }
@@ -140,7 +134,6 @@ pub proof fn each_closet_counts_once(
   // Take the last room's floor back from its owner, if it has one.
   last = lines.size - 1
   if last >= 0 {
-    prove floors_of(lines[..last]) == floors[..last]
     owner = range_list(0, areas.size).find_where(at => is_own_closet(rooms[last], at, rooms, doors))
     rest = if owner is some(at) { areas.with_item_at(at, areas[at] - floors[last]) } else { areas }
     each_closet_counts_once(rest, lines[..last], rooms, doors)

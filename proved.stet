@@ -123,6 +123,8 @@ pub proof fn bands_never_add(
   }
 
   doors = fitting_doors(home, rules.max_wall_thickness)
+
+  // Which closets are a room's own doesn't depend on the bands, so they can only lose floor.
   less_floor_never_gives_more(at, home.rooms, doors, floors_of(after), floors_of(before))
   bands_never_add_floor(before[at], after[at], home.rooms[at], home, rules)
 }
