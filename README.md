@@ -70,7 +70,7 @@ fmt.Println(room.Included, room.Excluded.LowCeiling, room.IsBedroom, room.Shortf
 - **Closets may count toward a bedroom's size.** With `CountClosets` in the bedroom rules, size is judged on `Included` plus `ClosetArea`. That's the floor of the storage rooms that open off the bedroom, by a door on the same story that isn't reported. It's taken after cuts and bands and before any share, and it stays storage. Storage that opens off two rooms whose use is bedroom counts for neither, since no floor is counted twice. A closet may be of any size, but the bedroom needs some included floor of its own.
 - **Check `Fits()` before you publish.** Overlapping rooms, an opening with less than half of its area in the rooms of its story, and a door between distant rooms are reported beside the figures. Doors are only checked if you set `MaxWallThickness`. `Fits()` doesn't notice a room that's on the wrong story or far from the others, or a slope that's only partly over its room. Input that can't be measured, such as an outline that crosses itself, gives an `*InputError`.
 - **A bedroom is held only to the conditions in the rules.** None of them judges a room's width, the size of the window that opens, the headroom along a route, or the width of a door. So a strip of 0.6 by 12 m meets a minimum of 7 m², a fixed pane and a tiny vent meet `MustOpen`, and a route may lead through a crawl space, or by a door between rooms that only meet at a corner.
-- **Limits.** Points are within 10 km of the origin along each axis, and heights are at most 1 km, which keeps the arithmetic exact. Ten rooms take about 0.1 ms, and a thousand about 0.1 s. Time grows faster than size, above all if rooms overlap: 100 rooms that are drawn on top of each other take 0.5 s, and 400 take 30 s. A ceiling of 1,800 slopes takes 12 s, and one opening across 5,000 rooms 4 s. One outline of 20,000 corners takes 4 s, and several times that if anything is cut from it. Each height band measures every room once more, which can add about half to the time. There can be 99, and the 100 stacked rooms then take 9 s. Counting the closets of 10,000 bedrooms adds 1.5 s to 4. A call can't be canceled, so limit the rooms, openings, slopes, corners, doors and bands of a listing that comes from outside.
+- **Limits.** Points are within 10 km of the origin along each axis, and heights are at most 1 km, which keeps the arithmetic exact. Ten rooms take about 0.1 ms, and a thousand about 0.1 s. Time grows faster than size, above all if rooms overlap: 100 rooms that are drawn on top of each other take 0.5 s, and 400 take 30 s. A ceiling of 1,800 slopes takes 12 s, and one opening across 5,000 rooms 4 s. One outline of 20,000 corners takes 4 s, and several times that if anything is cut from it. Each height band measures every room once more, which can add about half to the time. There can be 99, and the 100 stacked rooms then take 9 s. 10,000 bedrooms with a closet each take 4 s, or 5 s with `CountClosets`. A call can't be canceled, so limit the rooms, openings, slopes, corners, doors and bands of a listing that comes from outside.
 
 [NOTES.md](NOTES.md) has the decisions that the spec left open.
 
@@ -98,6 +98,6 @@ If either check fails, the call stops and gives no statement. It isn't proved th
 ## What's only tested
 - **The geometry.** That's the area that outlines share or cover and the area that's left after cuts ([areas.stet](areas.stet)), whether rooms cover half of an opening, whether two rooms are within a wall's thickness, whether two openings touch, whether an outline crosses itself, and whether a slope is over its room. "No floor is counted twice" and "low or open floor is never advertised" rest on these, and on two outlines sharing floor whichever is given first. The areas are worked out in exact fractions, and compared with cases that were worked by hand, and with a separate clipping model on 1,800 random homes. Those have every use, basements, open balconies, bands and shares. Doors, routes, closets and bedrooms are compared with a plain model on 2,700 more.
 - That the order of the rooms, the way that an outline is drawn and the way that a hole is divided don't change the figures.
-- That neither the order of the bands nor counting closets changes anything else in a statement.
+- That the order of the bands changes nothing else in a statement, and that counting closets changes no route, no report and no shortfall but size.
 - That an overlap is reported only once, that a route is as short as it can be, and which fault a refusal names.
 - **The Go package and the caller.** Every field of a statement, `Fits` and `Exclusions.Total` are compared with a model in Go that counts floor tiles, on 5,000 random homes of rectangular rooms. Other tests cover refusals, reading a listing, the printed table, a service that vendors the package, calls at the same time, large homes and extreme numbers. test/hosts.sh runs them.
