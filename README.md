@@ -75,25 +75,25 @@ fmt.Println(room.Included, room.Excluded.LowCeiling, room.IsBedroom, room.Shortf
 [NOTES.md](NOTES.md) has the decisions that the spec left open.
 
 ## What's proved
-These hold for every call of the Stet library that returns. They stop at the geometry and at the Go package, which are only tested. So "share floor", "lies in", "touches", "cut" and "too far apart" mean what the geometry says, and it's given only outlines and heights.
+These hold for every call of the Stet library that returns. The geometry and the Go package, `Fits()` included, are only tested. The geometry is the code that measures outlines: how much floor they share, cover or have left after a cut, and whether they touch or are too far apart. The rules below take its answers as right. It's given only outlines and heights.
 - **Areas add up.** A room's area is its outline's, by the shoelace formula, rounded down. Its included and excluded areas add up to that, and none is negative. The totals are the sums of the rooms' figures, and those for each kind of space are after bands and before shares.
 - **Overlaps are reported and cut.** If two rooms on one story share floor, exactly one is reported as yielding, and the whole outline of the room that keeps the floor is cut from it. That holds for every use and story. Nothing else is reported as an overlap, and no floor is excluded as one without a report.
-- **The right cuts are chosen.** To measure a room, the geometry is given the rooms that it yields to, the large enough holes that lie in it, and all of its slopes, with the right height. The room's figures are the geometry's answers. That the geometry makes each cut, and rounds down, is only tested.
-- **Holes.** An opening that isn't under the minimum is cut, and so is any opening that touches one that's cut. A smaller one that touches no other counts as floor. Several small pieces are cut if the geometry, given all of their hole's pieces, says that they cover the minimum. The area that they cover is only tested, on holes of up to 300 pieces, and so is that they count as floor otherwise.
-- **Bands.** A room lists just the bands that it has floor in, lowest first, each with the difference between the geometry's answers for its two heights. They're added up at their percentages, and rounded down once.
-- **Nothing is gained by rounding or by bands** ([proved.stet](proved.stet)). So long as the geometry overstates no area, a room includes no more than exact arithmetic would give. Adding bands to rules that had none makes no room larger, and no room a bedroom. Their order changes no room's areas or bands, nor whether it's a bedroom.
-- **Uses and flat ceilings.** Storage and balconies are only advertised if the rules say so. A room includes its share of what's left after the bands, rounded down. Nothing is advertised in a room whose `CeilingHeight` is under the minimum height.
-- **Bedrooms.** A room is called a bedroom exactly when that's its use, it has some included floor, and it meets every supplied condition for size, height, window and access. If it misses some, its shortfalls name just those. Under any height rule, a room whose flat ceiling leaves no headroom is never called one. Size and height are judged on the geometry's figures.
-- **Closets.** Under `CountClosets`, a room's `ClosetArea` is the floor of just its own closets, as described above, each counted once. Otherwise it's 0. The rooms' closet areas never add up to more than the home's storage. Counting closets changes no room's included or excluded areas, and never takes a bedroom away.
+- **The right cuts are chosen.** A room is measured without the rooms that it yields to, the large enough holes that lie in it, and the floor that's too low under any of its slopes. That the geometry makes each of those cuts, and rounds down, is only tested.
+- **Holes.** An opening of at least `MinOpeningArea` is cut, and so is any opening that touches one that's cut. Small pieces that touch are cut if together they cover that minimum. A small opening that touches no other counts as floor. It's only tested that pieces which are too small even together count as floor, and that openings on different stories are never joined.
+- **Bands.** A room lists just the bands that it has floor in, lowest first. A band's area is the floor that reaches its lower height, less that which reaches its upper one. The areas are added up at their percentages, and rounded down once.
+- **Nothing is gained by rounding or by bands** ([proved.stet](proved.stet)). So long as the geometry overstates no area, a room includes no more than exact arithmetic would give. Adding bands to rules that had none, with the same `MinHeight`, makes no room larger, and no room a bedroom. Their order changes no room's areas or bands, nor whether it's a bedroom.
+- **Uses and flat ceilings.** Storage and balconies are only advertised if the rules say so. A room includes its share of what's left after the bands, rounded down. Nothing is advertised in a room whose `CeilingHeight` is under `MinHeight`. But a balcony whose `CeilingHeight` is 0 or left out is open to the sky, so it can be advertised.
+- **Bedrooms.** A room is called a bedroom exactly when that's its use, it has some included floor, and it meets every supplied condition for size, height, window and access. If it misses some, its shortfalls name just those. A room whose `CeilingHeight` is under a height rule's `Height` is never called one.
+- **Closets.** Under `CountClosets`, a would-be bedroom's `ClosetArea` is the floor of the storage rooms that open off it and off no other bedroom, each counted once. The door has to be on one story, and not reported. Every other `ClosetArea` is 0. The closet areas never add up to more than the home's storage. Counting closets changes no room's included or excluded areas, and never takes a bedroom away.
 - **Routes.** Under an access rule, a room's route starts at an entrance, uses the home's doors, and passes through no room that the rule bars. It uses no door that was reported. If such a route exists, one is found.
-- **Openings and doors.** An opening is reported exactly when the geometry, given the rooms around it on its story, says that they cover less than half of it. The reports are in the listing's order. One that lies in no room is always reported. Measuring that half is only tested, and so is `Fits()`. A door is reported exactly when the rules give a wall thickness, and its rooms are on one story and too far apart. So stairs never are, up or down.
-- **Refusals.** Input is refused exactly when it breaks a condition in [valid_input.stet](valid_input.stet), as a height rule with no height does.
+- **Openings and doors.** An opening is reported exactly when the rooms of its story cover less than half of it, so one that lies in no room always is. The reports are in the listing's order. A door is reported exactly when the rules give a wall thickness, and its rooms are on one story and too far apart. So a door between stories never is, wherever its rooms are.
+- **Refusals.** Input is refused exactly when it breaks a condition in [valid_input.stet](valid_input.stet), as a height rule with no height does. The Go package also refuses an unknown use, a name that isn't UTF-8 and a slope without three spots, which is only tested.
 
 ## What's checked on every call
 - That no cut makes a room larger or leaves it less than nothing, that no band's area is negative, and that the bands fit in the usable floor. "None is negative" and "makes no room larger" rely on these.
 - That no arithmetic overflows.
 
-If either check fails, the call stops and gives no statement. It isn't proved that they never fail. The Go package is written to return that as an error, but no known input causes it, so no test does.
+If either check fails, the call stops, and the Go package returns an error and no statement. The only input that's known to cause it is a bedroom with millions of huge windows, whose total area overflows. No test covers that error.
 
 ## What's only tested
 - **The geometry.** That's the area that outlines share or cover and the area that's left after cuts ([areas.stet](areas.stet)), whether rooms cover half of an opening, whether two rooms are within a wall's thickness, whether two openings touch, whether an outline crosses itself, and whether a slope is over its room. "No floor is counted twice" and "low or open floor is never advertised" rest on these, and on two outlines sharing floor whichever is given first. The areas are worked out in exact fractions, and compared with cases that were worked by hand, and with a separate clipping model on 1,800 random homes. Those have every use, basements, open balconies, bands and shares. Doors, routes, closets and bedrooms are compared with a plain model on 2,700 more.
