@@ -2,6 +2,7 @@
 // of the code's constants doesn't change them too.
 
 import ./geometry/outline { Point, twice_the_area }
+import ./geometry/plane { Spot }
 import ./geometry/region { Shape, shared_area }
 import ./home { Home, Room, Slope }
 import ./rules { HeightBand, Rules, Share }
@@ -47,6 +48,24 @@ pub spec fn is_valid_slope(slope: Slope, room: Room) -> Bool {
     and (slope.over.is_empty()
       or (is_valid_outline(slope.over)
         and not shared_area(Shape.polygon(slope.over), Shape.polygon(room.outline)).is_zero()))
+    and not (room.ceiling_height is some(ceiling)
+      and every corner in room.outline { is_higher_at(corner, slope.spots, ceiling) })
+}
+
+// The plane's height at a point is the mean of the spots' heights, with each weighted by the
+// triangle that the point makes with the other two.
+spec fn is_higher_at(point: Point, spots: [Spot; 3], height: Int) -> Bool {
+  (p, q, r) = (spots[0], spots[1], spots[2])
+  excess = (p.height - height) * turn(point, q.at, r.at)
+    + (q.height - height) * turn(p.at, point, r.at)
+    + (r.height - height) * turn(p.at, q.at, point)
+
+  if turn(p.at, q.at, r.at) > 0 { excess > 0 } else { excess < 0 }
+}
+
+// Twice the area of a triangle, which is negative if its corners run clockwise.
+spec fn turn(p: Point, q: Point, r: Point) -> Int {
+  (q.x - p.x) * (r.y - p.y) - (q.y - p.y) * (r.x - p.x)
 }
 
 pub spec fn is_valid_outline(outline: [Point]) -> Bool {

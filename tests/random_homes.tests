@@ -15,7 +15,7 @@ pub const grid_steps = [1, 37, 200_000]
 
 // Draws a row of trapezoids, which is often concave. It lists the bottom corners from left to
 // right, and then the top ones from right to left.
-fn random_outline(edit rng: random.Rng, step: Int) -> List<Point> {
+pub fn random_outline(edit rng: random.Rng, step: Int) -> List<Point> {
   var bottom = List<Point>(), top = List<Point>(), x = rng.below(4) - 5
   for _ in 0..2 + rng.below(3) {
     y = rng.below(5) - 5

@@ -1,8 +1,12 @@
 // Which slopes can be trusted, and which are refused.
 
+import random
+import ./random_homes { grid_steps, random_outline }
 import /checks { explain }
 import /floor_area { measure }
 import /geometry/drawing { rectangle, spot }
+import /geometry/plane { lower_than }
+import /geometry/region { Shape, shared_area }
 import /home { Home, Room, Slope }
 import /rules { Rules }
 
@@ -59,4 +63,33 @@ test "a balcony's slope may only be of any height if it's open to the sky" {
   balcony = Room { ..attic(roof(), x: 500), use: :balcony }
   expect included(Room { ..balcony, ceiling_height: none }) == 120_000
   expect refusal(balcony) == above_ceiling
+}
+
+// This goes by the floor that's cut, and not by the room's corners.
+test "a roof is accepted exactly when it comes down to the ceiling somewhere in the room" {
+  step = each(grid_steps)
+  var rng = random.new(5), refused = 0
+  for _ in 0..300 {
+    // It rises by whole centimeters, so no corner has between 250 and 251 cm under it.
+    (x, y) = ((rng.below(9) - 4) * step, (rng.below(9) - 4) * step)
+    (east, north) = (20 * (rng.below(7) - 3), 20 * (rng.below(7) - 3))
+    height = 249 + rng.below(3)
+    var spots = [
+      spot(x, y, height),
+      spot(x + 20, y, height + east),
+      spot(x, y + 20, height + north),
+    ]
+    rng.shuffle(edit spots)
+    room = Room { ..attic(Slope { spots }), outline: random_outline(edit rng, step) }
+
+    low_floor = shared_area(Shape.polygon(room.outline), Shape.half_plane(lower_than(spots, 251)))
+    if low_floor.is_zero() {
+      expect refusal(room) == above_ceiling
+      refused += 1
+    } else {
+      expect refusal(room) is none
+    }
+  }
+
+  expect 30 <= refused <= 270
 }
