@@ -1,7 +1,7 @@
 // Refuses input that can't be measured.
 
 import ./geometry/outline { Point, signed_double_area }
-import ./geometry/plane { max_height, spread }
+import ./geometry/plane { is_wholly_above, max_height, spread }
 import ./geometry/region { Shape, shared_area }
 import ./home { Home, Room, Slope, Window }
 import ./rules { Rules, Share }
@@ -22,6 +22,7 @@ pub table Fault   | reason: Str {
   bad_height      | "has a height that's negative or over 1 km"
   spots_in_line   | "has a slope whose three spots are in a line"
   stray_slope     | "has a slope that's over none of its floor"
+  high_slope      | "has a slope that's wholly above its ceiling"
   bad_window      | "has a window whose sides aren't from 1 cm to 1 km"
   bad_percent     | "has a percentage that's out of range"
   unknown_room    | "names a room that the home doesn't have"
@@ -189,12 +190,20 @@ fn slope_fault(slope: Slope, room: Room) -> Fault? {
   if not slope.spots.all(spot => spot.at.is_in_range()) { return :too_far }
   if not slope.spots.all(spot => is_height(spot.height)) { return :bad_height }
   if spread(slope.spots) == 0 { return :spots_in_line }
-  if slope.over.is_empty() { return none }
-  if outline_fault(slope.over) is some(fault) { return fault }
+  if not slope.over.is_empty() {
+    if outline_fault(slope.over) is some(fault) { return fault }
 
-  // Such a slope was drawn in the wrong place, and ignoring it would advertise low floor.
-  is_stray = shared_area(Shape.polygon(slope.over), Shape.polygon(room.outline)).is_zero()
-  if is_stray { :stray_slope } else { none }
+    // Such a slope was drawn in the wrong place, and ignoring it would advertise low floor.
+    is_stray = shared_area(Shape.polygon(slope.over), Shape.polygon(room.outline)).is_zero()
+    if is_stray { return :stray_slope }
+  }
+
+  // Such a slope cuts nothing, so its spots were probably measured from the wrong origin.
+  if room.ceiling_height is some(ceiling) and is_wholly_above(slope.spots, ceiling, room.outline) {
+    return :high_slope
+  }
+
+  none
 }
 
 fn is_window(window: Window) -> Bool {

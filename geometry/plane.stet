@@ -34,3 +34,9 @@ pub fn lower_than(spots: [Spot; 3], height: Int) -> HalfPlane {
   c = scale * (p.height - height) - a * p.at.x - b * p.at.y
   if scale > 0 { HalfPlane { a, b, c } } else { HalfPlane { a: -a, b: -b, c: -c } }
 }
+
+// True if the plane is higher than `height` at every corner of the outline, and so all over it.
+pub fn is_wholly_above(spots: [Spot; 3], height: Int, outline: [Point]) -> Bool {
+  low = lower_than(spots, height)
+  outline.all(corner => low.a * corner.x + low.b * corner.y + low.c > 0)
+}

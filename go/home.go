@@ -27,7 +27,8 @@ type Window struct {
 	Opens         bool
 }
 
-// Slope is a plane of the ceiling. It may also be level, like the underside of a beam.
+// Slope is a plane of the ceiling. It may also be level, like the underside of a beam. It's refused
+// if it's higher than its room's CeilingHeight at every corner, unless the room is open to the sky.
 type Slope struct {
 	// Spots are three heights on the plane, which aren't in a line on the floor plan.
 	Spots []Spot

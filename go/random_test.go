@@ -22,10 +22,15 @@ func (d dice) rectangle() []Point {
 	return Rectangle(d.tiles(-4, 3), d.tiles(-4, 3), d.tiles(1, 6), d.tiles(1, 6))
 }
 
-// slope is level, or rises or falls along one axis by a centimeter for each centimeter.
-func (d dice) slope(outline []Point) Slope {
+// slope is level, or rises or falls along one axis by a centimeter for each centimeter. If it's wholly
+// above the room's ceiling, it's lowered until it just reaches that.
+func (d dice) slope(outline []Point, ceiling int) Slope {
 	rise := []Point{{0, 0}, {tile, 0}, {-tile, 0}, {0, tile}, {0, -tile}}[d.Intn(5)]
 	x, y, height := outline[0].X, outline[0].Y, d.tiles(1, 9)
+	reachesCeiling := func(p Point) bool { return height+((p.X-x)*rise.X+(p.Y-y)*rise.Y)/tile <= ceiling }
+	for ceiling != 0 && !slices.ContainsFunc(outline, reachesCeiling) {
+		height -= tile
+	}
 	slope := Slope{Spots: []Spot{{x, y, height}, {x + tile, y, height + rise.X}, {x, y + tile, height + rise.Y}}}
 	if over := d.rectangle(); areaIn(over, outline) > 0 {
 		slope.Over = over
@@ -42,7 +47,7 @@ func (d dice) room(name string, story int) Room {
 		room.CeilingHeight = d.tiles(3, 9)
 	}
 	for range d.Intn(3) {
-		room.Slopes = append(room.Slopes, d.slope(room.Outline))
+		room.Slopes = append(room.Slopes, d.slope(room.Outline, room.CeilingHeight))
 	}
 	for range d.Intn(4) {
 		room.Windows = append(room.Windows, Window{d.tiles(1, 3), d.tiles(1, 2), d.oneIn(2)})

@@ -5,6 +5,7 @@ import (
 	"fmt"
 	"math"
 	"math/rand"
+	"regexp"
 	"testing"
 )
 
@@ -142,15 +143,28 @@ func TestExtremeNumbers(t *testing.T) {
 	triangle := func() []Point { return []Point{{place(), place()}, {place(), place()}, {place(), place()}} }
 	spot := func() Spot { return Spot{place(), place(), height()} }
 
+	// Many such slopes can't be trusted. Those are drawn again, or few homes would be measured.
+	untrustedSlope := regexp.MustCompile("wholly above its ceiling|in a line")
+	slopeFor := func(room Room) Slope {
+		for {
+			room.Slopes = []Slope{{Spots: []Spot{spot(), spot(), spot()}}}
+			_, err := Measure(Home{Rooms: []Room{room}}, Rules{})
+			if err == nil || !untrustedSlope.MatchString(err.Error()) {
+				return room.Slopes[0]
+			}
+		}
+	}
+
 	measured := 0
 	for range 2000 {
 		home := Home{Openings: []Opening{{Name: "Stairs", Outline: triangle()}}, Doors: []Door{{"A", "B"}}}
 		for _, name := range []string{"A", "B", "C"} {
-			home.Rooms = append(home.Rooms, Room{
+			next := Room{
 				Name: name, Use: Bedroom, Outline: triangle(), CeilingHeight: height(),
-				Slopes:  []Slope{{Spots: []Spot{spot(), spot(), spot()}}, {Spots: []Spot{spot(), spot(), spot()}}},
 				Windows: []Window{{Width: height(), Height: height()}},
-			})
+			}
+			next.Slopes = []Slope{slopeFor(next), slopeFor(next)}
+			home.Rooms = append(home.Rooms, next)
 		}
 		_, err := Measure(home, Rules{MinHeight: height(), MaxWallThickness: height(), Bedroom: BedroomRules{
 			Height: &HeightRule{Height: height(), MinPercent: between(1, 100)},

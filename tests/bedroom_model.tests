@@ -130,7 +130,7 @@ test "counting closets only mends a lack of size, and counts no storage twice" {
   set_time_limit(120s)
   step = each(grid_steps)
   var rng = random.new(5), gained = 0, shared = 0
-  for _ in 0..3 * homes_per_grid {
+  for _ in 0..6 * homes_per_grid {
     var home = random_home(edit rng, step, 70), rules = random_rules(edit rng, step, 70)
     for edit room in home.rooms {
       if room.use is :living | :kitchen | :bathroom { room.use = :storage }

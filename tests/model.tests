@@ -1,10 +1,10 @@
 // Compares the library's areas with plain clipping, on random homes.
 
 import random
-import ./clipping { Piece, Vertex, area, clip, divide, turn }
+import ./clipping { Piece, area, clip, divide }
 import ./distances { are_within }
 import ./random_homes {
-  grid_steps, homes_per_grid, noise, random_home, random_rules, trapezoids, vertex,
+  grid_steps, homes_per_grid, noise, random_home, random_rules, spare, trapezoids,
 }
 import /floor_area { measure }
 import /geometry/outline { Point }
@@ -14,17 +14,6 @@ import /statement { RoomStatement }
 
 fn is_rounded_down(figure: Int, region: [Piece], step: Int) -> Bool {
   -noise(step) <= area(region) - F64(figure) < 1.0 + noise(step)
-}
-
-// This has the sign of the headroom to spare under a slope.
-fn spare(slope: Slope, p: Vertex, height: Int) -> F64 {
-  corners = slope.spots.map(spot => vertex(spot.at))
-  var weighted = 0.0
-  for i, spot in slope.spots {
-    weighted += F64(spot.height - height) * turn(corners[(i + 1) % 3], corners[(i + 2) % 3], p)
-  }
-
-  weighted / turn(corners[0], corners[1], corners[2])
 }
 
 fn with_headroom(region: [Piece], room: Room, height: Int) -> List<Piece> {

@@ -42,24 +42,41 @@ fn random_spot(edit rng: random.Rng, step: Int, height_step: Int) -> Spot {
   Spot { at, height: rng.below(5) * height_step }
 }
 
-fn random_slopes(
-  edit rng: random.Rng,
-  outline: [Point],
-  step: Int,
-  height_step: Int,
-) -> List<Slope> {
-  var slopes = List<Slope>()
-  for _ in 0..rng.below(3) {
-    var spots = [Spot { at: outline[0], height: 0 }; 3]
-    for edit spot in spots { spot = random_spot(edit rng, step, height_step) }
-    over = random_outline(edit rng, step)
-    is_over_room = area(divide(trapezoids(outline), trapezoids(over)).inside) > noise(step)
-    if turn(vertex(spots[0].at), vertex(spots[1].at), vertex(spots[2].at)) != 0.0 {
-      slopes.push(Slope { spots, over: if is_over_room and flip(edit rng) { over } else { [] } })
-    }
+// This has the sign of the headroom to spare under a slope.
+pub fn spare(slope: Slope, p: Vertex, height: Int) -> F64 {
+  corners = slope.spots.map(spot => vertex(spot.at))
+  var weighted = 0.0
+  for i, spot in slope.spots {
+    weighted += F64(spot.height - height) * turn(corners[(i + 1) % 3], corners[(i + 2) % 3], p)
   }
 
-  slopes
+  weighted / turn(corners[0], corners[1], corners[2])
+}
+
+// Draws again until the spots are ones that the library should accept.
+fn random_slope(edit rng: random.Rng, room: Room, step: Int, height_step: Int) -> Slope {
+  over = random_outline(edit rng, step)
+  is_over_room = area(divide(trapezoids(room.outline), trapezoids(over)).inside) > noise(step)
+  var slope = Slope {
+    spots: [Spot { at: room.outline[0], height: 0 }; 3],
+    over: if is_over_room and flip(edit rng) { over } else { [] },
+  }
+
+  while not (fixes_a_plane(slope) and reaches_ceiling(slope, room)) {
+    for edit spot in slope.spots { spot = random_spot(edit rng, step, height_step) }
+  }
+
+  slope
+}
+
+fn fixes_a_plane(slope: Slope) -> Bool {
+  corners = slope.spots.map(spot => vertex(spot.at))
+  turn(corners[0], corners[1], corners[2]) != 0.0
+}
+
+fn reaches_ceiling(slope: Slope, room: Room) -> Bool {
+  ceiling = room.ceiling_height else return true
+  room.outline.any(corner => spare(slope, vertex(corner), ceiling) <= 0.0)
 }
 
 // Windows and walls are drawn on a finer grid if they'd otherwise pass the 1 km limit.
@@ -77,16 +94,21 @@ fn random_room(edit rng: random.Rng, name: Str, story: Int, step: Int, height_st
   use = if rng.below(4) == 0 { Use.bedroom } else { Use.all[rng.below(Use.all.size)] }
   outline = random_outline(edit rng, step)
   is_open = use == :balcony and flip(edit rng)
-  Room {
+  var room = Room {
     name,
     story,
     use,
     ceiling_height: if is_open { none } else { (2 + rng.below(3)) * height_step },
-    slopes: random_slopes(edit rng, outline, step, height_step),
     outline,
     windows: random_windows(edit rng, step),
     has_entrance: rng.below(3) == 0,
   }
+
+  for _ in 0..rng.below(3) {
+    room.slopes.push(random_slope(edit rng, room, step, height_step))
+  }
+
+  room
 }
 
 // A home is on one of these and the story above, so that its rooms often share a floor plan.
