@@ -5,12 +5,13 @@ import ./random_homes { grid_steps, random_outline }
 import /checks { explain }
 import /floor_area { measure }
 import /geometry/drawing { rectangle, spot }
-import /geometry/plane { lower_than }
+import /geometry/plane { Spot, lower_than }
 import /geometry/region { Shape, shared_area }
 import /home { Home, Room, Slope }
 import /rules { Rules }
 
 const above_ceiling = "room \"Attic\" has a slope that's wholly above its ceiling"
+const nearly_in_line = "room \"Attic\" has a slope whose three spots are nearly in a line"
 
 // It rises from 50 cm at x to 250 cm, 2 m further east.
 fn roof(x: Int = 0) -> Slope {
@@ -92,4 +93,43 @@ test "a roof is accepted exactly when it comes down to the ceiling somewhere in 
   }
 
   expect 30 <= refused <= 270
+}
+
+// The roof with another second spot, and with its spots in each of their orders.
+fn roof_through(second: Spot) -> Slope {
+  var spots = [spot(0, 0, 50), second, spot(200, 0, 250)]
+  spots.swap(0, each(0..3))
+  spots.swap(1, each(1..3))
+  Slope { spots }
+}
+
+test "heights that were taken while walking up the slope are refused" {
+  second = each(spot(100, 1, 151), spot(100, 1, 149), spot(100, 9, 150), spot(0, 10, 50))
+  expect refusal(attic(roof_through(second))) == nearly_in_line
+}
+
+test "it's enough for each spot to be 10 cm from the line through the others" {
+  expect included(attic(roof_through(each(spot(100, 10, 150), spot(0, 11, 50))))) == 90_000
+}
+
+test "being nearly in a line comes after a slope's other faults, but before being too high" {
+  expect refusal(attic(roof_through(spot(100, 0, 150))))
+    == "room \"Attic\" has a slope whose three spots are in a line"
+
+  narrow = roof_through(spot(100, 1, 151))
+  expect refusal(attic(Slope { ..narrow, over: rectangle(500, 0, 200, 300) }))
+    == "room \"Attic\" has a slope that's over none of its floor"
+  expect refusal(attic(narrow, x: 500)) == nearly_in_line
+}
+
+fn across_the_plan(x: Int, y: Int) -> Slope {
+  Slope {
+    spots: [spot(-1_000_000, -1_000_000, 200), spot(1_000_000, 1_000_000, 200), spot(x, y, 200)],
+  }
+}
+
+test "spots at the ends of the plan are judged exactly" {
+  expect refusal(attic(across_the_plan(0, 14))) == nearly_in_line
+  expect included(attic(across_the_plan(0, 15))) == 120_000
+  expect included(attic(across_the_plan(-1_000_000, 1_000_000))) == 120_000
 }
