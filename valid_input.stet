@@ -44,12 +44,22 @@ pub spec fn is_valid_slope(slope: Slope, room: Room) -> Bool {
   (p, q, r) = (slope.spots[0].at, slope.spots[1].at, slope.spots[2].at)
 
   (every spot in slope.spots { is_on_plan(spot.at) and is_length(spot.height) })
-    and (q.x - p.x) * (r.y - p.y) != (q.y - p.y) * (r.x - p.x)
+    and turn(p, q, r) != 0
+    and is_clear_of_line(p, q, r)
+    and is_clear_of_line(q, r, p)
+    and is_clear_of_line(r, p, q)
     and (slope.over.is_empty()
       or (is_valid_outline(slope.over)
         and not shared_area(Shape.polygon(slope.over), Shape.polygon(room.outline)).is_zero()))
     and not (room.ceiling_height is some(ceiling)
       and every corner in room.outline { is_higher_at(corner, slope.spots, ceiling) })
+}
+
+// The point is at least 10 cm from the line. That distance is a triangle's height, which is twice
+// its area over its base.
+spec fn is_clear_of_line(point: Point, from: Point, to: Point) -> Bool {
+  (run, rise) = (to.x - from.x, to.y - from.y)
+  turn(point, from, to) * turn(point, from, to) >= 10 * 10 * (run * run + rise * rise)
 }
 
 // The plane's height at a point is the mean of the spots' heights, with each weighted by the

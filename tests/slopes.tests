@@ -5,7 +5,7 @@ import ./random_homes { grid_steps, random_outline }
 import /checks { explain }
 import /floor_area { measure }
 import /geometry/drawing { rectangle, spot }
-import /geometry/plane { Spot, lower_than }
+import /geometry/plane { Spot, lower_than, spread }
 import /geometry/region { Shape, shared_area }
 import /home { Home, Room, Slope }
 import /rules { Rules }
@@ -132,4 +132,33 @@ test "spots at the ends of the plan are judged exactly" {
   expect refusal(attic(across_the_plan(0, 14))) == nearly_in_line
   expect included(attic(across_the_plan(0, 15))) == 120_000
   expect included(attic(across_the_plan(-1_000_000, 1_000_000))) == 120_000
+}
+
+// True if a slip of 1 cm in one of these equal heights tilts their plane by more than 1 in 10.
+fn is_tilted_by_slip(take spots: [Spot; 3], slipped: Int) -> Bool {
+  spots[slipped].height += 1
+  tilt = lower_than(spots, 0)
+  100 * (tilt.a * tilt.a + tilt.b * tilt.b) > spread(spots).pow(2)
+}
+
+test "spots are accepted exactly when no slip of 1 cm tilts the roof by more than 1 in 10" {
+  reach = each(12, 30, 200)
+  var rng = random.new(6), accepted = 0, refused = 0
+  for _ in 0..2000 {
+    var spots = [spot(0, 0, 200); 3]
+    for edit next in spots {
+      next = spot(rng.below(2 * reach) - reach, rng.below(2 * reach) - reach, 200)
+    }
+
+    if spread(spots) == 0 { continue }
+    if [0, 1, 2].any(slipped => is_tilted_by_slip(spots, slipped)) {
+      expect refusal(attic(Slope { spots })) == nearly_in_line
+      refused += 1
+    } else {
+      expect refusal(attic(Slope { spots })) is none
+      accepted += 1
+    }
+  }
+
+  expect accepted >= 100 and refused >= 100
 }
