@@ -13,7 +13,7 @@
 7. Adding height bands to rules that had none never makes a room larger, and never makes it a bedroom.
 8. The order of the height bands never changes a statement.
 9. Counting closets changes no included or excluded area, and never takes a bedroom away.
-10. No statement rests on a slope that's wholly above its room's ceiling.
+10. No statement rests on a slope that's wholly above its room's ceiling, or whose spots are nearly in a line.
 
 ## Other rules
 - Areas are exact until they're rounded down, once after each cut. What a cut excludes is the difference between two such figures, so it's within 1 cm² of exact. A reported overlap is rounded up, so that a sliver shows.
@@ -31,6 +31,7 @@
 - Each opening is judged stray by itself, however small it is and whatever it touches. So dividing a hole can change whether a home fits, though not its figures. Stray openings are named in the listing's order, and being stray doesn't change what's cut.
 - Where a slope runs below the floor, that floor is excluded as too low, whatever the rules say.
 - A slope may be outlined far beyond its room, since one roof covers many rooms. However it's outlined, it's refused if its plane is higher than `CeilingHeight` at every corner of the room. Exactly that height is allowed, and a balcony that's open to the sky is exempt.
+- A slope is refused if, on the plan, any spot is less than 10 cm from the straight line through the other two. Exactly 10 is enough, judged without rounding. Of one slope's faults, that comes after all others but being above the ceiling, which comes last.
 - A room's story and its distance from the others are taken on trust.
 - Only a room whose use is `bedroom` qualifies as one. It needs some included floor of its own, even if the agency sets no conditions. Beyond that, it's held only to the conditions that an agency can supply, whose limits are in README.md.
 - A bedroom's size is its included area plus its `ClosetArea`. Height, window and access are judged without its closets. The percentages for height and windows are of its usable floor, and are judged on the statement's whole square centimeters, so that a reader can check them. A room that's within 1 cm² of the line can go either way.

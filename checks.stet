@@ -1,7 +1,7 @@
 // Refuses input that can't be measured.
 
 import ./geometry/outline { Point, signed_double_area }
-import ./geometry/plane { is_wholly_above, max_height, spread }
+import ./geometry/plane { are_nearly_in_line, is_wholly_above, max_height, spread }
 import ./geometry/region { Shape, shared_area }
 import ./home { Home, Room, Slope, Window }
 import ./rules { Rules, Share }
@@ -21,6 +21,7 @@ pub table Fault   | reason: Str {
   no_height       | "has no height"
   bad_height      | "has a height that's negative or over 1 km"
   spots_in_line   | "has a slope whose three spots are in a line"
+  nearly_in_line  | "has a slope whose three spots are nearly in a line"
   stray_slope     | "has a slope that's over none of its floor"
   high_slope      | "has a slope that's wholly above its ceiling"
   bad_window      | "has a window whose sides aren't from 1 cm to 1 km"
@@ -197,6 +198,8 @@ fn slope_fault(slope: Slope, room: Room) -> Fault? {
     is_stray = shared_area(Shape.polygon(slope.over), Shape.polygon(room.outline)).is_zero()
     if is_stray { return :stray_slope }
   }
+
+  if are_nearly_in_line(slope.spots) { return :nearly_in_line }
 
   // Such a slope cuts nothing, so its spots were probably measured from the wrong origin.
   if room.ceiling_height is some(ceiling) and is_wholly_above(slope.spots, ceiling, room.outline) {

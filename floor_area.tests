@@ -249,7 +249,7 @@ test "a low beam is cut, unless it just reaches the minimum" {
   var room = attic()
   room.slopes = [
     Slope {
-      spots: [spot(0, 0, 180), spot(1, 0, 180), spot(0, 1, 180)],
+      spots: [spot(0, 0, 180), spot(20, 0, 180), spot(0, 20, 180)],
       over: rectangle(-50, 100, 700, 20),
     },
   ]
@@ -276,7 +276,7 @@ test "every cut is made, however many a room has" {
     closets.push(Room { name: "{i}", outline: rectangle(20 * i, 0, 10, 10), ceiling_height: 250 })
     openings.push(Opening { name: "Hatch", outline: rectangle(20 * i, 100, 10, 20) })
     hall.slopes.push(Slope {
-      spots: [spot(0, 0, 100), spot(1, 0, 100), spot(0, 1, 100)],
+      spots: [spot(0, 0, 100), spot(20, 0, 100), spot(0, 20, 100)],
       over: rectangle(20 * i, 200, 10, 30),
     })
   }

@@ -2,7 +2,7 @@
 // of the code's constants doesn't change them too.
 
 import ./geometry/outline { Point, twice_the_area }
-import ./geometry/plane { Spot }
+import ./geometry/plane { are_spread_by, is_higher_at, turn }
 import ./geometry/region { Shape, shared_area }
 import ./home { Home, Room, Slope }
 import ./rules { HeightBand, Rules, Share }
@@ -45,37 +45,12 @@ pub spec fn is_valid_slope(slope: Slope, room: Room) -> Bool {
 
   (every spot in slope.spots { is_on_plan(spot.at) and is_length(spot.height) })
     and turn(p, q, r) != 0
-    and is_clear_of_line(p, q, r)
-    and is_clear_of_line(q, r, p)
-    and is_clear_of_line(r, p, q)
+    and are_spread_by(slope.spots, 10)
     and (slope.over.is_empty()
       or (is_valid_outline(slope.over)
         and not shared_area(Shape.polygon(slope.over), Shape.polygon(room.outline)).is_zero()))
     and not (room.ceiling_height is some(ceiling)
       and every corner in room.outline { is_higher_at(corner, slope.spots, ceiling) })
-}
-
-// The point is at least 10 cm from the line. That distance is a triangle's height, which is twice
-// its area over its base.
-spec fn is_clear_of_line(point: Point, from: Point, to: Point) -> Bool {
-  (run, rise) = (to.x - from.x, to.y - from.y)
-  turn(point, from, to) * turn(point, from, to) >= 10 * 10 * (run * run + rise * rise)
-}
-
-// The plane's height at a point is the mean of the spots' heights, with each weighted by the
-// triangle that the point makes with the other two.
-spec fn is_higher_at(point: Point, spots: [Spot; 3], height: Int) -> Bool {
-  (p, q, r) = (spots[0], spots[1], spots[2])
-  excess = (p.height - height) * turn(point, q.at, r.at)
-    + (q.height - height) * turn(p.at, point, r.at)
-    + (r.height - height) * turn(p.at, q.at, point)
-
-  if turn(p.at, q.at, r.at) > 0 { excess > 0 } else { excess < 0 }
-}
-
-// Twice the area of a triangle, which is negative if its corners run clockwise.
-spec fn turn(p: Point, q: Point, r: Point) -> Int {
-  (q.x - p.x) * (r.y - p.y) - (q.y - p.y) * (r.x - p.x)
 }
 
 pub spec fn is_valid_outline(outline: [Point]) -> Bool {

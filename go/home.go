@@ -30,7 +30,8 @@ type Window struct {
 // Slope is a plane of the ceiling. It may also be level, like the underside of a beam. It's refused
 // if it's higher than its room's CeilingHeight at every corner, unless the room is open to the sky.
 type Slope struct {
-	// Spots are three heights on the plane, which aren't in a line on the floor plan.
+	// Spots are three heights on the plane, at places on the same floor plan as the room's outline.
+	// Each is at least 10 cm from the straight line through the other two.
 	Spots []Spot
 	// Over outlines the floor that the plane covers, and can leave out a dormer. If it's empty, the
 	// plane covers the whole room.

@@ -31,7 +31,15 @@ func (d dice) slope(outline []Point, ceiling int) Slope {
 	for ceiling != 0 && !slices.ContainsFunc(outline, reachesCeiling) {
 		height -= tile
 	}
-	slope := Slope{Spots: []Spot{{x, y, height}, {x + tile, y, height + rise.X}, {x, y + tile, height + rise.Y}}}
+
+	// The other spots are uphill, so that no height is negative.
+	away := 2
+	if rise.X+rise.Y < 0 {
+		away = -2
+	}
+	slope := Slope{Spots: []Spot{
+		{x, y, height}, {x + away*tile, y, height + away*rise.X}, {x, y + away*tile, height + away*rise.Y},
+	}}
 	if over := d.rectangle(); areaIn(over, outline) > 0 {
 		slope.Over = over
 	}

@@ -91,7 +91,7 @@ func TestTheLargestAreas(t *testing.T) {
 	const km, strip = 100_000, 200_000_000_000
 	strips := func(from, count int) []Point { return Rectangle(from*km, -10*km, count*km, 20*km) }
 	hangar := room("Hangar", Bedroom, strips(-10, 20))
-	hangar.Slopes = []Slope{{Spots: []Spot{{0, 0, 1}, {1, 0, 1}, {0, 1, 1}}, Over: strips(3, 3)}}
+	hangar.Slopes = []Slope{{Spots: []Spot{{0, 0, 1}, {20, 0, 1}, {0, 20, 1}}, Over: strips(3, 3)}}
 	hangar.Windows = []Window{{Width: km, Height: km}}
 	statement := mustMeasure(t, Home{
 		Rooms:    []Room{hangar, room("Store", Storage, strips(0, 1)), room("Deck", Balcony, strips(-10, 1))},
@@ -115,7 +115,7 @@ func TestTheLargestAreas(t *testing.T) {
 func TestTheMostBandsOverTheLargestRoom(t *testing.T) {
 	const km, strip = 100_000, 40_000_000_000
 	hangar := Room{Name: "Hangar", Use: Storage, Outline: Rectangle(-10*km, -10*km, 20*km, 20*km), CeilingHeight: km}
-	hangar.Slopes = []Slope{{Spots: []Spot{{-10 * km, 0, 0}, {-10 * km, 1, 0}, {10 * km, 0, km}}}}
+	hangar.Slopes = []Slope{{Spots: []Spot{{-10 * km, 0, 0}, {-10 * km, 20, 0}, {10 * km, 0, km}}}}
 	rules := Rules{StorageShare: &Share{Percent: 99}}
 	var bands []Band
 	for percent := 1; percent <= 99; percent++ {

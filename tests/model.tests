@@ -161,7 +161,9 @@ fn expect_same_as_model(home: Home, rules: Rules, step: Int) {
 test "every figure agrees with plain clipping" {
   set_time_limit(120s)
   step = each(grid_steps)
-  height_step = each(70, 25_000)
+
+  // Between spots that are well spread, a steeper roof would rise by more than 1 km.
+  height_step = each(70, min(25_000, 1000 * step))
   var rng = random.new(u64(step + height_step))
   for _ in 0..homes_per_grid {
     rules = random_rules(edit rng, step, height_step)

@@ -62,16 +62,40 @@ fn random_slope(edit rng: random.Rng, room: Room, step: Int, height_step: Int) -
     over: if is_over_room and flip(edit rng) { over } else { [] },
   }
 
-  while not (fixes_a_plane(slope) and reaches_ceiling(slope, room)) {
+  while not (is_well_spread(slope) and reaches_ceiling(slope, room)) {
     for edit spot in slope.spots { spot = random_spot(edit rng, step, height_step) }
+
+    // The finest grid is too small for spots that are well spread.
+    if step == 1 {
+      near = slope.spots
+      for edit spot in slope.spots { spot = spot_on_same_plane(edit rng, near) }
+    }
   }
 
   slope
 }
 
-fn fixes_a_plane(slope: Slope) -> Bool {
+fn spot_on_same_plane(edit rng: random.Rng, spots: [Spot; 3]) -> Spot {
+  var spot = spots[0]
+  for other in spots[1..] {
+    times = rng.below(21) - 10
+    spot.at.x += times * (other.at.x - spots[0].at.x)
+    spot.at.y += times * (other.at.y - spots[0].at.y)
+    spot.height += times * (other.height - spots[0].height)
+  }
+
+  if 0 <= spot.height <= 100_000 { spot } else { spot_on_same_plane(edit rng, spots) }
+}
+
+fn is_well_spread(slope: Slope) -> Bool {
   corners = slope.spots.map(spot => vertex(spot.at))
-  turn(corners[0], corners[1], corners[2]) != 0.0
+  for i, corner in corners {
+    (a, b) = (corners[(i + 1) % 3], corners[(i + 2) % 3])
+    length = ((b.x - a.x).powi(2) + (b.y - a.y).powi(2)).sqrt()
+    if length == 0.0 or turn(a, b, corner).abs() < 10.0 * length { return false }
+  }
+
+  true
 }
 
 fn reaches_ceiling(slope: Slope, room: Room) -> Bool {

@@ -110,6 +110,9 @@ test "heights that were taken while walking up the slope are refused" {
 
 test "it's enough for each spot to be 10 cm from the line through the others" {
   expect included(attic(roof_through(each(spot(100, 10, 150), spot(0, 11, 50))))) == 90_000
+
+  slanted = Slope { spots: [spot(0, 0, 50), spot(400, 300, 450), spot(194, 158, 244)] }
+  expect included(attic(slanted)) == 90_000
 }
 
 test "being nearly in a line comes after a slope's other faults, but before being too high" {
