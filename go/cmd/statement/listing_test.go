@@ -76,3 +76,38 @@ func TestAListingThatGoWroteIsRead(t *testing.T) {
 		t.Errorf("exit %d\n%s%s", code, out, log)
 	}
 }
+
+func TestANullMinimumHeight(t *testing.T) {
+	for _, field := range []string{`"MinHeight"`, `"minheight"`} {
+		expectUnreadable(t, strings.Replace(attic, `"MinHeight": 150`, field+": null", 1), field+" is null")
+	}
+}
+
+// atticWith puts other text in place of the sample's rules.
+func atticWith(rules string) string { return "{" + rules + attic[strings.Index(attic, `"Home"`):] }
+
+func TestAListingNeedsRules(t *testing.T) {
+	expectUnreadable(t, atticWith(""), "it has no Rules")
+	expectUnreadable(t, "null", "it has no Rules")
+	expectUnreadable(t, atticWith(`"Rules": null,`), `"Rules" is null`)
+
+	for _, rules := range []string{`"Rules": {},`, `"ruleſ": {},`} {
+		code, out, log := call(atticWith(rules))
+		if code != 0 || !strings.Contains(out, "\nAdvertisable: 52.5500 m²") || !strings.HasSuffix(out, "Bedrooms: 2\n") {
+			t.Errorf("exit %d\n%s%s", code, out, log)
+		}
+	}
+}
+
+func TestNullMeansNoneForAListAShareOrABedroomRule(t *testing.T) {
+	input := strings.Replace(attic, `"MinHeight": 150`,
+		`"MinHeight": 150, "HeightBands": null, "StorageShare": null, "BalconyShare": null`, 1)
+	if code, out, log := call(input); code != 0 || out != atticStatement {
+		t.Errorf("exit %d\n%s%s", code, out, log)
+	}
+
+	input = regexp.MustCompile(`("Height"|"Window"|"Access"): \{.*\}`).ReplaceAllString(input, "$1: null")
+	if code, out, log := call(input); code != 0 || out != strings.Replace(atticStatement, "size, window", "size", 1) {
+		t.Errorf("exit %d\n%s%s", code, out, log)
+	}
+}
