@@ -3,6 +3,7 @@ package main
 import (
 	"encoding/json"
 	"fmt"
+	"maps"
 	"regexp"
 	"slices"
 	"strings"
@@ -110,4 +111,62 @@ func TestNullMeansNoneForAListAShareOrABedroomRule(t *testing.T) {
 	if code, out, log := call(input); code != 0 || out != strings.Replace(atticStatement, "size, window", "size", 1) {
 		t.Errorf("exit %d\n%s%s", code, out, log)
 	}
+}
+
+// eachField visits every field of every object in a decoded value, with a path such as ".Home.Rooms.Name".
+func eachField(value any, path string, visit func(object map[string]any, field, path string)) {
+	switch value := value.(type) {
+	case []any:
+		for _, item := range value {
+			eachField(item, path, visit)
+		}
+	case map[string]any:
+		for _, field := range slices.Sorted(maps.Keys(value)) {
+			visit(value, field, path+"."+field)
+			eachField(value[field], path+"."+field, visit)
+		}
+	}
+}
+
+func TestNullInEveryField(t *testing.T) {
+	// Go writes the listing, so that it has every field, even one that's added later.
+	input, err := readListing(strings.NewReader(inPart(attic)))
+	if err != nil {
+		t.Fatal(err)
+	}
+	input.Rules.StorageShare = input.Rules.BalconyShare
+	input.Home.Rooms[0].Slopes[0].Over = input.Home.Rooms[0].Outline
+	encode := func(value any) string {
+		text, _ := json.Marshal(value)
+		return string(text)
+	}
+	var whole any
+	if err := json.Unmarshal([]byte(encode(input)), &whole); err != nil {
+		t.Fatal(err)
+	}
+
+	mayBeNull := regexp.MustCompile(`\.(Rooms|Openings|Doors|Outline|Slopes|Spots|Over|Windows|HeightBands|NeverThrough|` +
+		`StorageShare|BalconyShare|Bedroom\.Height|Bedroom\.Window|Bedroom\.Access)$`)
+	eachField(whole, "", func(object map[string]any, field, path string) {
+		given := object[field]
+		delete(object, field)
+		without := encode(whole)
+		object[field] = nil
+		withNull := encode(whole)
+		object[field] = given
+
+		switch {
+		case mayBeNull.MatchString(path):
+			wantCode, wantOut, wantLog := call(without)
+			if code, out, log := call(withNull); code != wantCode || out != wantOut || log != wantLog {
+				t.Errorf("%s: exit %d\n%s%s", path, code, out, log)
+			}
+		case strings.Contains(path, ".Spots."):
+			expectUnreadable(t, withNull, "a spot doesn't give all of X, Y and Height")
+		case field == "X" || field == "Y":
+			expectUnreadable(t, withNull, "a corner doesn't give both X and Y")
+		default:
+			expectUnreadable(t, withNull, `"`+field+`" is null`)
+		}
+	})
 }
