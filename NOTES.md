@@ -46,5 +46,6 @@
 - An outline may repeat a corner or touch itself, as it has to around a chimney.
 - Names are compared exactly, and mustn't be blank. A door that names no room is refused, and so is a slope that's over none of its room.
 - The small caller refuses a listing with a field that's unknown or given twice, or with a corner or a spot that lacks a number.
+- The small caller refuses a listing without `Rules`, though `"Rules": {}` is allowed. `null` means none for a list, a share, or a bedroom's height, window or access rule. For any other field it's refused, and the first such field is named as the listing spells it.
 - The small caller's table has a Reduced column only if some room has such an area. Between the totals and any checks it prints the working, room by room: a line for each band, then one for a share from 1 to 99, with the area that the share applies to, even if that's 0, then one for a `ClosetArea` that isn't 0.
 - A name may hold any character, and the library returns it as it came, in an error too. The small caller prints control characters and direction marks as escapes, such as `\n`.

@@ -6,6 +6,7 @@ import (
 	"errors"
 	"fmt"
 	"io"
+	"reflect"
 	"slices"
 	"strings"
 
@@ -26,19 +27,34 @@ func readListing(in io.Reader) (listing, error) {
 
 	var input listing
 	err := decoder.Decode(&input)
+	checker := fieldChecker{decoder: json.NewDecoder(bytes.NewReader(text.Bytes()))}
 	if err == nil {
-		err = checkValue(json.NewDecoder(bytes.NewReader(text.Bytes())))
+		_, err = checker.checkValue(reflect.TypeOf(input))
+	}
+	var given struct {
+		places
+		Rules *struct{}
 	}
 	if err == nil {
-		err = json.NewDecoder(&text).Decode(&places{})
+		err = json.NewDecoder(&text).Decode(&given)
 	}
 	if err != nil {
-		return listing{}, fmt.Errorf("can't read the listing: %w", err)
+		return listing{}, unreadable("%w", err)
 	}
 	if _, err := decoder.Token(); err != io.EOF {
 		return listing{}, errors.New("there's more input after the listing")
 	}
+	if len(checker.badNulls) > 0 {
+		return listing{}, unreadable("%q is null", checker.badNulls[0])
+	}
+	if given.Rules == nil {
+		return listing{}, unreadable("it has no Rules")
+	}
 	return input, nil
+}
+
+func unreadable(format string, args ...any) error {
+	return fmt.Errorf("can't read the listing: "+format, args...)
 }
 
 // places has a listing's corners and spots, and can only be decoded if each gives all of its
@@ -76,32 +92,62 @@ func (*wholeSpot) UnmarshalJSON(text []byte) error {
 	return nil
 }
 
-// checkValue reads the next value, and refuses an object in it that repeats a field.
-func checkValue(decoder *json.Decoder) error {
-	first, err := decoder.Token()
-	if _, hasParts := first.(json.Delim); !hasParts {
-		return err
-	}
+// A fieldChecker reads a listing again once it has been decoded, so it only meets known fields.
+type fieldChecker struct {
+	decoder  *json.Decoder
+	badNulls []string // The fields whose null was read as a zero, and not as none.
+}
 
-	var fields []string
-	for decoder.More() {
-		if first == json.Delim('{') {
-			key, err := decoder.Token()
-			if err != nil {
-				return err
-			}
-			field := key.(string)
-			if hasField(fields, field) {
-				return fmt.Errorf("%q is given twice", field)
-			}
-			fields = append(fields, field)
+// checkValue reads the next value, and refuses an object in it that repeats a field.
+func (c *fieldChecker) checkValue(valueType reflect.Type) (isNull bool, err error) {
+	first, err := c.decoder.Token()
+	switch first {
+	case json.Delim('{'):
+		err = c.checkFields(valueType)
+	case json.Delim('['):
+		for err == nil && c.decoder.More() {
+			_, err = c.checkValue(valueType.Elem())
 		}
-		if err := checkValue(decoder); err != nil {
+	default:
+		return first == nil, err
+	}
+	if err == nil {
+		_, err = c.decoder.Token()
+	}
+	return false, err
+}
+
+func (c *fieldChecker) checkFields(objectType reflect.Type) error {
+	var fields []string
+	for c.decoder.More() {
+		key, err := c.decoder.Token()
+		if err != nil {
 			return err
 		}
+		field := key.(string)
+		if hasField(fields, field) {
+			return fmt.Errorf("%q is given twice", field)
+		}
+		fields = append(fields, field)
+
+		valueType := typeOfField(objectType, field)
+		isNull, err := c.checkValue(valueType)
+		if err != nil {
+			return err
+		}
+		if kind := valueType.Kind(); isNull && kind != reflect.Slice && kind != reflect.Pointer {
+			c.badNulls = append(c.badNulls, field)
+		}
 	}
-	_, err = decoder.Token()
-	return err
+	return nil
+}
+
+func typeOfField(objectType reflect.Type, field string) reflect.Type {
+	if objectType.Kind() == reflect.Pointer {
+		objectType = objectType.Elem()
+	}
+	found, _ := objectType.FieldByNameFunc(func(name string) bool { return strings.EqualFold(name, field) })
+	return found.Type
 }
 
 // hasField ignores case, as the decoder does.

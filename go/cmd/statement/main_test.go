@@ -145,7 +145,8 @@ func TestEachFigureIsPrintedInItsOwnPlace(t *testing.T) {
 func TestBadListings(t *testing.T) {
 	for _, c := range []struct{ input, want string }{
 		{"", "can't read the listing: EOF"},
-		{"{}", "the home has no rooms"},
+		{"{}", "can't read the listing: it has no Rules"},
+		{`{"Rules": {}}`, "the home has no rooms"},
 		{attic + attic, "there's more input after the listing"},
 		{`{"Rules": {"MinHieght": 150}}`, `can't read the listing: json: unknown field "MinHieght"`},
 	} {
