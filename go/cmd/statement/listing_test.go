@@ -170,3 +170,29 @@ func TestNullInEveryField(t *testing.T) {
 		}
 	})
 }
+
+func TestAListingInAnotherEncoding(t *testing.T) {
+	// These are 主卧 and 次卧 in GBK, and Séjour in Latin-1.
+	gbk := strings.NewReplacer(`"Name": "West room"`, "\"Name\": \"\xd6\xf7\xce\xd4\"", "West room", "\xb4\xce\xce\xd4")
+	expectUnreadable(t, gbk.Replace(attic), "it isn't valid UTF-8")
+	expectUnreadable(t, strings.ReplaceAll(attic, "Lounge", "S\xe9jour"), "it isn't valid UTF-8")
+}
+
+func TestAnEscapeForHalfACharacter(t *testing.T) {
+	for _, at := range regexp.MustCompile(`"(Name|From|To)": "`).FindAllStringIndex(attic, -1) {
+		for _, half := range []string{`\ud83c`, `\udfe0`} {
+			expectUnreadable(t, attic[:at[1]]+half+attic[at[1]:], "it isn't valid UTF-8")
+		}
+	}
+}
+
+func TestNamesInUTF8(t *testing.T) {
+	for written, name := range map[string]string{
+		"Séjour": "Séjour", `\ud83c\udfe0`: "🏠", `\\ud83c`: `\ud83c`, `\ufffd`: "\ufffd", "\ufffd": "\ufffd",
+	} {
+		code, out, log := call(strings.ReplaceAll(attic, "Lounge", written))
+		if code != 0 || out != strings.ReplaceAll(atticStatement, "Lounge", name) {
+			t.Errorf("exit %d\n%s%s", code, out, log)
+		}
+	}
+}
