@@ -8,6 +8,7 @@ import (
 	"slices"
 	"strings"
 	"testing"
+	"unicode/utf8"
 )
 
 func expectUnreadable(t *testing.T, input, reason string) {
@@ -194,5 +195,54 @@ func TestNamesInUTF8(t *testing.T) {
 		if code != 0 || out != strings.ReplaceAll(atticStatement, "Lounge", name) {
 			t.Errorf("exit %d\n%s%s", code, out, log)
 		}
+	}
+}
+
+// This tries every name that's made of four of these pieces.
+func TestANameIsKeptExactlyOrRefused(t *testing.T) {
+	// Bytes that are never valid stand for the two halves of 🏠.
+	const high, low = "\xfe", "\xff"
+	type text struct{ written, meant string }
+	pieces := []text{
+		{"", ""}, {"é", "é"}, {`\u00e9`, "é"}, {`\ufffd`, "\ufffd"}, {`\\`, `\`}, {`\"`, `"`},
+		{`\ud83c`, high}, {`\uD83C`, high}, {`\udfe0`, low}, {`\uDFE0`, low}, {"ud83c", "ud83c"}, {"udfe0", "udfe0"},
+		{"\xc3", "\xc3"}, {"\xa9", "\xa9"},
+	}
+	var try func(name text, left int)
+	try = func(name text, left int) {
+		if left > 0 {
+			for _, piece := range pieces {
+				try(text{name.written + piece.written, name.meant + piece.meant}, left-1)
+			}
+			return
+		}
+		expectKeptOrRefused(t, name.written, strings.ReplaceAll(name.meant, high+low, "🏠"))
+	}
+	try(text{}, 4)
+}
+
+func TestEveryEscapeIsKeptExactlyOrRefused(t *testing.T) {
+	for r := range rune(0x10000) {
+		meant := string(r)
+		if !utf8.ValidRune(r) {
+			meant = "\xff"
+		}
+		expectKeptOrRefused(t, fmt.Sprintf(`\u%04x`, r), meant)
+	}
+	for i := range rune(0x400) {
+		expectKeptOrRefused(t, fmt.Sprintf(`\u%04X\u%04X`, 0xd800+i, 0xdc00+i), string(0x10000+i<<10+i))
+	}
+}
+
+// expectKeptOrRefused expects a refusal just if the name that's meant isn't valid.
+func expectKeptOrRefused(t *testing.T, written, meant string) {
+	t.Helper()
+	input, err := readListing(strings.NewReader(`{"Rules": {}, "Home": {"Rooms": [{"Name": "` + written + `"}]}}`))
+	if utf8.ValidString(meant) {
+		if err != nil || input.Home.Rooms[0].Name != meant {
+			t.Fatalf("%q wasn't kept: %+v, %v", written, input.Home.Rooms, err)
+		}
+	} else if err == nil || err.Error() != "can't read the listing: it isn't valid UTF-8" {
+		t.Fatalf("%q wasn't refused: %v", written, err)
 	}
 }
