@@ -14,6 +14,7 @@
 8. The order of the height bands never changes a statement.
 9. Counting closets changes no included or excluded area, and never takes a bedroom away.
 10. No statement rests on a slope that's wholly above its room's ceiling, or whose spots are nearly in a line.
+11. A name is either kept exactly as given, or refused.
 
 ## Other rules
 - Areas are exact until they're rounded down, once after each cut. What a cut excludes is the difference between two such figures, so it's within 1 cm² of exact. A reported overlap is rounded up, so that a sliver shows.
@@ -47,5 +48,6 @@
 - Names are compared exactly, and mustn't be blank. A door that names no room is refused, and so is a slope that's over none of its room.
 - The small caller refuses a listing with a field that's unknown or given twice, or with a corner or a spot that lacks a number.
 - The small caller refuses a listing without `Rules`, though `"Rules": {}` is allowed. `null` means none for a list, a share, or a bedroom's height, window or access rule. For any other field it's refused, and the first such field is named as the listing spells it.
+- The small caller refuses a listing that isn't valid UTF-8, or that has an escape for half a character, before it looks for any other fault.
 - The small caller's table has a Reduced column only if some room has such an area. Between the totals and any checks it prints the working, room by room: a line for each band, then one for a share from 1 to 99, with the area that the share applies to, even if that's 0, then one for a `ClosetArea` that isn't 0.
 - A name may hold any character, and the library returns it as it came, in an error too. The small caller prints control characters and direction marks as escapes, such as `\n`.

@@ -8,7 +8,10 @@ import (
 	"io"
 	"reflect"
 	"slices"
+	"strconv"
 	"strings"
+	"unicode/utf16"
+	"unicode/utf8"
 
 	"floorarea"
 )
@@ -21,13 +24,20 @@ type listing struct {
 // readListing refuses what Go's decoder would quietly drop or make up, since that would
 // change the figures.
 func readListing(in io.Reader) (listing, error) {
-	var text bytes.Buffer
-	decoder := json.NewDecoder(io.TeeReader(in, &text))
+	text, err := io.ReadAll(in)
+	if err != nil {
+		return listing{}, unreadable("%w", err)
+	}
+	if !utf8.Valid(text) || hasHalfCharacter(text) {
+		return listing{}, unreadable("it isn't valid UTF-8")
+	}
+
+	decoder := json.NewDecoder(bytes.NewReader(text))
 	decoder.DisallowUnknownFields()
 
 	var input listing
-	err := decoder.Decode(&input)
-	checker := fieldChecker{decoder: json.NewDecoder(bytes.NewReader(text.Bytes()))}
+	err = decoder.Decode(&input)
+	checker := fieldChecker{decoder: json.NewDecoder(bytes.NewReader(text))}
 	if err == nil {
 		_, err = checker.checkValue(reflect.TypeOf(input))
 	}
@@ -36,7 +46,7 @@ func readListing(in io.Reader) (listing, error) {
 		Rules *struct{}
 	}
 	if err == nil {
-		err = json.NewDecoder(&text).Decode(&given)
+		err = json.NewDecoder(bytes.NewReader(text)).Decode(&given)
 	}
 	if err != nil {
 		return listing{}, unreadable("%w", err)
@@ -55,6 +65,36 @@ func readListing(in io.Reader) (listing, error) {
 
 func unreadable(format string, args ...any) error {
 	return fmt.Errorf("can't read the listing: "+format, args...)
+}
+
+// hasHalfCharacter looks for the escape of a surrogate that isn't in a pair.
+func hasHalfCharacter(text []byte) bool {
+	for at := 0; at < len(text); {
+		if text[at] != '\\' {
+			at++
+		} else if first := escapedRune(text[at:]); !utf16.IsSurrogate(first) {
+			at += 2 // The next byte may be a backslash that starts no escape.
+		} else if utf16.DecodeRune(first, escapedRune(text[at+escapeSize:])) != utf8.RuneError {
+			at += 2 * escapeSize
+		} else {
+			return true
+		}
+	}
+	return false
+}
+
+const escapeSize = len(`\u0000`)
+
+// escapedRune returns the value of the \u escape that starts the text, or -1 if none does.
+func escapedRune(text []byte) rune {
+	if len(text) < escapeSize || !bytes.HasPrefix(text, []byte(`\u`)) {
+		return -1
+	}
+	value, err := strconv.ParseUint(string(text[2:escapeSize]), 16, 16)
+	if err != nil {
+		return -1
+	}
+	return rune(value)
 }
 
 // places has a listing's corners and spots, and can only be decoded if each gives all of its

@@ -187,6 +187,17 @@ func TestAnEscapeForHalfACharacter(t *testing.T) {
 	}
 }
 
+func TestAListingThatEndsInAnEscape(t *testing.T) {
+	const house = `\ud83c\udfe0`
+	for size := range len(house) {
+		reason := "unexpected EOF"
+		if size >= len(`\ud83c`) {
+			reason = "it isn't valid UTF-8"
+		}
+		expectUnreadable(t, `{"`+house[:size], reason)
+	}
+}
+
 func TestNamesInUTF8(t *testing.T) {
 	for written, name := range map[string]string{
 		"Séjour": "Séjour", `\ud83c\udfe0`: "🏠", `\\ud83c`: `\ud83c`, `\ufffd`: "\ufffd", "\ufffd": "\ufffd",
