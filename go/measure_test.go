@@ -209,6 +209,16 @@ func TestRefusals(t *testing.T) {
 	}
 }
 
+func TestARefusalKeepsTheQuotesInAName(t *testing.T) {
+	den := room(`Kid's "den"`, "study", Rectangle(0, 0, 300, 300))
+	_, err := Measure(Home{Rooms: []Room{den}}, Rules{})
+	expectEqual[error](t, err, &InputError{`room "Kid's "den""`, `has the unknown use "study"`})
+
+	den.Use, den.Slopes = Living, []Slope{{Spots: []Spot{{0, 300, 50}, {200, 0, 250}}}}
+	_, err = Measure(Home{Rooms: []Room{den}}, Rules{})
+	expectEqual[error](t, err, &InputError{`room "Kid's "den""`, "has a slope that doesn't have three spots"})
+}
+
 // A bad rule mustn't be dropped on its way to the library, since that would let more through.
 func TestBadRules(t *testing.T) {
 	for message, rules := range map[string]Rules{
