@@ -3,6 +3,7 @@ package floorarea
 import (
 	"errors"
 	"reflect"
+	"strings"
 	"sync"
 	"testing"
 )
@@ -217,6 +218,54 @@ func TestARefusalKeepsTheQuotesInAName(t *testing.T) {
 	den.Use, den.Slopes = Living, []Slope{{Spots: []Spot{{0, 300, 50}, {200, 0, 250}}}}
 	_, err = Measure(Home{Rooms: []Room{den}}, Rules{})
 	expectEqual[error](t, err, &InputError{`room "Kid's "den""`, "has a slope that doesn't have three spots"})
+}
+
+// These are all of the refusals that name a room, an opening or a door, wherever they're worded.
+func TestEveryRefusalKeepsTheName(t *testing.T) {
+	square := Rectangle(0, 0, 300, 300)
+	for _, name := range []string{"Den", `"den"`, `a\b`, "洋室\u30001", "a\u00a0b", "a\u200cb", "a\nb", "a\x00b", " %s {a} "} {
+		expectKept := func(home Home, subject, reason string) {
+			t.Helper()
+			_, err := Measure(home, Rules{})
+			expectEqual[error](t, err, &InputError{strings.ReplaceAll(subject, "~", name), reason})
+		}
+		roof := func(last ...Spot) func(*Room) {
+			return func(r *Room) { r.Slopes = []Slope{{Spots: append([]Spot{{0, 0, 300}, {0, 300, 300}}, last...)}} }
+		}
+
+		den := room(name, Living, square)
+		for reason, spoil := range map[string]func(*Room){
+			`has the unknown use "study"`:                       func(r *Room) { r.Use = "study" },
+			"has a point more than 10 km from the origin":       func(r *Room) { r.Outline = []Point{{0, 1_000_001}} },
+			"has an outline that crosses itself":                func(r *Room) { r.Outline = []Point{{0, 0}, {9, 9}, {9, 0}, {0, 9}} },
+			"has an outline that encloses nothing":              func(r *Room) { r.Outline = nil },
+			"has no ceiling height":                             func(r *Room) { r.CeilingHeight = 0 },
+			"has a window whose sides aren't from 1 cm to 1 km": func(r *Room) { r.Windows = []Window{{}} },
+			"has a share that the rules don't allow":            func(r *Room) { r.Percent = 1 },
+
+			"has a slope that doesn't have three spots":          roof(),
+			"has a height that's negative or over 1 km":          roof(Spot{200, 0, -1}),
+			"has a slope whose three spots are in a line":        roof(Spot{0, 9, 300}),
+			"has a slope whose three spots are nearly in a line": roof(Spot{9, 0, 300}),
+			"has a slope that's wholly above its ceiling":        roof(Spot{200, 0, 300}),
+			"has a slope that's over none of its floor": func(r *Room) {
+				roof(Spot{200, 0, 50})(r)
+				r.Slopes[0].Over = Rectangle(300, 0, 9, 9)
+			},
+		} {
+			spoiled := den
+			spoil(&spoiled)
+			expectKept(Home{Rooms: []Room{spoiled}}, `room "~"`, reason)
+		}
+
+		expectKept(Home{Rooms: []Room{den, den}}, `room "~"`, "has the same name as another room")
+		expectKept(Home{Rooms: []Room{den}, Openings: []Opening{{Name: name}}},
+			`opening "~"`, "has an outline that encloses nothing")
+		expectKept(Home{Rooms: []Room{den}, Doors: []Door{{name, name}}},
+			`the door from "~" to "~"`, "has the same room on both sides")
+		expectKept(Home{Rooms: []Room{den}, Doors: []Door{{name, name + "2"}}},
+			`the door from "~" to "~2"`, "names a room that the home doesn't have")
+	}
 }
 
 // A bad rule mustn't be dropped on its way to the library, since that would let more through.

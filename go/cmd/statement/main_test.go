@@ -191,6 +191,8 @@ func TestEveryNameStaysInItsPlace(t *testing.T) {
 		withClosets(attic),
 		strings.Replace(attic, `"CeilingHeight": 260`, `"CeilingHeight": -1`, 1),
 		strings.Replace(attic, `"To": "Closet"`, `"To": "Nowhere"`, 1),
+		strings.Replace(attic, `"Use": "living"`, `"Use": "study"`, 1),
+		strings.Replace(attic, `{"X": 0, "Y": 0, "Height": 50}, `, "", 1),
 	} {
 		wantCode, wantOut, wantLog := call(mark.ReplaceAllString(input, "${0}~"))
 		for r, text := range shown {
