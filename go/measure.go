@@ -161,7 +161,7 @@ func encodeWindow(window Window) (out C.floor_area_Window) {
 }
 
 func (e *encoder) room(room Room) (out C.floor_area_Room) {
-	subject := fmt.Sprintf("room %q", room.Name)
+	subject := `room "` + room.Name + `"` // It isn't escaped, so that a service can find the room.
 	out.name = e.name(room.Name)
 	out.story = C.int64_t(room.Story)
 	out.use = e.use(subject, room.Use)
