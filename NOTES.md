@@ -1,7 +1,7 @@
 # Notes
 
 ## Open questions about the spec
-- **Whose closet is storage that opens off two bedrooms?** The ticket on closets would give it to both, which counts its floor twice, against rule 2: one wardrobe could make two small rooms into bedrooms. For now it's neither room's own, and counts for neither. It could instead be divided, or go to a room that the listing names.
+None.
 
 ## Rules that must always hold
 1. A room's included and excluded areas add up to its area, in whole square centimeters, and the home's totals are the sums of its rooms'.
