@@ -69,6 +69,22 @@ func TestOverlap(t *testing.T) {
 	expectEqual(t, statement.Totals.Advertisable, 257_000)
 }
 
+// Names are compared byte by byte, so capitals come first, and digits aren't read as numbers.
+func TestNamesSettleATieBetweenEqualRooms(t *testing.T) {
+	for keeper, yielder := range map[string]string{"Zen room": "attic", "Room 10": "Room 2"} {
+		a, b := room(keeper, Living, Rectangle(0, 0, 400, 300)), room(yielder, Living, Rectangle(0, 0, 400, 300))
+		for _, rooms := range [][]Room{{a, b}, {b, a}} {
+			statement := mustMeasure(t, Home{Rooms: rooms}, Rules{})
+			included := map[string]int{}
+			for _, line := range statement.Rooms {
+				included[line.Name] = line.Included
+			}
+			expectEqual(t, included, map[string]int{keeper: 120_000, yielder: 0})
+			expectEqual(t, statement.Overlaps, []Overlap{{Room: yielder, YieldsTo: keeper, Area: 120_000}})
+		}
+	}
+}
+
 func TestOpenings(t *testing.T) {
 	statement := mustMeasure(t, Home{
 		Rooms: []Room{room("Landing", Hall, Rectangle(0, 0, 500, 400))},
@@ -292,6 +308,42 @@ func TestBadRules(t *testing.T) {
 	} {
 		expectRefusal(t, railroadFlat(), Rules{Bedroom: rules}, message)
 	}
+}
+
+// The roof rises from 50 cm at the west wall to 250 cm, 2 m into the room.
+func atticHome() Home {
+	attic := room("Attic", Bedroom, Rectangle(0, 0, 400, 300))
+	attic.Slopes = []Slope{{Spots: []Spot{{0, 0, 50}, {0, 300, 50}, {200, 0, 250}}}}
+	return Home{Rooms: []Room{attic}}
+}
+
+func TestAShareWithANegativeMaximum(t *testing.T) {
+	share := &Share{Percent: 25, MaxPercent: -1}
+	expectRefusal(t, atticHome(), Rules{MinHeight: 150, StorageShare: share}, "the storage share has a percentage that's out of range")
+	expectRefusal(t, atticHome(), Rules{MinHeight: 150, BalconyShare: share}, "the balcony share has a percentage that's out of range")
+}
+
+func TestTheFirstSlopeWithAFaultIsNamed(t *testing.T) {
+	home, rules := atticHome(), Rules{MinHeight: 150}
+	roof := home.Rooms[0].Slopes[0]
+	tooHigh := Slope{Spots: []Spot{{0, 0, 251}, {0, 300, 251}, {200, 0, 251}}}
+	inLine := Slope{Spots: []Spot{{0, 0, 50}, {100, 0, 150}, {200, 0, 250}}}
+
+	home.Rooms[0].Slopes = []Slope{roof, tooHigh, inLine}
+	expectRefusal(t, home, rules, `room "Attic" has a slope that's wholly above its ceiling`)
+	home.Rooms[0].Slopes = []Slope{roof, inLine, tooHigh}
+	expectRefusal(t, home, rules, `room "Attic" has a slope whose three spots are in a line`)
+}
+
+func TestTheHomeIsCheckedThenTheRulesThenARoomsOwnPercent(t *testing.T) {
+	home, rules := atticHome(), Rules{MinHeight: -1}
+	attic := &home.Rooms[0]
+	attic.Outline, attic.Percent = Rectangle(500, 0, 400, 300), 50
+	expectRefusal(t, home, rules, `room "Attic" has a slope that's wholly above its ceiling`)
+	attic.Outline = Rectangle(0, 0, 400, 300)
+	expectRefusal(t, home, rules, "the headroom rule has a height that's negative or over 1 km")
+	rules.MinHeight = 150
+	expectRefusal(t, home, rules, `room "Attic" has a share that the rules don't allow`)
 }
 
 func TestCallsAtTheSameTime(t *testing.T) {

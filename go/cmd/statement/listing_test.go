@@ -11,10 +11,40 @@ import (
 	"unicode/utf8"
 )
 
+func expectRefusal(t *testing.T, input, message string) {
+	t.Helper()
+	if code, out, log := call(input); code != 2 || out != "" || log != "statement: "+message+"\n" {
+		t.Errorf("exit %d, want a refusal: %s\n%s%s", code, message, out, log)
+	}
+}
+
 func expectUnreadable(t *testing.T, input, reason string) {
 	t.Helper()
-	if code, out, log := call(input); code != 2 || out != "" || log != "statement: can't read the listing: "+reason+"\n" {
-		t.Errorf("exit %d, want a refusal: %s\n%s%s", code, reason, out, log)
+	expectRefusal(t, input, "can't read the listing: "+reason)
+}
+
+func TestTheOrderOfAListingsFaults(t *testing.T) {
+	replace := func(old, new string) func(string) string {
+		return func(input string) string { return strings.Replace(input, old, new, 1) }
+	}
+	rules := attic[strings.Index(attic, `"Rules"`):strings.Index(attic, `"Home"`)]
+	faults := []struct {
+		spoil   func(string) string
+		message string
+	}{
+		{replace(`"To": "Closet"`, `"To": "Closet", "Width": 80`), `can't read the listing: json: unknown field "Width"`},
+		{replace(`"To": "Balcony"`, `"To": "Balcony", "To": "Balcony"`), `can't read the listing: "To" is given twice`},
+		{replace(`{"X": 250, "Y": 820}`, `{"Y": 820}`), "can't read the listing: a corner doesn't give both X and Y"},
+		{func(input string) string { return input + "{}" }, "there's more input after the listing"},
+		{replace(`"HasEntrance": true`, `"HasEntrance": null`), `can't read the listing: "HasEntrance" is null`},
+		{replace(rules, ""), "can't read the listing: it has no Rules"},
+	}
+	for mended, first := range faults {
+		input := attic
+		for _, fault := range faults[mended:] {
+			input = fault.spoil(input)
+		}
+		expectRefusal(t, input, first.message)
 	}
 }
 
@@ -82,6 +112,27 @@ func TestAListingThatGoWroteIsRead(t *testing.T) {
 func TestANullMinimumHeight(t *testing.T) {
 	for _, field := range []string{`"MinHeight"`, `"minheight"`} {
 		expectUnreadable(t, strings.Replace(attic, `"MinHeight": 150`, field+": null", 1), field+" is null")
+	}
+}
+
+func TestTheFirstNullInTheTextIsNamed(t *testing.T) {
+	input := strings.NewReplacer(`"MinHeight": 150`, `"MinHeight": null`, `"HasEntrance": true`, `"HasEntrance": null`).Replace(attic)
+	expectUnreadable(t, input, `"MinHeight" is null`)
+
+	var parts struct{ Home, Rules json.RawMessage }
+	if err := json.Unmarshal([]byte(input), &parts); err != nil {
+		t.Fatal(err)
+	}
+	expectUnreadable(t, fmt.Sprintf(`{"Home": %s, "Rules": %s}`, parts.Home, parts.Rules), `"HasEntrance" is null`)
+}
+
+func TestANullItemOfAListIsRefusedAsAnEmptyOne(t *testing.T) {
+	for _, c := range []struct{ after, added, want string }{
+		{`"Doors": [`, "null, ", `the door from "" to "" names a room that the home doesn't have`},
+		{`"Rules": {`, `"HeightBands": [null], `, "height band 1 isn't above the minimum height"},
+		{`"NeverThrough": [`, "null, ", `the bedroom access rule has the unknown use ""`},
+	} {
+		expectRefusal(t, strings.Replace(attic, c.after, c.after+c.added, 1), c.want)
 	}
 }
 

@@ -114,6 +114,19 @@ func TestAtticWithClosets(t *testing.T) {
 	}
 }
 
+func TestAClosetThatJustMakesUpABedroomsSize(t *testing.T) {
+	const closets = "Closets: West room has 2.0000 m² more toward its size.\n"
+	for _, c := range []struct{ minArea, verdict, bedrooms string }{
+		{"125001", "West room (not a bedroom: size)\n", "\nBedrooms: 0\n"},
+		{"125000", "West room (bedroom)\n", "\nBedrooms: 1\n"},
+	} {
+		code, out, log := call(strings.Replace(withClosets(attic), "70000", c.minArea, 1))
+		if code != 0 || !strings.Contains(out, c.verdict) || !strings.HasSuffix(out, c.bedrooms+closets) {
+			t.Errorf("exit %d\n%s%s", code, out, log)
+		}
+	}
+}
+
 func TestStairsThatAlmostMissTheLounge(t *testing.T) {
 	code, out, _ := call(strings.NewReplacer(`"X": 300,`, `"X": 799,`, `"X": 390,`, `"X": 889,`).Replace(attic))
 	if code != 1 ||
@@ -150,9 +163,7 @@ func TestBadListings(t *testing.T) {
 		{attic + attic, "there's more input after the listing"},
 		{`{"Rules": {"MinHieght": 150}}`, `can't read the listing: json: unknown field "MinHieght"`},
 	} {
-		if code, out, log := call(c.input); code != 2 || out != "" || log != "statement: "+c.want+"\n" {
-			t.Errorf("exit %d\n%s%s", code, out, log)
-		}
+		expectRefusal(t, c.input, c.want)
 	}
 }
 
