@@ -2,6 +2,7 @@ package main
 
 import (
 	"bytes"
+	"cmp"
 	"encoding/json"
 	"errors"
 	"fmt"
@@ -22,7 +23,7 @@ type listing struct {
 }
 
 // readListing refuses what Go's decoder would quietly drop or make up, since that would
-// change the figures.
+// change the figures. Of several faults, it names the one that comes first here.
 func readListing(in io.Reader) (listing, error) {
 	text, err := io.ReadAll(in)
 	if err != nil {
@@ -32,32 +33,23 @@ func readListing(in io.Reader) (listing, error) {
 		return listing{}, unreadable("it isn't valid UTF-8")
 	}
 
+	var input listing
 	decoder := json.NewDecoder(bytes.NewReader(text))
 	decoder.DisallowUnknownFields()
-
-	var input listing
-	err = decoder.Decode(&input)
-	checker := fieldChecker{decoder: json.NewDecoder(bytes.NewReader(text))}
-	if err == nil {
-		_, err = checker.checkValue(reflect.TypeOf(input))
-	}
-	var given struct {
-		places
-		Rules *struct{}
-	}
-	if err == nil {
-		err = json.NewDecoder(bytes.NewReader(text)).Decode(&given)
-	}
-	if err != nil {
+	if err := decoder.Decode(&input); err != nil {
 		return listing{}, unreadable("%w", err)
 	}
-	if _, err := decoder.Token(); err != io.EOF {
+
+	switch found := findSlips(text); {
+	case found.repeatedField != "":
+		return listing{}, unreadable("%q is given twice", found.repeatedField)
+	case found.missingNumber != "":
+		return listing{}, unreadable("%s", found.missingNumber)
+	case hasMoreInput(decoder):
 		return listing{}, errors.New("there's more input after the listing")
-	}
-	if len(checker.badNulls) > 0 {
-		return listing{}, unreadable("%q is null", checker.badNulls[0])
-	}
-	if given.Rules == nil {
+	case found.nullField != "":
+		return listing{}, unreadable("%q is null", found.nullField)
+	case found.lacksRules:
 		return listing{}, unreadable("it has no Rules")
 	}
 	return input, nil
@@ -65,6 +57,11 @@ func readListing(in io.Reader) (listing, error) {
 
 func unreadable(format string, args ...any) error {
 	return fmt.Errorf("can't read the listing: "+format, args...)
+}
+
+func hasMoreInput(decoder *json.Decoder) bool {
+	_, err := decoder.Token()
+	return err != io.EOF
 }
 
 // hasHalfCharacter looks for the escape of a surrogate that isn't in a pair.
@@ -97,89 +94,95 @@ func escapedRune(text []byte) rune {
 	return rune(value)
 }
 
-// places has a listing's corners and spots, and can only be decoded if each gives all of its
-// numbers. A missing one would otherwise be read as 0.
-type places struct {
-	Home struct {
-		Rooms []struct {
-			Outline []wholeCorner
-			Slopes  []struct {
-				Spots []wholeSpot
-				Over  []wholeCorner
-			}
-		}
-		Openings []struct{ Outline []wholeCorner }
-	}
+// slips are the faults that Go's decoder lets through. Each is the first of its kind in the text.
+type slips struct {
+	repeatedField string // A field that its object has already given.
+	missingNumber string // The complaint about a corner or a spot that lacks one of its numbers.
+	nullField     string // A field whose null was read as a zero, and not as none.
+	lacksRules    bool
 }
 
-type wholeCorner struct{}
-
-func (*wholeCorner) UnmarshalJSON(text []byte) error {
-	var given struct{ X, Y *int }
-	if json.Unmarshal(text, &given) != nil || given.X == nil || given.Y == nil {
-		return errors.New("a corner doesn't give both X and Y")
-	}
-	return nil
+// findSlips reads a listing again once it has been decoded, so it only meets known fields, and
+// values of the right types.
+func findSlips(text []byte) slips {
+	finder := slipFinder{decoder: json.NewDecoder(bytes.NewReader(text))}
+	finder.readValue(reflect.TypeFor[listing]())
+	return finder.slips
 }
 
-type wholeSpot struct{}
-
-func (*wholeSpot) UnmarshalJSON(text []byte) error {
-	var given struct{ X, Y, Height *int }
-	if json.Unmarshal(text, &given) != nil || given.X == nil || given.Y == nil || given.Height == nil {
-		return errors.New("a spot doesn't give all of X, Y and Height")
-	}
-	return nil
+type slipFinder struct {
+	slips
+	decoder *json.Decoder
 }
 
-// A fieldChecker reads a listing again once it has been decoded, so it only meets known fields.
-type fieldChecker struct {
-	decoder  *json.Decoder
-	badNulls []string // The fields whose null was read as a zero, and not as none.
-}
-
-// checkValue reads the next value, and refuses an object in it that repeats a field.
-func (c *fieldChecker) checkValue(valueType reflect.Type) (isNull bool, err error) {
-	first, err := c.decoder.Token()
+func (f *slipFinder) readValue(valueType reflect.Type) (isNull bool) {
+	var given []string
+	first := f.next()
 	switch first {
 	case json.Delim('{'):
-		err = c.checkFields(valueType)
+		given = f.readFields(valueType)
 	case json.Delim('['):
-		for err == nil && c.decoder.More() {
-			_, err = c.checkValue(valueType.Elem())
+		for f.more() {
+			f.readValue(valueType.Elem())
 		}
-	default:
-		return first == nil, err
 	}
-	if err == nil {
-		_, err = c.decoder.Token()
+
+	switch valueType {
+	case reflect.TypeFor[floorarea.Point]():
+		if len(given) < valueType.NumField() {
+			f.missingNumber = cmp.Or(f.missingNumber, "a corner doesn't give both X and Y")
+		}
+	case reflect.TypeFor[floorarea.Spot]():
+		if len(given) < valueType.NumField() {
+			f.missingNumber = cmp.Or(f.missingNumber, "a spot doesn't give all of X, Y and Height")
+		}
+	case reflect.TypeFor[listing]():
+		f.lacksRules = !hasField(given, "Rules")
 	}
-	return false, err
+	return first == nil
 }
 
-func (c *fieldChecker) checkFields(objectType reflect.Type) error {
-	var fields []string
-	for c.decoder.More() {
-		key, err := c.decoder.Token()
-		if err != nil {
-			return err
+// readFields reads the rest of an object, and returns its fields that aren't null.
+func (f *slipFinder) readFields(objectType reflect.Type) (given []string) {
+	var nulls []string
+	for f.more() {
+		field := f.next().(string)
+		if hasField(given, field) || hasField(nulls, field) {
+			f.repeatedField = field
+			break
 		}
-		field := key.(string)
-		if hasField(fields, field) {
-			return fmt.Errorf("%q is given twice", field)
-		}
-		fields = append(fields, field)
 
 		valueType := typeOfField(objectType, field)
-		isNull, err := c.checkValue(valueType)
-		if err != nil {
-			return err
+		if isNull := f.readValue(valueType); !isNull {
+			given = append(given, field)
+			continue
 		}
-		if kind := valueType.Kind(); isNull && kind != reflect.Slice && kind != reflect.Pointer {
-			c.badNulls = append(c.badNulls, field)
+		nulls = append(nulls, field)
+		if kind := valueType.Kind(); kind != reflect.Slice && kind != reflect.Pointer {
+			f.nullField = cmp.Or(f.nullField, field)
 		}
 	}
-	return nil
+	return given
+}
+
+// more reports whether to read on in the current object or list, and steps past its end.
+func (f *slipFinder) more() bool {
+	if f.repeatedField != "" {
+		return false // No other slip is named before this one, so the search is over.
+	}
+	if !f.decoder.More() {
+		f.next()
+		return false
+	}
+	return true
+}
+
+func (f *slipFinder) next() json.Token {
+	token, err := f.decoder.Token()
+	if err != nil {
+		panic(err) // The same text has just been decoded without an error.
+	}
+	return token
 }
 
 func typeOfField(objectType reflect.Type, field string) reflect.Type {
