@@ -1,10 +1,7 @@
 import ./geometry/drawing { corners, rectangle, spot }
 import ./home { Door, Opening }
 import ./rules { BedroomRules, HeightBand, HeightRule, WindowRule }
-
-fn den() -> Room {
-  Room { name: "Den", outline: rectangle(0, 0, 300, 300), ceiling_height: 250 }
-}
+import ./tests/helpers { den, refusal }
 
 test "a home needs rooms, each with a name of its own" {
   expect check_home(Home { rooms: [] }) fails Problem { fault: :no_rooms, .. }
@@ -60,7 +57,7 @@ test "a slope has to fix a plane over some of its room" {
     (spot(200, 0, -1), corners([]), Fault.bad_height),
     (spot(Int.max_value(), 0, 250), corners([]), Fault.too_far),
     (spot(200, 0, 250), corners([(0, 0)]), Fault.empty_outline),
-    (spot(200, 0, 250), rectangle(300, 0, 100, 100), Fault.stray_slope),
+    (spot(200, 0, 250), rectangle(400, 0, 100, 100), Fault.stray_slope),
   )
   slope = Slope { spots: [spot(0, 0, 50), spot(0, 300, 50), last], over }
   expect room_fault(Room { ..den(), slopes: [slope] }) == fault
@@ -103,11 +100,6 @@ test "the thickness of a wall has to be in range" {
   expect check_rules(rules) fails Problem { fault: :bad_thickness, .. }
 }
 
-fn refusal(rules: Rules) -> Text? {
-  check_rules(rules) catch problem { return "{problem.subject} {explain(problem.fault)}" }
-  none
-}
-
 fn with_bands(bands: [(Int, Int)]) -> Rules {
   Rules {
     min_height: 100,
@@ -116,38 +108,38 @@ fn with_bands(bands: [(Int, Int)]) -> Rules {
 }
 
 test "a band that's out of range is named by its place as given" {
-  expect refusal(with_bands([(100_000, 99), (101, 1)])) is none
-  expect refusal(with_bands([(200, 50), (each(100, 0, -1), 25)]))
+  expect refusal(den(), with_bands([(100_000, 99), (101, 1)])) is none
+  expect refusal(den(), with_bands([(200, 50), (each(100, 0, -1), 25)]))
     == "height band 2 isn't above the minimum height"
-  expect refusal(with_bands([(100_001, 50)]))
+  expect refusal(den(), with_bands([(100_001, 50)]))
     == "height band 1 has a height that's negative or over 1 km"
-  expect refusal(with_bands([(200, each(0, 100))]))
+  expect refusal(den(), with_bands([(200, each(0, 100))]))
     == "height band 1 has a percentage that's out of range"
 }
 
 test "bands have to rise, and a fault of one comes before a fault between two" {
   (a, b) = each(((150, 50), (200, 50)), ((200, 25), (200, 50)), ((150, 51), (200, 50)))
   rules = with_bands(if each(true, false) { [a, b] } else { [b, (300, 90), a] })
-  expect refusal(rules) == "the height bands don't rise in both height and percentage"
-  expect refusal(with_bands([a, b, (300, 100)]))
+  expect refusal(den(), rules) == "the height bands don't rise in both height and percentage"
+  expect refusal(den(), with_bands([a, b, (300, 100)]))
     == "height band 3 has a percentage that's out of range"
 }
 
 test "a share is from 1 to 100, and its maximum is from there to 100" {
   (percent, max_percent) = each((0, 0), (0, 50), (-1, 0), (101, 0), (50, 49), (50, -1), (50, 101))
   share = Share { percent, max_percent }
-  expect refusal(Rules { storage_share: share })
+  expect refusal(den(), Rules { storage_share: share })
     == "the storage share has a percentage that's out of range"
-  expect refusal(Rules { balcony_share: share })
+  expect refusal(den(), Rules { balcony_share: share })
     == "the balcony share has a percentage that's out of range"
 }
 
 test "a use can't have a share and also count in full" {
   share = Share { percent: each(1, 25, 100), max_percent: each(0, 100) }
-  expect refusal(Rules { balcony_share: share, include_balconies: true })
+  expect refusal(den(), Rules { balcony_share: share, include_balconies: true })
     == "the balcony share is given for floor that counts in full"
-  expect refusal(Rules { storage_share: share, include_storage: true })
+  expect refusal(den(), Rules { storage_share: share, include_storage: true })
     == "the storage share is given for floor that counts in full"
-  expect refusal(Rules { balcony_share: share, include_storage: true }) is none
-  expect refusal(Rules { storage_share: share, include_balconies: true }) is none
+  expect refusal(den(), Rules { balcony_share: share, include_storage: true }) is none
+  expect refusal(den(), Rules { storage_share: share, include_balconies: true }) is none
 }

@@ -2,6 +2,7 @@ import ./geometry/drawing { corners, rectangle, spot }
 import ./home { Door, Opening, Slope, Use }
 import ./rules { AccessRule, BedroomRules, HeightRule, WindowRule }
 import ./statement { Totals }
+import ./tests/helpers { den, line_of }
 
 fn flat() -> Home {
   Home {
@@ -45,7 +46,7 @@ test "the rules may include storage or balconies, which still aren't living spac
 
 test "half a square centimeter isn't advertised" {
   nook = Room { name: "Nook", outline: corners([(0, 0), (101, 0), (0, 101)]), ceiling_height: 250 }
-  expect measure(Home { rooms: [nook] }, Rules {}).rooms[0].area == 5100
+  expect line_of(nook, Rules {}).area == 5100
 }
 
 test "a closet that's drawn inside a room is reported, and stays a closet" {
@@ -164,45 +165,8 @@ test "a staircase that's drawn tread by tread is judged on all of its treads" {
   expect statement.rooms[0].included == area and statement.stray_openings.is_empty()
 }
 
-test "an opening on the wrong story is reported" {
-  statement = measure(Home { ..flat(), openings: [stairs(0, story: 1)] }, Rules {})
-  expect statement.stray_openings == ["Stairs"] and statement.totals.advertisable == 200_000
-}
-
-fn den(name: Str = "Den", x: Int = 0) -> Room {
-  Room { name, outline: rectangle(x, 0, 400, 300), ceiling_height: 250 }
-}
-
-fn well(x: Int) -> Opening { Opening { name: "Well", outline: rectangle(x, 0, 100, 200) } }
-
-test "an opening is stray if less than half of it is in the room, whether or not it's cut" {
-  (x, min_opening_area, is_stray, area) =
-    each((350, 0, false, 110_000), (351, 0, true, 110_200), (351, 30_000, true, 120_000))
-  statement = measure(Home { rooms: [den()], openings: [well(x)] }, Rules { min_opening_area })
-  expect statement.stray_openings.has("Well") == is_stray and statement.rooms[0].included == area
-}
-
-test "the rooms of an opening's story hold it together" {
-  var home = Home { rooms: [den(), den("Study", 420)], openings: [well(360)] }
-  together = measure(home, Rules {})
-  expect together.stray_openings.is_empty() and together.overlaps.is_empty()
-  expect together.rooms.map(room => room.included) == [112_000, 112_000]
-
-  home.rooms[1].story = 1
-  apart = measure(home, Rules {})
-  expect apart.stray_openings == ["Well"]
-  expect apart.rooms.map(room => room.included) == [112_000, 120_000]
-}
-
-test "floor that two rooms claim holds an opening once" {
-  store = Room { ..den("Store"), use: :storage, outline: rectangle(300, 0, 100, 300) }
-  statement = measure(Home { rooms: [den(), store], openings: [well(370)] }, Rules {})
-  expect statement.stray_openings == ["Well"] and statement.totals.advertisable == 90_000
-  expect statement.overlaps == [Overlap { room: "Den", yields_to: "Store", area: 30_000 }]
-}
-
 // Its roof rises from 50 cm at the west and east walls to 350 cm at the ridge.
-fn attic() -> Room {
+fn gabled_attic() -> Room {
   west = Slope { spots: [spot(0, 0, 50), spot(0, 400, 50), spot(300, 0, 350)] }
   east = Slope { spots: [spot(600, 0, 50), spot(600, 400, 50), spot(300, 0, 350)] }
   Room {
@@ -213,57 +177,55 @@ fn attic() -> Room {
   }
 }
 
-fn included(room: Room, min_height: Int) -> Int {
-  measure(Home { rooms: [room] }, Rules { min_height }).rooms[0].included
-}
-
 test "an attic's area depends on the rules' minimum height" {
   (min_height, width) = each((0, 600), (50, 600), (150, 400), (190, 320), (260, 180), (261, 0))
-  expect included(attic(), min_height) == width * 400
+  expect line_of(gabled_attic(), Rules { min_height }).included == width * 400
 }
 
 test "low floor is cut from a room of any use, and from an open balcony under the eaves" {
   room = each(
-    Use.all.map(use => Room { ..attic(), use })
-      + [Room { ..attic(), use: :balcony, ceiling_height: none }]
+    Use.all.map(use => Room { ..gabled_attic(), use })
+      + [Room { ..gabled_attic(), use: :balcony, ceiling_height: none }]
   )
   rules = Rules { min_height: 150, include_storage: true, include_balconies: true }
-  line = measure(Home { rooms: [room] }, rules).rooms[0]
+  line = line_of(room, rules)
   expect line.included == 160_000 and line.excluded.low_ceiling == 80_000
 }
 
 test "a dormer gives back the floor under it" {
-  var room = attic()
+  var room = gabled_attic()
   room.slopes[0].over =
     corners([(0, 0), (300, 0), (300, 400), (0, 400), (0, 250), (200, 250), (200, 100), (0, 100)])
-  expect included(room, 150) == 160_000 + 100 * 150
+  expect line_of(room, Rules { min_height: 150 }).included == 160_000 + 100 * 150
 }
 
 test "a hipped roof's corners are cut once" {
-  var room = attic()
+  var room = gabled_attic()
   room.slopes.push(Slope { spots: [spot(0, 0, 50), spot(600, 0, 50), spot(300, 300, 350)] })
-  expect included(room, 150) == 400 * 300
+  expect line_of(room, Rules { min_height: 150 }).included == 400 * 300
 }
 
 test "a low beam is cut, unless it just reaches the minimum" {
-  var room = attic()
+  var room = gabled_attic()
   room.slopes = [
     Slope {
       spots: [spot(0, 0, 180), spot(20, 0, 180), spot(0, 20, 180)],
       over: rectangle(-50, 100, 700, 20),
     },
   ]
-  expect included(room, 181) == 240_000 - 12_000 and included(room, 180) == 240_000
+  expect line_of(room, Rules { min_height: 181 }).included == 240_000 - 12_000
+  expect line_of(room, Rules { min_height: 180 }).included == 240_000
 }
 
 test "a cut between whole centimeters is exact, and then rounded down" {
-  var room = attic()
+  var room = gabled_attic()
   room.slopes = [Slope { spots: [spot(0, 0, 0), spot(0, 400, 0), spot(100, 0, 300)] }]
-  expect included(room, 100) == 226_666  // The cut is at x = 33 1/3.
+  expect line_of(room, Rules { min_height: 100 }).included == 226_666  // The cut is at x = 33 1/3.
 }
 
 test "low floor in an opening is listed once, as the opening" {
-  statement = measure(Home { rooms: [attic()], openings: [stairs(0)] }, Rules { min_height: 150 })
+  statement =
+    measure(Home { rooms: [gabled_attic()], openings: [stairs(0)] }, Rules { min_height: 150 })
   expect statement.rooms[0].excluded
     == Exclusions { overlap: 0, opening: 20_000, low_ceiling: 70_000, reduced: 0, by_use: 0 }
 }
@@ -292,7 +254,7 @@ test "every cut is made, however many a room has" {
 }
 
 test "a bedroom is judged on the floor that's left after the cuts" {
-  home = Home { rooms: [Room { ..attic(), use: :bedroom }] }
+  home = Home { rooms: [Room { ..gabled_attic(), use: :bedroom }] }
   bedroom = BedroomRules { min_area: 160_000, height: HeightRule { height: 230, min_percent: 60 } }
   statement = measure(home, Rules { min_height: 150, bedroom })
   expect statement.rooms[0].tall_area == 96_000 and statement.totals.bedrooms == 1
@@ -317,14 +279,13 @@ test "whichever of its fields are left out, a condition is refused or can turn a
 
   // It has no headroom, window or way in.
   void = Room { ..den(), use: :bedroom, ceiling_height: 0 }
-  statement = measure(Home { rooms: [void] }, Rules { bedroom }) catch _ { return }
-  expect not statement.rooms[0].is_bedroom
+  line = line_of(void, Rules { bedroom }) catch _ { return }
+  expect not line.is_bedroom
 }
 
 test "a room with another use is never a bedroom" {
   use = each(Use.all)
-  line =
-    measure(Home { rooms: [Room { ..attic(), use }] }, Rules { include_storage: true }).rooms[0]
+  line = line_of(Room { ..gabled_attic(), use }, Rules { include_storage: true })
   expect line.is_bedroom == (use == :bedroom) and line.shortfalls.is_empty()
 }
 

@@ -1,9 +1,10 @@
 // Cases that were worked by hand, of floor that counts in part.
 
+import ./helpers { attic, den, line_of }
 import /checks { Problem }
 import /floor_area { measure }
-import /geometry/drawing { corners, rectangle, spot }
-import /home { Home, Opening, Room, Slope, Use, Window }
+import /geometry/drawing { corners, rectangle }
+import /home { Home, Opening, Room, Use, Window }
 import /rules { BedroomRules, HeightBand, HeightRule, Rules, Share, WindowRule }
 import /statement { Band, Exclusions, Overlap, RoomStatement, Totals }
 
@@ -16,20 +17,6 @@ fn two_bands() -> Rules {
     min_height: 100,
     height_bands: [HeightBand { below: 220, percent: 75 }, HeightBand { below: 150, percent: 25 }],
   }
-}
-
-fn den() -> Room {
-  Room { name: "Den", outline: rectangle(0, 0, 400, 300), ceiling_height: 250 }
-}
-
-// Its roof rises from 50 cm at the west wall to 250 cm, 2 m into the room.
-fn attic() -> Room {
-  roof = Slope { spots: [spot(0, 0, 50), spot(0, 300, 50), spot(200, 0, 250)] }
-  Room { ..den(), name: "Attic", slopes: [roof] }
-}
-
-fn line_of(room: Room, rules: Rules) -> RoomStatement {
-  measure(Home { rooms: [room] }, rules).rooms[0]
 }
 
 test "a band starts at the minimum height, and stops just short of its own" {

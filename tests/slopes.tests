@@ -1,47 +1,21 @@
 // Which slopes can be trusted, and which are refused.
 
 import random
+import ./helpers { attic, line_of, refusal, roof }
 import ./random_homes { grid_steps, random_outline }
-import /checks { explain }
-import /floor_area { measure }
 import /geometry/drawing { rectangle, spot }
 import /geometry/plane { Spot, lower_than, spread }
 import /geometry/region { Shape, shared_area }
-import /home { Home, Room, Slope }
+import /home { Room, Slope }
 import /rules { Rules }
 
 const above_ceiling = "room \"Attic\" has a slope that's wholly above its ceiling"
 const nearly_in_line = "room \"Attic\" has a slope whose three spots are nearly in a line"
 
-// It rises from 50 cm at x to 250 cm, 2 m further east.
-fn roof(x: Int = 0) -> Slope {
-  Slope { spots: [spot(x, 0, 50), spot(x, 300, 50), spot(x + 200, 0, 250)] }
-}
-
-fn attic(slope: Slope, x: Int = 0) -> Room {
-  Room {
-    name: "Attic",
-    use: :bedroom,
-    outline: rectangle(x, 0, 400, 300),
-    ceiling_height: 250,
-    slopes: [slope],
-  }
-}
-
-fn included(room: Room) -> Int {
-  rules = Rules { min_height: 150, include_balconies: true }
-  measure(Home { rooms: [room] }, rules).rooms[0].included
-}
-
-fn refusal(room: Room) -> Text? {
-  _ = included(room) catch problem { return "{problem.subject} {explain(problem.fault)}" }
-  none
-}
-
 test "a room that's moved out from under its slope is refused" {
   expect refusal(attic(roof(), x: each(500, 201))) == above_ceiling
-  expect included(attic(roof(), x: 200)) == 120_000
-  expect included(attic(roof(500), x: 500)) == 90_000
+  expect line_of(attic(roof(), x: 200)).included == 120_000
+  expect line_of(attic(roof(500), x: 500)).included == 90_000
 }
 
 test "outlining a misplaced slope doesn't get it accepted" {
@@ -56,14 +30,15 @@ fn level(height: Int) -> Slope {
 }
 
 test "a slope may be exactly as high as the ceiling" {
-  expect included(attic(level(250))) == 120_000
+  expect line_of(attic(level(250))).included == 120_000
   expect refusal(attic(level(251))) == above_ceiling
 }
 
 test "a balcony's slope may only be of any height if it's open to the sky" {
   balcony = Room { ..attic(roof(), x: 500), use: :balcony }
-  expect included(Room { ..balcony, ceiling_height: none }) == 120_000
-  expect refusal(balcony) == above_ceiling
+  rules = Rules { min_height: 150, include_balconies: true }
+  expect line_of(Room { ..balcony, ceiling_height: none }, rules).included == 120_000
+  expect refusal(balcony, rules) == above_ceiling
 }
 
 // This goes by the floor that's cut, and not by the room's corners.
@@ -109,10 +84,10 @@ test "heights that were taken while walking up the slope are refused" {
 }
 
 test "it's enough for each spot to be 10 cm from the line through the others" {
-  expect included(attic(roof_through(each(spot(100, 10, 150), spot(0, 11, 50))))) == 90_000
+  expect line_of(attic(roof_through(each(spot(100, 10, 150), spot(0, 11, 50))))).included == 90_000
 
   slanted = Slope { spots: [spot(0, 0, 50), spot(400, 300, 450), spot(194, 158, 244)] }
-  expect included(attic(slanted)) == 90_000
+  expect line_of(attic(slanted)).included == 90_000
 }
 
 test "being nearly in a line comes after a slope's other faults, but before being too high" {
@@ -133,8 +108,8 @@ fn across_the_plan(x: Int, y: Int) -> Slope {
 
 test "spots at the ends of the plan are judged exactly" {
   expect refusal(attic(across_the_plan(0, 14))) == nearly_in_line
-  expect included(attic(across_the_plan(0, 15))) == 120_000
-  expect included(attic(across_the_plan(-1_000_000, 1_000_000))) == 120_000
+  expect line_of(attic(across_the_plan(0, 15))).included == 120_000
+  expect line_of(attic(across_the_plan(-1_000_000, 1_000_000))).included == 120_000
 }
 
 // True if a slip of 1 cm in one of these equal heights tilts their plane by more than 1 in 10.
