@@ -85,8 +85,8 @@ test "doors, routes and bedrooms agree with a plain reading of the rules" {
   step = each(grid_steps)
   var rng = random.new(3), verdicts = Set<List<Shortfall>>(), stray_doors = 0, longest_route = 0
   for _ in 0..3 * homes_per_grid {
-    home = random_home(edit rng, step, 70)
-    rules = random_rules(edit rng, step, 70)
+    home = random_home(edit rng, step)
+    rules = random_rules(edit rng, step)
     statement = measure(home, rules)
     expect statement.stray_doors == home.doors.filter(door => is_stray(door, home, rules, step))
     stray_doors += statement.stray_doors.size
@@ -131,7 +131,7 @@ test "counting closets only mends a lack of size, and counts no storage twice" {
   step = each(grid_steps)
   var rng = random.new(5), gained = 0, shared = 0
   for _ in 0..6 * homes_per_grid {
-    var home = random_home(edit rng, step, 70), rules = random_rules(edit rng, step, 70)
+    var home = random_home(edit rng, step), rules = random_rules(edit rng, step)
     for edit room in home.rooms {
       if room.use is :living | :kitchen | :bathroom { room.use = :storage }
     }

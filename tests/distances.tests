@@ -1,7 +1,7 @@
 // A plain way to tell whether two random outlines are near each other, in floating point.
 
 import ./clipping { Vertex, area, divide }
-import ./random_homes { noise, trapezoids, vertex }
+import ./model_geometry { noise, trapezoids, vertex }
 import /geometry/outline { Point }
 
 fn distance_to_wall(p: Vertex, a: Vertex, b: Vertex) -> F64 {

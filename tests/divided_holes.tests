@@ -25,8 +25,8 @@ test "a home gets the same figures however its openings are divided" {
   step = each(grid_steps)
   var rng = random.new(4)
   for _ in 0..homes_per_grid {
-    home = random_home(edit rng, step, 70)
-    rules = random_rules(edit rng, step, 70)
+    home = random_home(edit rng, step)
+    rules = random_rules(edit rng, step)
     var openings = List<Opening>()
     for opening in home.openings { openings.append(divided(edit rng, opening)) }
     rng.shuffle(edit openings)

@@ -3,9 +3,8 @@
 import random
 import ./clipping { Piece, area, clip, divide }
 import ./distances { are_within }
-import ./random_homes {
-  grid_steps, homes_per_grid, noise, random_home, random_rules, spare, trapezoids,
-}
+import ./model_geometry { noise, spare_headroom, trapezoids }
+import ./random_homes { grid_steps, homes_per_grid, random_home, random_rules, usual_height_step }
 import /floor_area { measure }
 import /geometry/outline { Point }
 import /home { Door, Home, Opening, Room, Slope }
@@ -22,10 +21,10 @@ fn with_headroom(region: [Piece], room: Room, height: Int) -> List<Piece> {
   var rest = copy region
   for slope in room.slopes {
     if slope.over.is_empty() {
-      rest = clip(rest, p => spare(slope, p, height))
+      rest = clip(rest, p => spare_headroom(slope, p, height))
     } else {
       parts = divide(rest, trapezoids(slope.over))
-      rest = parts.outside + clip(parts.inside, p => spare(slope, p, height))
+      rest = parts.outside + clip(parts.inside, p => spare_headroom(slope, p, height))
     }
   }
 
@@ -163,7 +162,7 @@ test "every figure agrees with plain clipping" {
   step = each(grid_steps)
 
   // Between spots that are well spread, a steeper roof would rise by more than 1 km.
-  height_step = each(70, min(25_000, 1000 * step))
+  height_step = each(usual_height_step, min(25_000, 1000 * step))
   var rng = random.new(u64(step + height_step))
   for _ in 0..homes_per_grid {
     rules = random_rules(edit rng, step, height_step)
@@ -177,7 +176,7 @@ test "the rooms' own floor adds up to the ground that they cover, and never to m
   step = each(grid_steps)
   var rng = random.new(1)
   for _ in 0..homes_per_grid {
-    var home = random_home(edit rng, step, 70), ground = List<Piece>()
+    var home = random_home(edit rng, step), ground = List<Piece>()
     for edit room in home.rooms {
       room.story = 0
       ground = divide(ground, trapezoids(room.outline)).outside + trapezoids(room.outline)
@@ -193,8 +192,8 @@ test "bands never make a room larger or a bedroom, and their order changes nothi
   step = each(grid_steps)
   var rng = random.new(4), smaller = 0
   for _ in 0..homes_per_grid {
-    home = random_home(edit rng, step, 70)
-    var rules = random_rules(edit rng, step, 70)
+    home = random_home(edit rng, step)
+    var rules = random_rules(edit rng, step)
     statement = measure(home, rules)
     for i, before in measure(home, Rules { ..rules, height_bands: [] }).rooms {
       line = statement.rooms[i]
@@ -223,13 +222,9 @@ test "a home that's drawn and listed another way gets the same figures" {
   has_random_rules = each(false, true)
   var rng = random.new(2)
   for _ in 0..homes_per_grid {
-    rules = if has_random_rules {
-      random_rules(edit rng, step, 70)
-    } else {
-      Rules { min_height: 100 }
-    }
+    rules = if has_random_rules { random_rules(edit rng, step) } else { Rules { min_height: 100 } }
 
-    home = random_home(edit rng, step, 70)
+    home = random_home(edit rng, step)
     var other = Home {
       rooms: home.rooms.reversed(),
       openings: home.openings.reversed(),

@@ -2,7 +2,8 @@
 // touch and cross at corners.
 
 import random
-import ./clipping { Piece, Vertex, area, divide, turn }
+import ./clipping { area, divide, turn }
+import ./model_geometry { noise, spare_headroom, trapezoids, vertex }
 import /geometry/outline { Point }
 import /geometry/plane { Spot }
 import /home { Door, Home, Opening, Room, Slope, Use, Window }
@@ -12,6 +13,9 @@ pub const homes_per_grid = 300
 
 // Corners are from -5 to 5 steps from the origin, so the last of these reaches the 10 km limit.
 pub const grid_steps = [1, 37, 200_000]
+
+// Heights lie on a grid too, so that they often tie. This step gives ceilings of 140 to 280 cm.
+pub const usual_height_step = 70
 
 // Draws a row of trapezoids, which is often concave. It lists the bottom corners from left to
 // right, and then the top ones from right to left.
@@ -27,30 +31,9 @@ pub fn random_outline(edit rng: random.Rng, step: Int) -> List<Point> {
   bottom + top.reversed()
 }
 
-pub fn vertex(point: Point) -> Vertex { Vertex { x: F64(point.x), y: F64(point.y) } }
-
-pub fn trapezoids(outline: [Point]) -> List<Piece> {
-  last = outline.size - 1
-  List.filled_by(
-    outline.size / 2 - 1,
-    i => [i, i + 1, last - i - 1, last - i].map(at => vertex(outline[at])),
-  )
-}
-
 fn random_spot(edit rng: random.Rng, step: Int, height_step: Int) -> Spot {
   at = Point { x: (rng.below(11) - 5) * step, y: (rng.below(11) - 5) * step }
   Spot { at, height: rng.below(5) * height_step }
-}
-
-// This has the sign of the headroom to spare under a slope.
-pub fn spare(slope: Slope, p: Vertex, height: Int) -> F64 {
-  corners = slope.spots.map(spot => vertex(spot.at))
-  var weighted = 0.0
-  for i, spot in slope.spots {
-    weighted += F64(spot.height - height) * turn(corners[(i + 1) % 3], corners[(i + 2) % 3], p)
-  }
-
-  weighted / turn(corners[0], corners[1], corners[2])
 }
 
 // Draws again until the spots are ones that the library should accept.
@@ -100,7 +83,7 @@ fn is_well_spread(slope: Slope) -> Bool {
 
 fn reaches_ceiling(slope: Slope, room: Room) -> Bool {
   ceiling = room.ceiling_height else return true
-  room.outline.any(corner => spare(slope, vertex(corner), ceiling) <= 0.0)
+  room.outline.any(corner => spare_headroom(slope, vertex(corner), ceiling) <= 0.0)
 }
 
 // Windows and walls are drawn on a finer grid if they'd otherwise pass the 1 km limit.
@@ -138,7 +121,7 @@ fn random_room(edit rng: random.Rng, name: Str, story: Int, step: Int, height_st
 // A home is on one of these and the story above, so that its rooms often share a floor plan.
 const lower_stories = [Int.min_value(), -2, -1, 0, 1, 30, Int.max_value() - 1]
 
-pub fn random_home(edit rng: random.Rng, step: Int, height_step: Int) -> Home {
+pub fn random_home(edit rng: random.Rng, step: Int, height_step: Int = usual_height_step) -> Home {
   lower = lower_stories[rng.below(lower_stories.size)]
   var home = Home { rooms: [] }
   for number in 0..1 + rng.below(5) {
@@ -169,7 +152,11 @@ pub fn random_home(edit rng: random.Rng, step: Int, height_step: Int) -> Home {
   home
 }
 
-pub fn random_rules(edit rng: random.Rng, step: Int, height_step: Int) -> Rules {
+pub fn random_rules(
+  edit rng: random.Rng,
+  step: Int,
+  height_step: Int = usual_height_step,
+) -> Rules {
   min_height = rng.below(4) * height_step
   (storage_share, balcony_share) = (random_share(edit rng), random_share(edit rng))
   Rules {
@@ -239,6 +226,3 @@ fn random_bedroom_rules(edit rng: random.Rng, step: Int, height_step: Int) -> Be
 }
 
 fn flip(edit rng: random.Rng) -> Bool { rng.below(2) == 0 }
-
-// The most that floating point may be out by.
-pub fn noise(step: Int) -> F64 { F64(step * step) * 1e-12 }
