@@ -1,7 +1,10 @@
 // Counts low floor in part, by the rules' height bands.
+//
+// A room's floor "after bands" is its usable floor, with each band counted at its percentage.
+// That's before any share by use, so it's what the room would include if it were living space.
 
 import ./rules { HeightBand }
-import ./statement { Band }
+import ./statement { Band, RoomStatement }
 
 // Returns the bands that a room has floor in. `rising` are the rules' bands, lowest first.
 // `reaching` has the floor that reaches `min_height`, and then that which reaches each band's top.
@@ -32,7 +35,7 @@ pub fn find_bands(min_height: Int, rising: [HeightBand], reaching: [Int]) -> Lis
 
 // Adds each band's area at its percentage to the floor above the bands, and rounds down once.
 pub fn area_after_bands(usable: Int, bands: [Band]) -> Int {
-  claim result == counts_for(usable, bands)
+  claim result == after_bands_by_rule(usable, bands)
   claim if every band in bands { band.area >= 0 and 0 <= band.percent <= 100 } {
     usable - bands.sum(band => band.area) <= result <= usable
   }
@@ -41,8 +44,14 @@ pub fn area_after_bands(usable: Int, bands: [Band]) -> Int {
   above + bands.sum(band => band.area * band.percent) / 100
 }
 
-pub spec fn counts_for(usable: Int, bands: [Band]) -> Int {
+pub spec fn after_bands_by_rule(usable: Int, bands: [Band]) -> Int {
   usable - bands.sum(band => band.area) + bands.sum(band => band.area * band.percent) / 100
+}
+
+pub spec fn after_bands_of(line: RoomStatement) -> Int { line.usable - line.excluded.reduced }
+
+pub spec fn after_bands_of_each(lines: [RoomStatement]) -> [Int] {
+  lines.map(line => after_bands_of(line))
 }
 
 // Each band that has floor is listed once, in order, and nothing else is.

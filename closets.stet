@@ -1,24 +1,25 @@
 // Finds the storage that counts toward a bedroom's size.
 
 import ./access { has_door }
+import ./bands { after_bands_of, after_bands_of_each }
 import ./home { Door, Room }
 import ./rules { BedroomRules }
 import ./statement { RoomStatement }
 import ./valid_input { has_distinct_names }
 
-// Returns the floor of each room's own closets. `floors` has what each room's floor counts for.
-pub fn find_closet_areas(rooms: [Room], doors: [Door], floors: [Int]) -> List<Int> {
-  require floors.size == rooms.size
+// Returns the floor of each room's own closets. `after_bands` has an area for each room.
+pub fn find_closet_areas(rooms: [Room], doors: [Door], after_bands: [Int]) -> List<Int> {
+  require after_bands.size == rooms.size
   proved require has_distinct_names(rooms)
   claim result.size == rooms.size
-  claim every at, area in result { area == closet_floor(at, rooms, doors, floors) }
+  claim every at, area in result { area == closet_floor(at, rooms, doors, after_bands) }
 
   var areas = List.filled(rooms.size, 0)
   for i, room in rooms {
     invariant areas.size == rooms.size
-    invariant every at, area in areas { area == closet_floor(at, rooms, doors, floors[..i]) }
+    invariant every at, area in areas { area == closet_floor(at, rooms, doors, after_bands[..i]) }
 
-    if find_owner(room, rooms, doors) is some(owner) { areas[owner] += floors[i] }
+    if find_owner(room, rooms, doors) is some(owner) { areas[owner] += after_bands[i] }
   }
 
   areas
@@ -60,29 +61,26 @@ pub spec fn has_right_closets(
   doors: [Door],
   rules: BedroomRules,
 ) -> Bool {
-  floors = floors_of(lines)
+  after_bands = after_bands_of_each(lines)
 
   every at, line in lines {
-    line.closet_area == if rules.count_closets { closet_floor(at, rooms, doors, floors) } else { 0 }
+    line.closet_area
+      == if rules.count_closets { closet_floor(at, rooms, doors, after_bands) } else { 0 }
   }
 }
 
-pub spec fn floors_of(lines: [RoomStatement]) -> [Int] {
-  lines.map(line => line.usable - line.excluded.reduced)
-}
-
 pub spec fn storage_floor(lines: [RoomStatement]) -> Int {
-  lines.sum(line => if line.use == :storage { line.usable - line.excluded.reduced } else { 0 })
+  lines.sum(line => if line.use == :storage { after_bands_of(line) } else { 0 })
 }
 
-// Adds up those of `floors` whose rooms are the own closets of `rooms[at]`.
-spec fn closet_floor(at: Int, rooms: [Room], doors: [Door], floors: [Int]) -> Int {
-  claim if every floor in floors { floor >= 0 } { result >= 0 }
+// Adds up the areas in `after_bands` whose rooms are the own closets of `rooms[at]`.
+spec fn closet_floor(at: Int, rooms: [Room], doors: [Door], after_bands: [Int]) -> Int {
+  claim if every floor in after_bands { floor >= 0 } { result >= 0 }
 
-  last = floors.size - 1
+  last = after_bands.size - 1
   closet = rooms.get(last) else return 0
-  closet_floor(at, rooms, doors, floors[..last])
-    + if is_own_closet(closet, at, rooms, doors) { floors[last] } else { 0 }
+  closet_floor(at, rooms, doors, after_bands[..last])
+    + if is_own_closet(closet, at, rooms, doors) { after_bands[last] } else { 0 }
 }
 
 // It's a closet of `rooms[at]`, and of no other room.
@@ -123,11 +121,11 @@ pub proof fn each_closet_counts_once(
   rooms: [Room],
   doors: [Door],
 ) {
-  spec floors = floors_of(lines)
+  spec after_bands = after_bands_of_each(lines)
 
   require lines.size <= rooms.size
-  require every i, line in lines { line.use == rooms[i].use and floors[i] >= 0 }
-  require every at, area in areas { area == closet_floor(at, rooms, doors, floors) }
+  require every i, line in lines { line.use == rooms[i].use and after_bands[i] >= 0 }
+  require every at, area in areas { area == closet_floor(at, rooms, doors, after_bands) }
 
   claim areas.sum() <= storage_floor(lines)
 
@@ -135,7 +133,12 @@ pub proof fn each_closet_counts_once(
   last = lines.size - 1
   if last >= 0 {
     owner = range_list(0, areas.size).find_where(at => is_own_closet(rooms[last], at, rooms, doors))
-    rest = if owner is some(at) { areas.with_item_at(at, areas[at] - floors[last]) } else { areas }
+    rest = if owner is some(at) {
+      areas.with_item_at(at, areas[at] - after_bands[last])
+    } else {
+      areas
+    }
+
     each_closet_counts_once(rest, lines[..last], rooms, doors)
   }
 }

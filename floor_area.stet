@@ -2,10 +2,10 @@
 
 import ./access { Routes, find_routes, is_route_to }
 import ./areas { area_left }
-import ./bands { area_after_bands, counts_for }
+import ./bands { after_bands_by_rule, after_bands_of, after_bands_of_each, area_after_bands }
 import ./bedrooms { Evidence, meets_conditions, names_what_is_missed, shortfalls }
 import ./checks { Problem, check_home, check_room_percents, check_rules }
-import ./closets { find_closet_areas, floors_of, has_right_closets }
+import ./closets { find_closet_areas, has_right_closets }
 import ./doors { find_stray_doors, joins_distant_rooms }
 import ./floors {
   Floor, are_bands_of, area_reaching, bands_count_in_part, has_ceiling_below, measure_floors,
@@ -155,9 +155,9 @@ export fn measure(home: Home, rules: Rules) -> Statement fails Problem {
 
   survey = measure_floors(home, rules)
   closet_areas = if rules.bedroom.count_closets {
-    counted = survey.floors.map(floor => area_after_bands(floor.usable, floor.bands))
-    prove counted == survey.floors.map(floor => counts_for(floor.usable, floor.bands))
-    find_closet_areas(home.rooms, doors_except(home, stray_doors), counted)
+    after_bands = survey.floors.map(floor => area_after_bands(floor.usable, floor.bands))
+    prove after_bands == survey.floors.map(floor => after_bands_by_rule(floor.usable, floor.bands))
+    find_closet_areas(home.rooms, doors_except(home, stray_doors), after_bands)
   } else {
     List.filled(home.rooms.size, 0)
   }
@@ -173,7 +173,8 @@ export fn measure(home: Home, rules: Rules) -> Statement fails Problem {
     )
   }
 
-  prove floors_of(rooms) == survey.floors.map(floor => counts_for(floor.usable, floor.bands))
+  prove after_bands_of_each(rooms)
+    == survey.floors.map(floor => after_bands_by_rule(floor.usable, floor.bands))
   Statement {
     totals: totals_of(rooms),
     rooms,
@@ -205,9 +206,9 @@ fn room_statement(
   claim result.route == route and result.closet_area == closet_area and shows(result, floor)
   claim result.included <= floor.usable and result.tall_area <= floor.tall
 
-  counted = area_after_bands(floor.usable, floor.bands)
+  after_bands = area_after_bands(floor.usable, floor.bands)
   percent = rules.percent_for(room)
-  included = counted * percent / 100
+  included = after_bands * percent / 100
   tall_area = if percent == 0 { 0 } else { floor.tall }
 
   evidence = Evidence {
@@ -232,8 +233,8 @@ fn room_statement(
       overlap: floor.whole - floor.own,
       opening: floor.own - floor.solid,
       low_ceiling: floor.solid - floor.usable,
-      reduced: floor.usable - counted,
-      by_use: counted - included,
+      reduced: floor.usable - after_bands,
+      by_use: after_bands - included,
     },
     tall_area,
     closet_area,
@@ -269,11 +270,11 @@ pub spec fn accounts_for(line: RoomStatement, room: Room, rules: Rules) -> Bool 
     and out.low_ceiling >= 0
     and out.reduced >= 0
     and out.by_use >= 0
-    and line.usable - out.reduced == counts_for(line.usable, line.bands)
+    and after_bands_of(line) == after_bands_by_rule(line.usable, line.bands)
     and (every band in line.bands { band.area > 0 })
     and 0 <= line.percent <= 100
     and line.percent == share_by_use(room, rules)
-    and line.included == (line.usable - out.reduced) * line.percent / 100
+    and line.included == after_bands_of(line) * line.percent / 100
     and (line.percent > 0 or line.tall_area == 0)
 }
 
@@ -337,20 +338,11 @@ spec fn has_right_totals(statement: Statement) -> Bool {
 
   totals.advertisable == rooms.sum(line => line.included)
     and totals.advertisable + totals.excluded == rooms.sum(line => line.area)
-    and totals.living == rooms.sum(line => if line.use is :storage | :balcony {
-      0
-    } else {
-      line.included + line.excluded.by_use
-    })
-    and totals.storage == rooms.sum(line => if line.use == :storage {
-      line.included + line.excluded.by_use
-    } else {
-      0
-    })
-    and totals.balcony == rooms.sum(line => if line.use == :balcony {
-      line.included + line.excluded.by_use
-    } else {
-      0
-    })
+    and totals.living
+      == rooms.sum(line => if line.use is :storage | :balcony { 0 } else { after_bands_of(line) })
+    and totals.storage
+      == rooms.sum(line => if line.use == :storage { after_bands_of(line) } else { 0 })
+    and totals.balcony
+      == rooms.sum(line => if line.use == :balcony { after_bands_of(line) } else { 0 })
     and totals.bedrooms == rooms.count(line => line.is_bedroom)
 }

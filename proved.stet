@@ -1,9 +1,12 @@
 // What's proved by comparing a statement with exact arithmetic, or with another statement.
 
 import ./access { find_routes }
-import ./bands { hundredths, lists_bands, more_floor_never_counts_less, one_list_of_bands }
+import ./bands {
+  after_bands_of, after_bands_of_each, hundredths, lists_bands, more_floor_never_counts_less,
+  one_list_of_bands,
+}
 import ./closets {
-  each_closet_counts_once, floors_of, has_right_closets, less_floor_never_gives_more, storage_floor,
+  each_closet_counts_once, has_right_closets, less_floor_never_gives_more, storage_floor,
 }
 import ./doors { joins_distant_rooms }
 import ./floor_area { accounts_for, doors_except, has_every_cut, measure, qualifies }
@@ -95,11 +98,11 @@ pub proof fn rounding_never_adds(
   claim line.included * scale * 100 * 100 <= line.percent * hundredths(rising, exact)
 
   more_floor_never_counts_less(rising, rounded, exact, scale, 100)
-  counted = line.usable - line.excluded.reduced
+  after_bands = after_bands_of(line)
   prove lists_bands(line.bands, rules.min_height, rising, rounded)
   prove line.bands.sum(band => band.area * band.percent) >= 0
-  prove counted * 100 * scale <= hundredths(rising, exact)
-  prove line.percent >= 0 and line.included * 100 <= counted * line.percent
+  prove after_bands * 100 * scale <= hundredths(rising, exact)
+  prove line.percent >= 0 and line.included * 100 <= after_bands * line.percent
 }
 
 pub proof fn bands_never_add(
@@ -118,14 +121,22 @@ pub proof fn bands_never_add(
   claim after[at].closet_area <= before[at].closet_area
   claim before[at].is_bedroom or not after[at].is_bedroom
 
-  prove every i, room in home.rooms { floors_of(after)[i] <= floors_of(before)[i] } by {
+  prove every i, room in home.rooms {
+    after_bands_of_each(after)[i] <= after_bands_of_each(before)[i]
+  } by {
     bands_never_add_floor(before[i], after[i], room, home, rules)
   }
 
   doors = fitting_doors(home, rules.max_wall_thickness)
 
   // Which closets are a room's own doesn't depend on the bands, so they can only lose floor.
-  less_floor_never_gives_more(at, home.rooms, doors, floors_of(after), floors_of(before))
+  less_floor_never_gives_more(
+    at,
+    home.rooms,
+    doors,
+    after_bands_of_each(after),
+    after_bands_of_each(before),
+  )
   bands_never_add_floor(before[at], after[at], home.rooms[at], home, rules)
 }
 
@@ -141,7 +152,7 @@ proof fn bands_never_add_floor(
   require is_line_of(before, room, home, unbanded) and is_line_of(after, room, home, rules)
 
   claim after.included <= before.included
-  claim after.usable - after.excluded.reduced <= before.usable - before.excluded.reduced
+  claim after_bands_of(after) <= after_bands_of(before)
   claim if after.closet_area <= before.closet_area { before.is_bedroom or not after.is_bedroom }
 
   prove lists_bands(
@@ -172,7 +183,7 @@ pub proof fn band_order_is_ignored(
     band_order_changes_no_floor(lines[i], others[i], room, home, rules, reordered)
   }
 
-  prove floors_of(others) == floors_of(lines)
+  prove after_bands_of_each(others) == after_bands_of_each(lines)
 }
 
 spec fn has_same_floor(a: RoomStatement, b: RoomStatement) -> Bool {
@@ -238,7 +249,7 @@ pub proof fn closets_never_take_away(
     rules.rising_bands(),
     areas_reaching(room, home, rules),
   )
-  prove every floor in floors_of(after) { floor >= 0 }
+  prove every floor in after_bands_of_each(after) { floor >= 0 }
   prove after[at].closet_area >= 0 and before[at].closet_area == 0
 }
 

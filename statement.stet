@@ -51,8 +51,8 @@ pub data RoomStatement {
   shortfalls: List<Shortfall>,
 }
 
-// The floor that would be included if the room were living space.
-pub fn RoomStatement.before_share(self) -> Int { @included + @excluded.by_use }
+// The floor after the height bands, and before any share by use.
+pub fn RoomStatement.after_bands(self) -> Int { @included + @excluded.by_use }
 
 pub data Totals {
   advertisable: Int,
@@ -89,9 +89,9 @@ pub fn totals_of(rooms: [RoomStatement]) -> Totals {
   Totals {
     advertisable: rooms.sum(room => room.included),
     excluded: rooms.sum(room => room.excluded.total()),
-    living: rooms.sum(room => if room.use.space == :living { room.before_share() } else { 0 }),
-    storage: rooms.sum(room => if room.use.space == :storage { room.before_share() } else { 0 }),
-    balcony: rooms.sum(room => if room.use.space == :balcony { room.before_share() } else { 0 }),
+    living: rooms.sum(room => if room.use.space == :living { room.after_bands() } else { 0 }),
+    storage: rooms.sum(room => if room.use.space == :storage { room.after_bands() } else { 0 }),
+    balcony: rooms.sum(room => if room.use.space == :balcony { room.after_bands() } else { 0 }),
     bedrooms: rooms.count(room => room.is_bedroom),
   }
 }

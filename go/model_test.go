@@ -169,10 +169,10 @@ func modelAreas(room Room, home Home, rules Rules) RoomStatement {
 	}
 	slices.SortFunc(line.Bands, func(a, b Band) int { return a.From - b.From })
 
-	counted := hundredths / 100
-	line.Included = counted * line.Percent / 100
-	line.Excluded.Reduced = line.Usable - counted
-	line.Excluded.ByUse = counted - line.Included
+	afterBands := hundredths / 100
+	line.Included = afterBands * line.Percent / 100
+	line.Excluded.Reduced = line.Usable - afterBands
+	line.Excluded.ByUse = afterBands - line.Included
 	return line
 }
 
@@ -229,7 +229,8 @@ func modelClosetArea(room Room, home Home, doors []Door, rules Rules) (area int)
 	for _, closet := range home.Rooms {
 		if closet.Use == Storage && slices.Equal(bedroomsOff(closet, home, doors), []string{room.Name}) {
 			line := modelAreas(closet, home, rules)
-			area += line.Usable - line.Excluded.Reduced
+			afterBands := line.Usable - line.Excluded.Reduced
+			area += afterBands
 		}
 	}
 	return area
@@ -262,13 +263,13 @@ func modelTotals(lines []RoomStatement) (totals Totals) {
 	for _, line := range lines {
 		totals.Advertisable += line.Included
 		totals.Excluded += line.Area - line.Included
-		switch counted := line.Included + line.Excluded.ByUse; line.Use {
+		switch afterBands := line.Included + line.Excluded.ByUse; line.Use {
 		case Storage:
-			totals.Storage += counted
+			totals.Storage += afterBands
 		case Balcony:
-			totals.Balcony += counted
+			totals.Balcony += afterBands
 		default:
-			totals.Living += counted
+			totals.Living += afterBands
 		}
 		if line.IsBedroom {
 			totals.Bedrooms++

@@ -3,6 +3,7 @@
 
 import random
 import ./distances { are_within }
+import ./helpers { model_after_bands }
 import ./random_homes { grid_steps, homes_per_grid, random_home, random_rules }
 import /floor_area { measure }
 import /home { Door, Home, Room }
@@ -57,7 +58,7 @@ fn is_shared(closet: RoomStatement, lines: [RoomStatement], doors: [Door]) -> Bo
 
 fn closet_floor(room: RoomStatement, lines: [RoomStatement], doors: [Door]) -> Int {
   own = lines.filter(line => is_closet_of(line, room, doors) and not is_shared(line, lines, doors))
-  own.sum(closet => closet.usable - closet.excluded.reduced)
+  own.sum(closet => model_after_bands(closet))
 }
 
 fn missed_conditions(room: Room, line: RoomStatement, rules: BedroomRules) -> List<Shortfall> {

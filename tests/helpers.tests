@@ -1,4 +1,4 @@
-// Rooms that many tests start from, and short ways to measure a home of one room.
+// Rooms that many tests start from, and short ways to measure a room and read its line.
 
 import /checks { explain }
 import /floor_area { measure }
@@ -29,3 +29,6 @@ pub fn refusal(room: Room, rules: Rules = Rules { min_height: 150 }) -> Text? {
   _ = line_of(room, rules) catch problem { return "{problem.subject} {explain(problem.fault)}" }
   none
 }
+
+// The models use this, and not the library's own method, so that they don't share its mistakes.
+pub fn model_after_bands(line: RoomStatement) -> Int { line.usable - line.excluded.reduced }

@@ -3,6 +3,7 @@
 import random
 import ./clipping { Piece, area, clip, divide }
 import ./distances { are_within }
+import ./helpers { model_after_bands }
 import ./model_geometry { noise, spare_headroom, trapezoids }
 import ./random_homes { grid_steps, homes_per_grid, random_home, random_rules, usual_height_step }
 import /floor_area { measure }
@@ -97,7 +98,7 @@ fn expect_same_bands(
   }
 
   expect line.bands.size == listed and line.bands.map(band => band.below).is_sorted()
-  expect line.usable - line.excluded.reduced == hundredths / 100
+  expect model_after_bands(line) == hundredths / 100
   exact
 }
 
@@ -140,10 +141,10 @@ fn expect_same_as_model(home: Home, rules: Rules, step: Int) {
     expect is_rounded_down(line.usable, rest, step)
 
     exact = expect_same_bands(line, rest, room, rules, step)
-    counted = line.usable - line.excluded.reduced
+    after_bands = model_after_bands(line)
     percent = percent_by_use(room, rules)
-    expect line.included == counted * percent / 100
-    expect line.included + line.excluded.by_use == counted
+    expect line.included == after_bands * percent / 100
+    expect line.included + line.excluded.by_use == after_bands
     expect F64(line.included) <= exact * F64(percent) / 100.0 + noise(step)
 
     if percent == 0 { rest = [] }
@@ -182,8 +183,8 @@ test "the rooms' own floor adds up to the ground that they cover, and never to m
       ground = divide(ground, trapezoids(room.outline)).outside + trapezoids(room.outline)
     }
 
-    counted = measure(home, Rules {}).rooms.sum(line => line.area - line.excluded.overlap)
-    expect -noise(step) <= area(ground) - F64(counted) < F64(home.rooms.size) + noise(step)
+    own = measure(home, Rules {}).rooms.sum(line => line.area - line.excluded.overlap)
+    expect -noise(step) <= area(ground) - F64(own) < F64(home.rooms.size) + noise(step)
   }
 }
 

@@ -120,8 +120,9 @@ func writeWorking(text *strings.Builder, room floorarea.RoomStatement) {
 			printable(room.Name), squareMeters(band.Area), band.From, band.Below, band.Percent)
 	}
 	if 0 < room.Percent && room.Percent < 100 {
+		afterBands := room.Usable - room.Excluded.Reduced
 		fmt.Fprintf(text, "In part: %s has %s m² of %s, counted at %d%%.\n",
-			printable(room.Name), squareMeters(room.Usable-room.Excluded.Reduced), room.Use, room.Percent)
+			printable(room.Name), squareMeters(afterBands), room.Use, room.Percent)
 	}
 	if room.ClosetArea != 0 {
 		fmt.Fprintf(text, "Closets: %s has %s m² more toward its size.\n",
