@@ -303,22 +303,24 @@ pub spec fn has_every_cut(line: RoomStatement, room: Room, home: Home, rules: Ru
 }
 
 pub spec fn qualifies(line: RoomStatement, room: Room, rules: Rules) -> Bool {
-  room.use == :bedroom
-    and meets_conditions(
-      room, line.included, line.closet_area, line.usable, line.tall_area, rules.bedroom,
-    )
-    and (rules.bedroom.access is none or not line.route.is_empty())
+  room.use == :bedroom and meets_conditions(room, evidence_in(line), rules.bedroom)
 }
 
 spec fn has_right_shortfalls(line: RoomStatement, room: Room, rules: Rules) -> Bool {
   opaque
 
   if room.use != :bedroom { return line.shortfalls.is_empty() }
-  has_route = not line.route.is_empty()
-  names_what_is_missed(
-    line.shortfalls, room, line.included, line.closet_area, line.usable, line.tall_area, has_route,
-    rules.bedroom,
-  )
+  names_what_is_missed(line.shortfalls, room, evidence_in(line), rules.bedroom)
+}
+
+spec fn evidence_in(line: RoomStatement) -> Evidence {
+  Evidence {
+    included: line.included,
+    closet_area: line.closet_area,
+    usable: line.usable,
+    tall_area: line.tall_area,
+    is_reachable: not line.route.is_empty(),
+  }
 }
 
 // What a buyer would complain of, on walking into the room.
