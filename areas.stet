@@ -48,26 +48,26 @@ fn reaches_half(part: Fraction, double_area: Int) -> Bool {
   part.times(Fraction(4)).rounded(:floor) >= double_area
 }
 
-// The area inside `outline` that's in none of the `keepers` or `holes`, and that has at least
+// The area inside `outline` that's in none of the `keepers` or `openings`, and that has at least
 // `height` under every slope. It's rounded down.
 pub fn area_left(
   outline: [Point],
   keepers: [List<Point>],
-  holes: [List<Point>] = [],
+  openings: [List<Point>] = [],
   slopes: [Slope] = [],
   height: Int = 0,
 ) -> Int {
-  claim if keepers.is_empty() and holes.is_empty() and slopes.is_empty() {
+  claim if keepers.is_empty() and openings.is_empty() and slopes.is_empty() {
     result == twice_the_area(outline) / 2
   }
 
-  if keepers.is_empty() and holes.is_empty() and slopes.is_empty() {
+  if keepers.is_empty() and openings.is_empty() and slopes.is_empty() {
     return signed_double_area(outline).abs() / 2
   }
 
   var rest = Remainder { shapes: [Shape.polygon(outline)] }
   for keeper in keepers { rest.cut([Shape.polygon(keeper)]) }
-  for hole in holes { rest.cut([Shape.polygon(hole)]) }
+  for opening in openings { rest.cut([Shape.polygon(opening)]) }
   for slope in slopes {
     low = Shape.half_plane(lower_than(slope.spots, height))
     if slope.over.is_empty() { rest.cut([low]) } else { rest.cut([low, Shape.polygon(slope.over)]) }

@@ -13,7 +13,7 @@ import ./floors {
 }
 import ./geometry/outline { twice_the_area }
 import ./home { Door, Home, Room }
-import ./openings { holes_in, names_stray_openings }
+import ./openings { names_stray_openings, openings_cut_from }
 import ./overlaps { is_reported, is_true_of, keepers_of, loses_floor_to, shares_floor }
 import ./rules { Rules }
 import ./statement { Exclusions, Overlap, RoomStatement, Statement, totals_of }
@@ -295,7 +295,7 @@ pub spec fn has_every_cut(line: RoomStatement, room: Room, home: Home, rules: Ru
 
   line.area - out.overlap == area_left(room.outline, kept)
     and line.area - out.overlap - out.opening
-      == area_left(room.outline, kept, holes_in(room, home, rules))
+      == area_left(room.outline, kept, openings_cut_from(room, home, rules))
     and line.usable == area_reaching(rules.min_height, room, home, rules)
     and are_bands_of(line.bands, room, home, rules)
     and (line.percent == 0

@@ -4,9 +4,11 @@ import ./areas { area_left }
 import ./bands { find_bands, lists_bands }
 import ./footprints { Footprint }
 import ./geometry/outline { Point, signed_double_area, twice_the_area }
-import ./holes { large_openings }
+import ./holes { pieces_of_large_holes }
 import ./home { Home, Room }
-import ./openings { find_holes, find_stray_openings, holes_in, names_stray_openings, same_holes }
+import ./openings {
+  find_openings_in, find_stray_openings, names_stray_openings, openings_cut_from, same_openings,
+}
 import ./overlaps {
   find_keepers, find_overlaps, is_reported, is_true_of, keepers_of, loses_floor_to,
 }
@@ -49,8 +51,8 @@ pub fn measure_floors(home: Home, rules: Rules) -> Survey {
   }
 
   footprints = home.rooms.map(room => Footprint(room.name, room.story, room.outline))
-  large = large_openings(home.openings, rules.min_opening_area)
-  holes = large.map(opening => Footprint(opening.name, opening.story, opening.outline))
+  to_cut = pieces_of_large_holes(home.openings, rules.min_opening_area)
+  footprints_to_cut = to_cut.map(opening => Footprint(opening.name, opening.story, opening.outline))
 
   var floors = List<Floor>(), overlaps = List<Overlap>()
   for i, room in home.rooms {
@@ -70,10 +72,10 @@ pub fn measure_floors(home: Home, rules: Rules) -> Survey {
     }
 
     kept = find_keepers(room, home, found)
-    open = find_holes(footprints[i], holes)
-    proof same_holes(room, footprints[i], large, holes)
-    prove open == holes_in(room, home, rules)
-    floor = measure_floor(room, kept, open, rules)
+    openings = find_openings_in(footprints[i], footprints_to_cut)
+    proof same_openings(room, footprints[i], to_cut, footprints_to_cut)
+    prove openings == openings_cut_from(room, home, rules)
+    floor = measure_floor(room, kept, openings, rules)
     prove is_floor_of(floor, room, home, rules)
     floors.push(floor)
     overlaps.append(found)
@@ -89,7 +91,7 @@ spec fn is_floor_of(floor: Floor, room: Room, home: Home, rules: Rules) -> Bool 
   floor.whole == twice_the_area(room.outline) / 2
     and floor.own == area_left(room.outline, kept)
     and (floor.own == floor.whole or any other in home.rooms { loses_floor_to(room, other) })
-    and floor.solid == area_left(room.outline, kept, holes_in(room, home, rules))
+    and floor.solid == area_left(room.outline, kept, openings_cut_from(room, home, rules))
     and floor.usable == area_reaching(rules.min_height, room, home, rules)
     and floor.tall == area_reaching(tall_height(rules), room, home, rules)
     and are_bands_of(floor.bands, room, home, rules)
@@ -110,7 +112,13 @@ pub spec fn areas_reaching(room: Room, home: Home, rules: Rules) -> [Int] {
 // The room's own solid floor that has this much headroom.
 pub spec fn area_reaching(height: Int, room: Room, home: Home, rules: Rules) -> Int {
   if has_ceiling_below(room, height) { return 0 }
-  area_left(room.outline, keepers_of(room, home), holes_in(room, home, rules), room.slopes, height)
+  area_left(
+    room.outline,
+    keepers_of(room, home),
+    openings_cut_from(room, home, rules),
+    room.slopes,
+    height,
+  )
 }
 
 pub spec fn tall_height(rules: Rules) -> Int {
@@ -121,10 +129,10 @@ pub spec fn tall_height(rules: Rules) -> Int {
   }
 }
 
-// `kept` and `open` are the outlines of the rooms and the openings to cut from this room.
-fn measure_floor(room: Room, kept: [List<Point>], open: [List<Point>], rules: Rules) -> Floor {
+// `kept` and `openings` are the outlines of the rooms and the openings to cut from this room.
+fn measure_floor(room: Room, kept: [List<Point>], openings: [List<Point>], rules: Rules) -> Floor {
   claim every home: Home {
-    if kept == keepers_of(room, home) and open == holes_in(room, home, rules) {
+    if kept == keepers_of(room, home) and openings == openings_cut_from(room, home, rules) {
       is_floor_of(result, room, home, rules)
     }
   }
@@ -135,11 +143,11 @@ fn measure_floor(room: Room, kept: [List<Point>], open: [List<Point>], rules: Ru
   }
 
   bedroom_height = rules.bedroom.height?.height else rules.min_height
-  usable = area_with_headroom(room, kept, open, rules.min_height)
+  usable = area_with_headroom(room, kept, openings, rules.min_height)
   rising = rules.rising_bands()
-  above = rising.map(band => area_with_headroom(room, kept, open, band.below))
+  above = rising.map(band => area_with_headroom(room, kept, openings, band.below))
   prove every home: Home {
-    if kept == keepers_of(room, home) and open == holes_in(room, home, rules) {
+    if kept == keepers_of(room, home) and openings == openings_cut_from(room, home, rules) {
       [usable] + above == areas_reaching(room, home, rules)
     }
   }
@@ -147,16 +155,21 @@ fn measure_floor(room: Room, kept: [List<Point>], open: [List<Point>], rules: Ru
   Floor {
     whole: signed_double_area(room.outline).abs() / 2,
     own: area_left(room.outline, kept),
-    solid: area_left(room.outline, kept, open),
+    solid: area_left(room.outline, kept, openings),
     usable,
-    tall: area_with_headroom(room, kept, open, max(rules.min_height, bedroom_height)),
+    tall: area_with_headroom(room, kept, openings, max(rules.min_height, bedroom_height)),
     bands: find_bands(rules.min_height, rising, [usable] + above),
   }
 }
 
-fn area_with_headroom(room: Room, kept: [List<Point>], open: [List<Point>], height: Int) -> Int {
+fn area_with_headroom(
+  room: Room,
+  kept: [List<Point>],
+  openings: [List<Point>],
+  height: Int,
+) -> Int {
   if room.ceiling_height is some(ceiling) and ceiling < height { return 0 }
-  area_left(room.outline, kept, open, room.slopes, height)
+  area_left(room.outline, kept, openings, room.slopes, height)
 }
 
 pub spec fn has_ceiling_below(room: Room, height: Int) -> Bool {

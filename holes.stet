@@ -1,5 +1,6 @@
-// Decides which openings are large enough to be cut. Openings that touch or overlap are pieces of
-// one hole, which is judged as a whole, so that it doesn't matter how an agent divided it.
+// Decides which holes are large enough to be cut. An opening is one outline that an agent drew. A
+// hole is a group of openings that touch or overlap, which are its pieces, or one that stands
+// alone. It's judged as a whole, so that it doesn't matter how the agent divided it.
 
 import ./areas { covered_area }
 import ./geometry/nearness { are_neighbors }
@@ -7,7 +8,7 @@ import ./geometry/outline { Point, signed_double_area, twice_the_area }
 import ./home { Opening }
 
 // Returns the openings whose hole has at least this area.
-pub fn large_openings(openings: [Opening], min_area: Int) -> List<Opening> {
+pub fn pieces_of_large_holes(openings: [Opening], min_area: Int) -> List<Opening> {
   claim result.size <= openings.size and every opening in result { openings.has(opening) }
   claim every opening in openings {
     if is_large_alone(opening.outline, min_area) { result.has(opening) }

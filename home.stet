@@ -47,7 +47,8 @@ pub data Room {
   percent: Int = 0,
 }
 
-// A hole in a story's floor, such as a stair opening. It's cut from every room that it lies in.
+// One outline of open floor on a story, such as a flight of stairs. Openings that touch make up a
+// hole. If its hole is large enough, an opening is cut from every room that it lies in.
 pub data Opening { name: Text, story: Int = 0, outline: List<Point> }
 
 // A way between two rooms, in both directions. It may also be a doorway or a flight of stairs.

@@ -1,15 +1,17 @@
-// Finds the openings that lie in each room.
+// Finds the openings that are cut from each room, and the stray ones, which lie mostly outside the
+// rooms. Each opening is taken by itself here, and holes.stet groups them into holes.
 
 import ./areas { is_half_covered }
 import ./footprints { Footprint, intersect }
 import ./geometry/outline { Point, are_apart }
-import ./holes { large_openings }
+import ./holes { pieces_of_large_holes }
 import ./home { Home, Opening, Room }
 import ./rules { Rules }
 
 // Returns the outlines of the openings that lie in a room.
-pub fn find_holes(room: Footprint, openings: [Footprint]) -> List<List<Point>> {
-  claim result == openings.filter(opening => is_hole(opening, room)).map(opening => opening.outline)
+pub fn find_openings_in(room: Footprint, openings: [Footprint]) -> List<List<Point>> {
+  claim result
+    == openings.filter(opening => footprint_lies_in(opening, room)).map(opening => opening.outline)
 
   openings.filter(opening => room.overlap(opening) > 0).map(opening => opening.outline)
 }
@@ -34,20 +36,20 @@ pub fn find_stray_openings(home: Home, rooms: [Footprint]) -> List<Text> {
   names
 }
 
-spec fn is_hole(opening: Footprint, room: Footprint) -> Bool {
+spec fn footprint_lies_in(opening: Footprint, room: Footprint) -> Bool {
   opening.story == room.story and intersect(room.outline, opening.outline)
 }
 
 // The outlines of the openings that are cut from this room.
-pub spec fn holes_in(room: Room, home: Home, rules: Rules) -> [List<Point>] {
+pub spec fn openings_cut_from(room: Room, home: Home, rules: Rules) -> [List<Point>] {
   opaque
 
   // These let a claim pass the list to `area_left`.
   claim result.size <= home.openings.size
   claim every outline in result { outline.size <= Size.max_items() }
 
-  large = large_openings(home.openings, rules.min_opening_area)
-  large.filter(opening => lies_in(opening, room)).map(opening => opening.outline)
+  to_cut = pieces_of_large_holes(home.openings, rules.min_opening_area)
+  to_cut.filter(opening => lies_in(opening, room)).map(opening => opening.outline)
 }
 
 // The stray openings are named in the home's order, and nothing else is.
@@ -89,7 +91,7 @@ spec fn lies_in(opening: Opening, room: Room) -> Bool {
 }
 
 // Choosing among the openings' footprints is the same as choosing among the openings.
-pub proof fn same_holes(
+pub proof fn same_openings(
   room: Room,
   footprint: Footprint,
   openings: [Opening],
@@ -101,12 +103,14 @@ pub proof fn same_holes(
     footprints[i].story == opening.story and footprints[i].outline == opening.outline
   }
 
-  claim footprints.filter(opening => is_hole(opening, footprint)).map(opening => opening.outline)
+  claim footprints
+      .filter(opening => footprint_lies_in(opening, footprint))
+      .map(opening => opening.outline)
     == openings.filter(opening => lies_in(opening, room)).map(opening => opening.outline)
 
   last = openings.size - 1
   if last >= 0 {
-    same_holes(room, footprint, openings[..last], footprints[..last])
+    same_openings(room, footprint, openings[..last], footprints[..last])
   }
 }
 

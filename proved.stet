@@ -13,7 +13,7 @@ import ./floor_area { accounts_for, doors_except, has_every_cut, measure, qualif
 import ./floors { areas_reaching }
 import ./geometry/outline { twice_the_area }
 import ./home { Door, Home, Room }
-import ./openings { holes_in }
+import ./openings { openings_cut_from }
 import ./rules { BedroomRules, Rules }
 import ./statement { RoomStatement }
 import ./valid_input {
@@ -209,8 +209,8 @@ proof fn band_order_changes_no_floor(
 
   sorted_bands_are_valid(rules)
   permutation_sorted(reordered.rising_bands(), rules.rising_bands(), (a, b) => a.below < b.below)
-  unfold holes_in(room, home, rules)
-  unfold holes_in(room, home, reordered)
+  unfold openings_cut_from(room, home, rules)
+  unfold openings_cut_from(room, home, reordered)
   prove areas_reaching(room, home, rules) == areas_reaching(room, home, reordered)
   one_list_of_bands(
     line.bands,
@@ -238,8 +238,8 @@ pub proof fn closets_never_take_away(
 
   room = home.rooms[at]
   sorted_bands_are_valid(rules)
-  unfold holes_in(room, home, rules)
-  unfold holes_in(room, home, without)
+  unfold openings_cut_from(room, home, rules)
+  unfold openings_cut_from(room, home, without)
   prove without.rising_bands() == rules.rising_bands()
   prove areas_reaching(room, home, rules) == areas_reaching(room, home, without)
   one_list_of_bands(

@@ -41,8 +41,8 @@ type Slope struct {
 // Spot is the ceiling's height above a place on the floor.
 type Spot struct{ X, Y, Height int }
 
-// Opening is a hole in a story's floor, such as a stair opening. It's cut from every room that it
-// lies in.
+// Opening is one outline of open floor on a story, such as a flight of stairs. Openings that touch
+// make up a hole. If its hole is large enough, an opening is cut from every room that it lies in.
 type Opening struct {
 	Name    string
 	Story   int
