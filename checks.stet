@@ -1,7 +1,9 @@
 // Refuses input that can't be measured.
 
 import ./geometry/outline { Point, signed_double_area }
-import ./geometry/plane { are_nearly_in_line, is_wholly_above, max_height, spread }
+import ./geometry/plane {
+  are_nearly_in_line, is_wholly_above, max_height, signed_double_area_under,
+}
 import ./geometry/region { Shape, shared_area }
 import ./home { Home, Room, Slope, Window }
 import ./rules { Rules, Share }
@@ -10,30 +12,33 @@ import ./valid_input {
   is_valid_home, is_valid_outline, is_valid_room, is_valid_slope, neighbors_rise,
 }
 
-pub table Fault   | reason: Str {
-  no_rooms        | "has no rooms"
-  no_name         | "has no name"
-  repeated_name   | "has the same name as another room"
-  too_far         | "has a point more than 10 km from the origin"
-  tangled_outline | "has an outline that crosses itself"
-  empty_outline   | "has an outline that encloses nothing"
-  no_ceiling      | "has no ceiling height"
-  no_height       | "has no height"
-  bad_height      | "has a height that's negative or over 1 km"
-  spots_in_line   | "has a slope whose three spots are in a line"
-  nearly_in_line  | "has a slope whose three spots are nearly in a line"
-  stray_slope     | "has a slope that's over none of its floor"
-  high_slope      | "has a slope that's wholly above its ceiling"
-  bad_window      | "has a window whose sides aren't from 1 cm to 1 km"
-  bad_percent     | "has a percentage that's out of range"
-  unknown_room    | "names a room that the home doesn't have"
-  door_to_itself  | "has the same room on both sides"
-  bad_thickness   | "is negative or over 1 km"
-  negative_limit  | "is negative"
-  low_band        | "isn't above the minimum height"
-  not_rising      | "don't rise in both height and percentage"
-  needless_share  | "is given for floor that counts in full"
-  bad_share       | "has a share that the rules don't allow"
+// The longest side of a window, and the thickest wall, in centimeters.
+const max_length = 100_000
+
+pub table Fault    | reason: Str {
+  no_rooms         | "has no rooms"
+  no_name          | "has no name"
+  repeated_name    | "has the same name as another room"
+  too_far          | "has a point more than 10 km from the origin"
+  tangled_outline  | "has an outline that crosses itself"
+  empty_outline    | "has an outline that encloses nothing"
+  no_ceiling       | "has no ceiling height"
+  no_height        | "has no height"
+  bad_height       | "has a height that's negative or over 1 km"
+  spots_in_line    | "has a slope whose three spots are in a line"
+  nearly_in_line   | "has a slope whose three spots are nearly in a line"
+  stray_slope      | "has a slope that's over none of its floor"
+  high_slope       | "has a slope that's wholly above its ceiling"
+  bad_window       | "has a window whose sides aren't from 1 cm to 1 km"
+  bad_percent      | "has a percentage that's out of range"
+  unknown_room     | "names a room that the home doesn't have"
+  door_to_itself   | "has the same room on both sides"
+  bad_thickness    | "is negative or over 1 km"
+  negative_limit   | "is negative"
+  low_band         | "isn't above the minimum height"
+  not_rising       | "don't rise in both height and percentage"
+  needless_share   | "is given for floor that counts in full"
+  bad_room_percent | "has a share that the rules don't allow"
 }
 
 // The subject names what has the fault, as in `room "Attic"`.
@@ -98,7 +103,7 @@ pub fn check_rules(rules: Rules) fails Problem {
     fail Problem { subject: "the headroom rule", fault: :bad_height }
   }
 
-  if rules.max_wall_thickness is some(thickness) and not (0 <= thickness <= max_height) {
+  if rules.max_wall_thickness is some(thickness) and not (0 <= thickness <= max_length) {
     fail Problem { subject: "the maximum wall thickness", fault: :bad_thickness }
   }
 
@@ -132,7 +137,7 @@ pub fn check_room_percents(home: Home, rules: Rules) fails Problem {
   for room in home.rooms {
     maximum = if rules.share_for(room.use.space) is some(share) { share.maximum() } else { 0 }
     if room.percent != 0 and not (1 <= room.percent <= maximum) {
-      fail Problem { subject: "room \"{room.name}\"", fault: :bad_share }
+      fail Problem { subject: "room \"{room.name}\"", fault: :bad_room_percent }
     }
   }
 }
@@ -190,7 +195,7 @@ fn slope_fault(slope: Slope, room: Room) -> Fault? {
 
   if not slope.spots.all(spot => spot.at.is_in_range()) { return :too_far }
   if not slope.spots.all(spot => is_height(spot.height)) { return :bad_height }
-  if spread(slope.spots) == 0 { return :spots_in_line }
+  if signed_double_area_under(slope.spots) == 0 { return :spots_in_line }
   if not slope.over.is_empty() {
     if outline_fault(slope.over) is some(fault) { return fault }
 
@@ -210,7 +215,7 @@ fn slope_fault(slope: Slope, room: Room) -> Fault? {
 }
 
 fn is_window(window: Window) -> Bool {
-  1 <= window.width <= max_height and 1 <= window.height <= max_height
+  1 <= window.width <= max_length and 1 <= window.height <= max_length
 }
 
 fn is_height(height: Int) -> Bool { 0 <= height <= max_height }

@@ -16,9 +16,11 @@ pub table Use | space: Space {
   balcony     | :balcony
 }
 
-// A plane of the ceiling. It may also be level, like the underside of a beam.
+// A plane of the ceiling. It may also be level, like the underside of a beam. It's refused if it's
+// higher than its room's ceiling at every corner, unless the room is open to the sky.
 pub data Slope {
-  // Three heights on the plane, which aren't in a line on the floor plan.
+  // Three heights on the plane. On the floor plan, each has to be at least 10 cm from the straight
+  // line through the other two.
   spots: [Spot; 3],
   // The outline of the floor that it covers, which can leave out a dormer. If this is empty, the
   // plane covers the whole room.

@@ -15,19 +15,19 @@ pub data Spot { at: Point, height: Int }
 
 // Twice the area of the triangle under the spots, with a sign. It's 0 if they're in a line, and
 // then they don't fix a plane.
-pub fn spread(spots: [Spot; 3]) -> Int {
+pub fn signed_double_area_under(spots: [Spot; 3]) -> Int {
   (p, q, r) = (spots[0].at, spots[1].at, spots[2].at)
   (q.x - p.x) * (r.y - p.y) - (q.y - p.y) * (r.x - p.x)
 }
 
-// A spot's distance from the line is the spread over the length between the other two. This
-// compares squares, so that it's exact.
+// A spot's distance from the line is twice the triangle's area, over the length between the other
+// two. This compares squares, so that it's exact.
 pub fn are_nearly_in_line(spots: [Spot; 3]) -> Bool {
   claim result != are_spread_by(spots, min_distance_from_line)
 
   (p, q, r) = (spots[0].at, spots[1].at, spots[2].at)
   longest_squared = max(squared_distance(p, q), max(squared_distance(q, r), squared_distance(r, p)))
-  double_area = i128(spread(spots))
+  double_area = i128(signed_double_area_under(spots))
   double_area * double_area < min_distance_from_line * min_distance_from_line * longest_squared
 }
 
@@ -37,17 +37,17 @@ fn squared_distance(p: Point, q: Point) -> Int {
 
 // Returns the part of the floor plan where the plane is lower than `height`.
 pub fn lower_than(spots: [Spot; 3], height: Int) -> HalfPlane {
-  require spread(spots) != 0
+  require signed_double_area_under(spots) != 0
 
   // At each spot, the half-plane's expression is the same positive multiple of the spare headroom.
   // Both are linear, so that holds everywhere.
   claim every spot in spots {
     result.a * spot.at.x + result.b * spot.at.y + result.c
-      == spread(spots).abs() * (spot.height - height)
+      == signed_double_area_under(spots).abs() * (spot.height - height)
   }
 
   (p, q, r) = (spots[0], spots[1], spots[2])
-  scale = spread(spots)
+  scale = signed_double_area_under(spots)
   a = (q.height - p.height) * (r.at.y - p.at.y) - (r.height - p.height) * (q.at.y - p.at.y)
   b = (r.height - p.height) * (q.at.x - p.at.x) - (q.height - p.height) * (r.at.x - p.at.x)
   c = scale * (p.height - height) - a * p.at.x - b * p.at.y

@@ -175,11 +175,14 @@ test "a room's own percentage has to be one that the rules allow" {
   )
   expect measure(balconies(percent), rules) fails Problem {
     subject: "room \"Terrace\"",
-    fault: :bad_share,
+    fault: :bad_room_percent,
   }
 }
 
 test "a share for one use lets no other room give a percentage" {
   room = Room { ..den(), use: each(Use.all.filter(use => use != :balcony)), percent: each(25, 100) }
-  expect line_of(room, quarter_balconies(max_percent: 100)) fails Problem { fault: :bad_share, .. }
+  expect line_of(room, quarter_balconies(max_percent: 100)) fails Problem {
+    fault: :bad_room_percent,
+    ..,
+  }
 }

@@ -4,7 +4,7 @@ import random
 import ./helpers { attic, line_of, refusal, roof }
 import ./random_homes { grid_steps, random_outline }
 import /geometry/drawing { rectangle, spot }
-import /geometry/plane { Spot, lower_than, spread }
+import /geometry/plane { Spot, lower_than, signed_double_area_under }
 import /geometry/region { Shape, shared_area }
 import /home { Room, Slope }
 import /rules { Rules }
@@ -116,7 +116,7 @@ test "spots at the ends of the plan are judged exactly" {
 fn is_tilted_by_slip(take spots: [Spot; 3], slipped: Int) -> Bool {
   spots[slipped].height += 1
   tilt = lower_than(spots, 0)
-  100 * (tilt.a * tilt.a + tilt.b * tilt.b) > spread(spots).pow(2)
+  100 * (tilt.a * tilt.a + tilt.b * tilt.b) > signed_double_area_under(spots).pow(2)
 }
 
 test "spots are accepted exactly when no slip of 1 cm tilts the roof by more than 1 in 10" {
@@ -128,7 +128,7 @@ test "spots are accepted exactly when no slip of 1 cm tilts the roof by more tha
       next = spot(rng.below(2 * reach) - reach, rng.below(2 * reach) - reach, 200)
     }
 
-    if spread(spots) == 0 { continue }
+    if signed_double_area_under(spots) == 0 { continue }
     if [0, 1, 2].any(slipped => is_tilted_by_slip(spots, slipped)) {
       expect refusal(attic(Slope { spots })) == nearly_in_line
       refused += 1
