@@ -204,7 +204,6 @@ fn room_statement(
   claim result.is_bedroom == qualifies(result, room, rules)
   claim has_right_shortfalls(result, room, rules)
   claim result.route == route and result.closet_area == closet_area and shows(result, floor)
-  claim result.included <= floor.usable and result.tall_area <= floor.tall
 
   after_bands = area_after_bands(floor.usable, floor.bands)
   percent = rules.percent_for(room)

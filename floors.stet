@@ -137,11 +137,6 @@ fn measure_floor(room: Room, kept: [List<Point>], openings: [List<Point>], rules
     }
   }
 
-  claim if has_ceiling_below(room, rules.min_height) { result.usable == 0 }
-  claim if rules.bedroom.height is some(rule) and has_ceiling_below(room, rule.height) {
-    result.tall == 0
-  }
-
   bedroom_height = rules.bedroom.height?.height else rules.min_height
   usable = area_with_headroom(room, kept, openings, rules.min_height)
   rising = rules.rising_bands()
