@@ -4,7 +4,7 @@
 // differently for its name, use or story.
 
 import ./geometry/fraction { Fraction }
-import ./geometry/outline { Point, signed_double_area, twice_the_area }
+import ./geometry/outline { Point, double_area_of, twice_the_area }
 import ./geometry/plane { lower_than }
 import ./geometry/region { Shape, area_where, shared_area }
 import ./home { Slope }
@@ -28,7 +28,7 @@ pub fn is_half_covered(outline: [Point], covers: [List<Point>]) -> Bool {
   }
 
   // One cover is usually enough, and measuring them together takes far longer.
-  double_area = signed_double_area(outline).abs()
+  double_area = double_area_of(outline)
   var shapes: List<Shape> = [Shape.polygon(outline)]
   for cover in covers {
     shared = shared_area(Shape.polygon(cover), Shape.polygon(outline))
@@ -62,7 +62,7 @@ pub fn area_left(
   }
 
   if keepers.is_empty() and openings.is_empty() and slopes.is_empty() {
-    return signed_double_area(outline).abs() / 2
+    return double_area_of(outline) / 2
   }
 
   var rest = Remainder { shapes: [Shape.polygon(outline)] }

@@ -3,7 +3,7 @@
 import ./areas { area_left }
 import ./bands { find_bands, lists_bands }
 import ./footprints { Footprint }
-import ./geometry/outline { Point, signed_double_area, twice_the_area }
+import ./geometry/outline { Point, double_area_of, twice_the_area }
 import ./holes { pieces_of_large_holes }
 import ./home { Home, Room }
 import ./openings {
@@ -148,7 +148,7 @@ fn measure_floor(room: Room, kept: [List<Point>], openings: [List<Point>], rules
   }
 
   Floor {
-    whole: signed_double_area(room.outline).abs() / 2,
+    whole: double_area_of(room.outline) / 2,
     own: area_left(room.outline, kept),
     solid: area_left(room.outline, kept, openings),
     usable,

@@ -1,7 +1,7 @@
 // Where things lie on the floor plans, and which room keeps floor that two of them claim.
 
 import ./areas { common_area }
-import ./geometry/outline { Bounds, Point, are_apart, signed_double_area, twice_the_area }
+import ./geometry/outline { Bounds, Point, are_apart, double_area_of, twice_the_area }
 
 pub type Footprint {
   pub readonly name: Text,
@@ -18,7 +18,7 @@ pub fn Footprint.new(name: Str, story: Int, outline: [Point]) -> Footprint {
     name,
     story,
     outline,
-    double_area: signed_double_area(outline).abs(),
+    double_area: double_area_of(outline),
     bounds: Bounds.around(outline),
   }
 }

@@ -4,7 +4,7 @@
 
 import ./areas { covered_area }
 import ./geometry/nearness { are_neighbors }
-import ./geometry/outline { Point, signed_double_area, twice_the_area }
+import ./geometry/outline { Point, double_area_of, twice_the_area }
 import ./home { Opening }
 
 // Returns the openings whose hole has at least this area.
@@ -74,7 +74,7 @@ fn is_large(hole: Int, numbers: [Int], openings: [Opening], min_area: Int) -> Bo
     invariant pieces == pieces_of(hole, numbers, openings[..i])
 
     if numbers[i] != hole { continue }
-    if signed_double_area(opening.outline).abs() / 2 >= min_area { return true }
+    if double_area_of(opening.outline) / 2 >= min_area { return true }
     pieces.push(opening.outline)
   }
 

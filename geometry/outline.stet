@@ -18,7 +18,10 @@ pub fn sides(outline: [Point]) -> List<Side> {
   List.filled_by(outline.size, i => Side { from: outline[i], to: outline[(i + 1) % outline.size] })
 }
 
-// Twice the area, which is always a whole number. It's negative for an outline that runs clockwise.
+// Twice the area, which is always a whole number.
+pub fn double_area_of(outline: [Point]) -> Int { signed_double_area(outline).abs() }
+
+// The same, but negative for an outline that runs clockwise.
 pub fn signed_double_area(outline: [Point]) -> Int {
   claim result.abs() == twice_the_area(outline)
 
