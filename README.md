@@ -129,30 +129,28 @@ Input that can't be measured, such as an outline that crosses itself, gives an `
 - **A call can't be canceled.** So limit the rooms, openings, slopes, corners, doors and bands of a listing that comes from outside.
 
 ## What's proved
-These hold for every call of the Stet library that returns. They take the answers of the geometry, which measures outlines, as right. That code and the Go package are only tested.
-- **Areas add up.** A room's area is its outline's, rounded down. Its included and excluded areas add up to that, and none is negative. The totals are the sums of the rooms' figures, and those for each kind of space are after bands and before shares.
-- **Overlaps are reported.** If two rooms on one story share floor, exactly one is reported as yielding to the other. Nothing else is reported as an overlap, and no floor is excluded as one without a report.
-- **The right cuts are chosen.** A room is measured without the rooms that it yields to, the large enough holes that lie in it, and the floor that's too low under its slopes. Nothing is advertised under a `CeilingHeight` that's below `MinHeight`.
-- **Holes are cut whole.** An opening of at least `MinOpeningArea` is cut, and so is any that touches one that's cut. Small pieces that touch are cut if together they cover that minimum. A small opening that touches no other counts as floor.
-- **Bands and shares are applied as given.** A room lists just the bands that it has floor in, lowest first. Their areas are added up at their percentages and rounded down once. The room includes its share of its floor after bands, rounded down, so storage and balconies are only advertised if the rules say so.
-- **Nothing is gained by rounding or by bands.** A room includes no more than exact arithmetic would give. Adding bands to rules that had none, with the same `MinHeight`, makes no room larger, and no room a bedroom. Their order changes no room's areas or bands, nor whether it's a bedroom.
-- **A room is called a bedroom** exactly when that's its use, it has some included floor, and it meets every supplied condition for size, height, window and access. If it misses some, its shortfalls name just those. A room whose `CeilingHeight` is under a height rule's `Height` is never called one.
-- **Closets count once.** Under `CountClosets`, a would-be bedroom's `ClosetArea` is the floor after bands of the closets that it shares with no other. Every other `ClosetArea` is 0, and together they never exceed the home's storage. Counting closets changes no included or excluded area, and never takes a bedroom away.
-- **Routes follow the access rule.** A route starts at an entrance, uses only the home's doors that weren't reported, and passes through no room that the rule bars. If such a route exists, one is found.
-- **Stray openings and doors are reported.** An opening is reported, in the listing's order, exactly when the rooms of its story cover less than half of it. A door is reported exactly when the rules give a wall thickness, and its rooms are on one story and further apart than that.
-- **Input is refused** exactly when it breaks a condition in [valid_input.stet](valid_input.stet). Those include the two refusals of slopes above, which are judged exactly, and don't rest on the geometry.
+These hold for every call of the Stet library that returns, so long as the geometry measures outlines correctly.
+- **Areas add up.** A room's included and excluded areas add up to its outline's, rounded down. The totals are the sums of the rooms' figures, and those for each kind of space are after bands.
+- **The right cuts are chosen.** A room is measured without the rooms that it yields to, the large enough holes, and the floor that's too low. A small opening that touches no other counts as floor.
+- **Bands and shares are applied as given,** and each of the two steps rounds down once. A room never includes more than exact arithmetic would give.
+- **Bands gain nothing.** Adding them to rules that had none makes no room larger, and no room a bedroom. Their order changes no room's areas, nor whether it's a bedroom.
+- **A room is called a bedroom** exactly when that's its use, it has some included floor, and it meets every supplied condition. Its shortfalls name just those that it misses.
+- **Closets count as described above,** and never for more than the home's storage. Counting them changes no included or excluded area, and never takes a bedroom away.
+- **A route** starts at an entrance, uses only doors that weren't reported, and passes through no barred room. If an access rule allows a route, one is found.
+- **Reports are exact.** Every overlap, stray opening and checked door between distant rooms is reported, and nothing else is.
+- **Input is refused** exactly when it breaks a condition in [valid_input.stet](valid_input.stet). The two refusals of slopes above don't rest on the geometry.
 
 ## What's checked on every call
-No cut makes a room larger or leaves it less than nothing, no band's area is negative, and the bands fit in the usable floor. "None is negative" and "makes no room larger" rely on these checks. Arithmetic is checked for overflow too.
+No cut makes a room larger or leaves it less than nothing, no band's area is negative, the bands fit in the usable floor, and no arithmetic overflows. So no area is negative, and "bands gain nothing" relies on this too.
 
-If a check fails, the Go package returns an error and no statement. The only input that's known to cause that is a bedroom with millions of huge windows. No test covers that error.
+If a check fails, the Go package returns an error and no statement. Only a bedroom with millions of huge windows is known to cause that, and no test covers it.
 
 ## What's only tested
-- **The geometry** finds the floor that outlines share, cover or have left after cuts, and rounds it. It also judges whether they touch, are too far apart or cross themselves. "No floor is counted twice" and "low or open floor is never advertised" rest on it, and on two outlines sharing floor whichever is given first. It's compared with cases that were worked by hand, and with separate models on thousands of random homes.
-- **Some rules about holes** are only tested: that pieces which are too small even together count as floor, and that openings on different stories are never joined.
+- **The geometry** finds the floor that outlines share, cover or have left after cuts, and whether they touch, are too far apart or cross themselves. "No floor is counted twice" and "low or open floor is never advertised" rest on it. It's compared with cases that were worked by hand, and with separate models on thousands of random homes.
+- **The Go package,** `Fits()` included, is compared with a model that counts floor tiles, on 5,000 random homes. Other tests cover its own refusals (an unknown use, a name that isn't UTF-8 and a slope without three spots), calls at the same time, large homes and the small caller.
 - **Some things change nothing.** The order of the rooms, the way that an outline is drawn and the way that a hole is divided don't change the figures. The order of the bands changes nothing else in a statement, and counting closets changes no route, no report and no shortfall but size.
-- **Some details of an answer** are only tested: that an overlap is reported once, that a route is as short as it can be, which fault a refusal names, and that it gives a name as it came.
-- **The Go package,** `Fits()` included, is compared with a model that counts floor tiles, on 5,000 random homes of rectangular rooms. Other tests cover its own refusals (an unknown use, a name that isn't UTF-8 and a slope without three spots), calls at the same time, large homes, extreme numbers, vendoring and the small caller.
+- **Holes stay apart** if they're on different stories, and pieces that are too small even together count as floor.
+- **The details of an answer** are tested too: that an overlap is reported once, that a route is as short as it can be, which fault a refusal names, and that it gives a name as it came.
 
 ## Change it
 Start at `measure` in [floor_area.stet](floor_area.stet). Each claim is beside its code, except for the laws in [statement_laws.stet](statement_laws.stet). The geometry is [areas.stet](areas.stet) and geometry/, and the slow models are in tests/. Run these in this folder, to prove the claims and run all of the tests, including Go's:
