@@ -98,7 +98,7 @@ func main() {
 }
 ```
 
-Input that can't be measured, such as an outline that crosses itself, gives an `*InputError`. Otherwise, **check `Fits()` before you publish.** It's false if the statement reports rooms that overlap, an opening with less than half of its area in the rooms of its story, or a door between distant rooms.
+Input that can't be measured, such as an outline that crosses itself, gives an `*InputError`. Otherwise, **check `Fits()` before you publish.** It's false if the statement reports rooms that overlap, a *stray* opening with less than half of its area in the rooms of its story, or a door between distant rooms.
 
 [go/home.go](go/home.go), [go/rules.go](go/rules.go) and [go/statement.go](go/statement.go) describe each field, and a listing uses the same names. [NOTES.md](NOTES.md) has the finer rules.
 
